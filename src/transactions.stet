@@ -1,0 +1,57 @@
+// The table of open transactions.
+//
+// A lock counts only while its holder is in this table, and an id is never used twice. So removing
+// one entry releases all of that transaction's locks, without touching any holder group.
+
+pub type TxId = distinct Int
+
+pub data Transaction { name: Text }
+
+pub type Transactions {
+  pub readonly open: Map<TxId, Transaction> = Map(),
+  by_name: Map<Text, TxId> = Map(),
+  pub readonly begun: Int = 0,
+}
+  claim every id, _ in @open { Int(id) < @begun }
+
+pub fn Transactions.new() -> Transactions { Transactions {} }
+
+pub fn Transactions.is_open(self, id: TxId) -> Bool { @open.has(id) }
+
+pub fn Transactions.named(self, name: Str) -> TxId? { @by_name.get(name) }
+
+pub fn Transactions.begin(edit self, take transaction: Transaction) -> ignorable TxId {
+  require @named(transaction.name) is none
+
+  // The id is new, so a group that still lists a finished holder never comes back to life.
+  claim Int(result) == old @begun and @begun == old @begun + 1
+  claim every id: TxId { @is_open(id) == (id == result or (old self).is_open(id)) }
+
+  id = TxId(@begun)
+  @begun += 1
+  @by_name[transaction.name] = id
+  @open[id] = transaction
+  id
+}
+
+pub fn Transactions.end(edit self, id: TxId) -> ignorable Transaction {
+  claim every other: TxId {
+    @is_open(other) == (other != id and (old self).is_open(other))
+  }
+
+  claim @begun == old @begun
+
+  transaction = @open.swap_remove(id) else panic("only an open transaction can end")
+  @by_name.swap_remove(transaction.name)
+  transaction
+}
+
+test "a name can be used again, but an id can't" {
+  var transactions = Transactions()
+  first = transactions.begin(Transaction { name: "ann" })
+  transactions.end(first)
+  expect transactions.named("ann") is none
+
+  second = transactions.begin(Transaction { name: "ann" })
+  expect transactions.named("ann") == second and not transactions.is_open(first)
+}
