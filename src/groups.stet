@@ -1,0 +1,215 @@
+// The store of holder groups. A plan's row has room for just one reference, its stamp, so all of
+// the plan's holders go in a group.
+//
+// A group is one holder and a reference to the group of all the rest. So the ten-thousandth holder
+// costs as little as the first, and a group never changes once it's stored, which lets any number
+// of rows and versions refer to it. A plan has at most one holder that's stronger than key-share,
+// its writer, who always comes first. So a sign-up or an edit only has to look at one holder.
+import ./locks { Strength, conflicts, upgraded }
+import ./transactions { Transactions, TxId }
+
+pub type GroupId = Size
+
+// This is none on a row that nobody has locked.
+pub type Stamp = GroupId?
+
+pub data Holder { tx: TxId, strength: Strength }
+pub data Group { first: Holder, rest: Stamp }
+
+pub type Groups { pub readonly stored: List<Group> = [], ids: Map<Group, GroupId> = Map() }
+  claim every id, group in @stored { group.rest is none or is_shared(@stored[..id], group.rest) }
+  claim every group, id in @ids { id < @stored.size and @stored[id] == group }
+
+// Whether the stamp refers to a group that has no writer.
+fn is_shared(stored: [Group], stamp: Stamp) -> Bool {
+  id = stamp else return true
+  id < stored.size and stored[id].first.strength == :key_share
+}
+
+// This gets smaller at each step along a group.
+spec fn depth(stamp: Stamp) -> Int {
+  if stamp is some(id) { id + 1 } else { 0 }
+}
+
+// The lock that a stamp records for a transaction, whether or not that has finished.
+pub spec fn recorded(stored: [Group], stamp: Stamp, tx: TxId) -> Strength? {
+  decreases depth(stamp)
+
+  id = stamp else return none
+  if id >= stored.size { return none }
+  group = stored[id]
+  if group.first.tx == tx { return group.first.strength }
+  rest = group.rest else return none
+  if rest < id { recorded(stored, rest, tx) } else { none }
+}
+
+// The lock that a transaction holds on a row with this stamp.
+pub spec fn Groups.lock_of(self, stamp: Stamp, tx: TxId, transactions: Transactions) -> Strength? {
+  if transactions.is_open(tx) { recorded(@stored, stamp, tx) } else { none }
+}
+
+proof fn only_shares(groups: Groups, stamp: Stamp, tx: TxId) {
+  require is_shared(groups.stored, stamp)
+  claim recorded(groups.stored, stamp, tx) is none | some(:key_share)
+  decreases depth(stamp)
+
+  if stamp is some(id) and groups.stored[id].rest is some(rest) { only_shares(groups, rest, tx) }
+}
+
+pub fn Groups.new() -> Groups { Groups {} }
+
+// Returns the holders that are still open, each with its strongest lock.
+pub fn Groups.holders(self, stamp: Stamp, transactions: Transactions) -> Map<TxId, Strength> {
+  claim every tx: TxId { result.get(tx) == @lock_of(stamp, tx, transactions) }
+
+  var found = Map<TxId, Strength>(), next = stamp
+  while next is some(id) {
+    invariant every tx: TxId {
+      @lock_of(stamp, tx, transactions)
+        == if found.has(tx) { found.get(tx) } else { @lock_of(next, tx, transactions) }
+    }
+
+    decreases depth(next)
+
+    Holder { tx, strength } = @stored[id].first
+    if transactions.is_open(tx) and not found.has(tx) { found[tx] = strength }
+    next = @stored[id].rest
+  }
+
+  found
+}
+
+// Returns the holders that keep `wanted` from being granted.
+pub fn Groups.blockers(
+  self,
+  stamp: Stamp,
+  wanted: Holder,
+  transactions: Transactions,
+) -> Map<TxId, Strength> {
+  claim every tx: TxId {
+    held = @lock_of(stamp, tx, transactions)
+    is_blocker = tx != wanted.tx and held is some(strength) and conflicts(strength, wanted.strength)
+    result.get(tx) == if is_blocker { held } else { none }
+  }
+
+  var found = Map<TxId, Strength>()
+  if wanted.strength == :exclusive {
+    found = @holders(stamp, transactions)
+  } else if @writer(stamp, transactions) is some(writer) {
+    if conflicts(writer.strength, wanted.strength) { found[writer.tx] = writer.strength }
+  }
+
+  found.swap_remove(wanted.tx)
+  found
+}
+
+// Returns the holder whose lock is stronger than key-share.
+fn Groups.writer(self, stamp: Stamp, transactions: Transactions) -> Holder? {
+  claim if result is some(writer) {
+    writer.strength != :key_share and @lock_of(stamp, writer.tx, transactions) == writer.strength
+  }
+
+  claim every tx: TxId {
+    result?.tx == tx or @lock_of(stamp, tx, transactions) is none | some(:key_share)
+  }
+
+  group = @stored[try stamp]
+  prove every tx: TxId { recorded(@stored, group.rest, tx) is none | some(:key_share) } by {
+    only_shares(self, group.rest, tx)
+  }
+
+  holder = group.first
+  if holder.strength != :key_share and transactions.is_open(holder.tx) { holder } else { none }
+}
+
+// Returns the stamp for a group of the old holders and a new one.
+pub fn Groups.join(edit self, stamp: Stamp, holder: Holder, transactions: Transactions) -> Stamp {
+  require holder.strength == :key_share or @blockers(stamp, holder, transactions).is_empty()
+
+  // The new holder has its lock, and nobody else's changes.
+  claim if transactions.is_open(holder.tx) {
+    @lock_of(result, holder.tx, transactions)
+      == upgraded((old self).lock_of(stamp, holder.tx, transactions), holder.strength)
+  }
+
+  claim every tx: TxId {
+    tx == holder.tx
+      or @lock_of(result, tx, transactions) == (old self).lock_of(stamp, tx, transactions)
+  }
+
+  // No stored group changes, so no other row's locks do.
+  claim @stored.size >= old @stored.size and @stored[..old @stored.size] == old @stored
+
+  writer = @writer(stamp, transactions)
+  var sharers = @sharers(stamp, transactions)
+  if writer is some(own) and own.tx == holder.tx {
+    return @store(Holder { ..own, strength: upgraded(own.strength, holder.strength) }, sharers)
+  }
+
+  if holder.strength != :key_share { return @store(holder, sharers) }
+  is_first = sharers is some(id) and @stored[id].first == holder
+  if not is_first { sharers = @store(holder, sharers) }
+  if writer is some(other) { @store(other, sharers) } else { sharers }
+}
+
+// Returns the part of a group that starts at its first open key-share holder. That's how finished
+// holders are usually shed, long before a cleanup.
+fn Groups.sharers(self, stamp: Stamp, transactions: Transactions) -> Stamp {
+  claim is_shared(@stored, result)
+  claim every tx: TxId {
+    @writer(stamp, transactions)?.tx == tx
+      or @lock_of(result, tx, transactions) == @lock_of(stamp, tx, transactions)
+  }
+
+  var next = stamp
+  while next is some(id) {
+    invariant next == stamp or is_shared(@stored, next)
+    invariant every tx: TxId {
+      @writer(stamp, transactions)?.tx == tx
+        or @lock_of(next, tx, transactions) == @lock_of(stamp, tx, transactions)
+    }
+
+    holder = @stored[id].first
+    if holder.strength == :key_share and transactions.is_open(holder.tx) { break }
+    next = @stored[id].rest
+  }
+
+  next
+}
+
+// Returns the id of this group, and stores it only if it's new.
+fn Groups.store(edit self, first: Holder, rest: Stamp) -> GroupId {
+  proved require is_shared(@stored, rest)
+  claim result < @stored.size and @stored[result] == Group { first, rest }
+  claim @stored.size >= old @stored.size and @stored[..old @stored.size] == old @stored
+  claim every tx: TxId {
+    recorded(@stored, result, tx)
+      == if tx == first.tx { some(first.strength) } else { recorded(old @stored, rest, tx) }
+  }
+
+  group = Group { first, rest }
+  if @ids.get(group) is some(id) { return id }
+
+  id = @stored.size
+  @stored.push(group)
+  @ids[group] = id
+  prove every tx: TxId {
+    recorded(@stored, rest, tx) == recorded(old @stored, rest, tx)
+  } by {
+    growth_keeps_groups(old @stored, @stored, rest, tx)
+  }
+
+  id
+}
+
+// A stamp means the same after more groups have been stored.
+pub proof fn growth_keeps_groups(earlier: [Group], later: [Group], stamp: Stamp, tx: TxId) {
+  require later.size >= earlier.size and later[..earlier.size] == earlier
+  require depth(stamp) <= earlier.size
+  claim recorded(later, stamp, tx) == recorded(earlier, stamp, tx)
+  decreases depth(stamp)
+
+  if stamp is some(id) and earlier[id].rest is some(rest) and rest < id {
+    growth_keeps_groups(earlier, later, rest, tx)
+  }
+}
