@@ -1,0 +1,76 @@
+// All that's stored under one plan number: the plan's own row, and the rows of its sign-ups.
+import ./groups { Stamp }
+import ./rows { CommitNumber, Row, View }
+import ./transactions { TxId }
+
+// A version with no description says that the plan doesn't exist.
+pub data PlanVersion { description: Text?, stamp: Stamp }
+
+// A sign-up's row is keyed by the person, and says whether they're signed up.
+pub type Plan { pub readonly row: Row<PlanVersion>, pub readonly signups: Map<Text, Row<Bool>> }
+  // No committed sign-up refers to a missing plan.
+  claim @row.current.value.description is not none
+    or every _, signup in @signups { not signup.current.value }
+  // A draft carries the stamp, so the holders keep their locks whether or not it's committed.
+  claim if @row.draft is some(draft) { draft.value.stamp == @row.current.value.stamp }
+
+pub fn Plan.new() -> Plan {
+  Plan { row: Row(PlanVersion { description: none, stamp: none }), signups: Map() }
+}
+
+pub fn Plan.stamp(self) -> Stamp { @row.current.value.stamp }
+
+pub fn Plan.description(self, view: View) -> Str? { try (try @row.seen(view)).description }
+
+pub fn Plan.has_signup(self, person: Str, view: View) -> Bool {
+  @signups.get(person) is some(signup) and signup.seen(view) == true
+}
+
+pub fn Plan.count_signups(self, view: View) -> Int {
+  @signups.count((_, signup) => signup.seen(view) == true)
+}
+
+// Stamps both versions that may yet turn out to be the newest.
+pub fn Plan.restamp(edit self, stamp: Stamp) {
+  claim @stamp() == stamp
+
+  @row.current.value.stamp = stamp
+  if edit @row.draft is some(draft) { draft.value.stamp = stamp }
+}
+
+pub fn Plan.write(edit self, tx: TxId, take description: Text?) {
+  claim @stamp() == (old self).stamp()
+
+  @row.write(tx, PlanVersion { description, stamp: @stamp() })
+}
+
+pub fn Plan.write_signup(edit self, tx: TxId, person: Str, is_signed_up: Bool) {
+  claim @stamp() == (old self).stamp()
+
+  @signups.get_or_insert(person, Row(false)).write(tx, is_signed_up)
+}
+
+// Publishes a transaction's draft of the plan, if it has one, and of these people's sign-ups.
+// The locks should make the check here needless. It's the last defense, should they fail.
+pub fn Plan.commit(edit self, tx: TxId, people: Set<Text>, commit: CommitNumber) {
+  claim @stamp() == (old self).stamp()
+
+  will_exist = @description(:own(tx)) is not none
+  for person in people { @signups[person].publish(commit) }
+  if not will_exist and @signups.any((_, signup) => signup.current.value) {
+    panic("a commit would leave a sign-up without its plan")
+  }
+
+  if @row.writer() == tx {
+    @row.current.value.stamp = none  // The locks move on to the new version.
+    @row.publish(commit)
+  }
+}
+
+// Drops the drafts that `commit` would have published.
+pub fn Plan.roll_back(edit self, tx: TxId, people: Set<Text>) {
+  claim @stamp() == (old self).stamp()
+
+  for person in people { @signups[person].draft = none }
+  if @row.writer() == tx { @row.draft = none }
+}
