@@ -3,6 +3,8 @@ import ./groups { Stamp }
 import ./rows { CommitNumber, Row, View }
 import ./transactions { TxId }
 
+pub type PlanNumber = Int where it >= 0
+
 // A version with no description says that the plan doesn't exist.
 pub data PlanVersion { description: Text?, stamp: Stamp }
 

@@ -2,10 +2,16 @@
 //
 // A lock counts only while its holder is in this table, and an id is never used twice. So removing
 // one entry releases all of that transaction's locks, without touching any holder group.
+import ./plans { PlanNumber }
+import ./rows { CommitNumber }
 
 pub type TxId = distinct Int
 
-pub data Transaction { name: Text }
+pub data Transaction {
+  name: Text,
+  snapshot: CommitNumber? = none,  // A reader sees this commit for as long as it's open.
+  written: Map<PlanNumber, Set<Text>> = Map(),  // Where its drafts are: plans, and people in them.
+}
 
 pub type Transactions {
   pub readonly open: Map<TxId, Transaction> = Map(),
@@ -19,6 +25,14 @@ pub fn Transactions.new() -> Transactions { Transactions {} }
 pub fn Transactions.is_open(self, id: TxId) -> Bool { @open.has(id) }
 
 pub fn Transactions.named(self, name: Str) -> TxId? { @by_name.get(name) }
+
+pub fn Transactions.get(self, id: TxId) -> read Transaction { @open[id] }
+
+// Notes that a transaction has a draft of a plan, or of a person's sign-up for it.
+pub fn Transactions.note_draft(edit self, id: TxId, number: PlanNumber, person: Str?) {
+  edit people = @open[id].written.get_or_insert(number, Set())
+  if person is some(name) { people.add(name) }
+}
 
 pub fn Transactions.begin(edit self, take transaction: Transaction) -> ignorable TxId {
   require @named(transaction.name) is none

@@ -1,0 +1,110 @@
+// The whole state of a database, and the small changes that are the only way to alter it.
+import ./groups { Groups, Holder, Stamp }
+import ./locks { Strength, upgraded }
+import ./plans { Plan, PlanNumber }
+import ./rows { CommitNumber, View }
+import ./transactions { Transaction, Transactions, TxId }
+
+pub type Database {
+  pub readonly plans: Map<PlanNumber, Plan>,
+  pub readonly groups: Groups,
+  pub readonly transactions: Transactions,
+  pub readonly last_commit: CommitNumber,
+}
+
+// A change has been decided already, so applying one never waits and is never refused.
+pub type Change =
+  | begin(name: Text, is_reader: Bool)
+  | lock(number: PlanNumber, holder: Holder)
+  | write_plan(tx: TxId, number: PlanNumber, description: Text?)
+  | write_signup(tx: TxId, number: PlanNumber, person: Text, is_signed_up: Bool)
+  | commit(TxId)
+  | roll_back(TxId)
+
+pub fn Database.new() -> Database {
+  Database { plans: Map(), groups: Groups(), transactions: Transactions(), last_commit: 0 }
+}
+
+// What a transaction reads, or with none, what a statement outside any transaction does.
+pub fn Database.view(self, tx: TxId?) -> View {
+  id = tx else return :latest
+  if @transactions.get(id).snapshot is some(commit) { :as_of(commit) } else { :own(id) }
+}
+
+pub fn Database.description(self, number: PlanNumber, view: View) -> Str? {
+  (try @plans.get(number)).description(view)
+}
+
+pub fn Database.stamp(self, number: PlanNumber) -> Stamp { (try @plans.get(number)).stamp() }
+
+pub spec fn Database.lock_of(self, number: PlanNumber, tx: TxId) -> Strength? {
+  @groups.lock_of(@stamp(number), tx, @transactions)
+}
+
+pub fn Database.holders(self, number: PlanNumber) -> Map<TxId, Strength> {
+  claim every tx: TxId { result.get(tx) == @lock_of(number, tx) }
+
+  @groups.holders(@stamp(number), @transactions)
+}
+
+pub fn Database.apply(edit self, change: Change) {
+  match change {
+    :begin(name, is_reader) => {
+      snapshot = if is_reader { some(@last_commit) } else { none }
+      @transactions.begin(Transaction { name, snapshot })
+    }
+    :lock(number, holder) => @lock(number, holder)
+    :write_plan(tx, number, description) => {
+      @plans[number].write(tx, description)
+      @transactions.note_draft(tx, number, none)
+    }
+    :write_signup(tx, number, person, is_signed_up) => {
+      @plans[number].write_signup(tx, person, is_signed_up)
+      @transactions.note_draft(tx, number, person)
+    }
+    :commit(tx) => @commit(tx)
+    :roll_back(tx) => @roll_back(tx)
+  }
+}
+
+fn Database.lock(edit self, number: PlanNumber, holder: Holder) {
+  require @transactions.is_open(holder.tx)
+  claim @lock_of(number, holder.tx)
+    == upgraded((old self).lock_of(number, holder.tx), holder.strength)
+
+  claim every tx: TxId {
+    tx == holder.tx or @lock_of(number, tx) == (old self).lock_of(number, tx)
+  }
+
+  // allow(slow-guard): Only an exclusive lock walks the group, and deciding on it did so too.
+  stamp = @groups.join(@stamp(number), holder, @transactions)
+  @plans.get_or_insert(number, Plan()).restamp(stamp)
+}
+
+fn Database.commit(edit self, tx: TxId) {
+  claim releases_only(old self, self, tx)
+
+  @last_commit += 1
+  for number, people in @transactions.end(tx).written {
+    invariant every any_number: PlanNumber { @stamp(any_number) == (old self).stamp(any_number) }
+
+    @plans[number].commit(tx, people, @last_commit)
+  }
+}
+
+fn Database.roll_back(edit self, tx: TxId) {
+  claim releases_only(old self, self, tx)
+
+  for number, people in @transactions.end(tx).written {
+    invariant every any_number: PlanNumber { @stamp(any_number) == (old self).stamp(any_number) }
+
+    @plans[number].roll_back(tx, people)
+  }
+}
+
+// On every plan, `ended` has lost its lock, and every other holder's is exactly as it was.
+spec fn releases_only(earlier: Database, later: Database, ended: TxId) -> Bool {
+  every number: PlanNumber, tx: TxId {
+    later.lock_of(number, tx) == if tx == ended { none } else { earlier.lock_of(number, tx) }
+  }
+}

@@ -1,0 +1,50 @@
+fn Database.open(edit self, name: Str, is_reader: Bool = false) -> TxId {
+  @apply(:begin(name, is_reader))
+  @transactions.named(name) else panic("it has just begun")
+}
+
+fn Database.share(edit self, name: Str, number: PlanNumber) -> TxId {
+  tx = @open(name)
+  @apply(:lock(number, Holder { tx, strength: :key_share }))
+  tx
+}
+
+fn Database.describe(edit self, number: PlanNumber, description: Str) -> TxId {
+  tx = @open("staff")
+  @apply(:lock(number, Holder { tx, strength: :no_key_update }))
+  @apply(:write_plan(tx, number, description))
+  tx
+}
+
+test "holders from before and during an edit keep their locks, however the edit ends" {
+  var database = Database()
+  database.apply(:commit(database.describe(7, "Dental")))
+  ann = database.share("ann", 7)
+  staff = database.describe(7, "Dental Plus")
+  bob = database.share("bob", 7)
+  expect database.holders(7).get(staff) == :no_key_update
+
+  database.apply(each(Change.commit(staff), Change.roll_back(staff)))
+  expect database.holders(7) == Map.of([ann, bob], tx => (tx, Strength.key_share))
+}
+
+test "a rollback doesn't touch the groups" {
+  var database = Database()
+  database.apply(:commit(database.describe(7, "Dental")))
+  holders = ["ann", "bob", "cy"].map(name => database.share(name, 7))
+  stored = copy database.groups.stored
+
+  gone = holders[each(0..3)]
+  database.apply(:roll_back(gone))
+  expect database.groups.stored == stored
+  expect Set.of(database.holders(7).keys()) == Set.of(holders.filter(tx => tx != gone))
+}
+
+test "a reader keeps seeing the version that it began with" {
+  var database = Database()
+  database.apply(:commit(database.describe(7, "Dental")))
+  reader = database.open("report", is_reader: true)
+  database.apply(:commit(database.describe(7, "Dental Plus")))
+  expect database.description(7, database.view(reader)) == "Dental"
+  expect database.description(7, database.view(none)) == "Dental Plus"
+}
