@@ -35,6 +35,10 @@ pub fn Database.description(self, number: PlanNumber, view: View) -> Str? {
   (try @plans.get(number)).description(view)
 }
 
+pub fn Database.count_signups(self, number: PlanNumber, view: View) -> Int {
+  if @plans.get(number) is some(plan) { plan.count_signups(view) } else { 0 }
+}
+
 pub fn Database.stamp(self, number: PlanNumber) -> Stamp { (try @plans.get(number)).stamp() }
 
 pub spec fn Database.lock_of(self, number: PlanNumber, tx: TxId) -> Strength? {

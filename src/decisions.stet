@@ -1,0 +1,163 @@
+// Decides whether an action waits, is refused or goes ahead. An action takes all of its locks at
+// once or none of them, and only a lock that's held can block it, never another that's waited for.
+// So an edit can't get stuck behind a delete that is itself waiting for sign-ups.
+import ./actions { Action, Refusal }
+import ./database { Change, Database }
+import ./groups { Holder }
+import ./locks { Strength }
+import ./plans { PlanNumber }
+import ./transactions { TxId }
+
+pub type Obstacle =
+  | lock(Strength)
+  | signup(person: Text)  // The blocker has a draft of this very sign-up.
+
+pub data Blocker { tx: TxId, number: PlanNumber, obstacle: Obstacle }
+
+pub type Decision = wait(List<Blocker>) | refuse(Refusal) | proceed(List<Change>)
+
+pub fn decide(database: Database, tx: TxId, action: Action) -> Decision {
+  // An edit of a plan that exists goes ahead, however many sign-ups hold the plan.
+  claim if action is :describe(number, _) and only_sharers_besides(database, number, tx) {
+    if database.description(number, :own(tx)) is none {
+      result is :refuse(_)
+    } else {
+      result is :proceed(_)
+    }
+  }
+
+  // A delete or a renumber waits for every other holder, and never strands a sign-up that it sees.
+  claim if removed_plan(action) is some(number) {
+    every other: TxId {
+      if other != tx and database.lock_of(number, other) is not none { result is :wait(_) }
+    }
+  }
+
+  claim if removed_plan(action) is some(number) and result is :proceed(_) {
+    database.count_signups(number, :own(tx)) == 0
+  }
+
+  // A sign-up goes ahead only for a plan that exists and isn't being removed, and then locks it.
+  claim if action is :sign_up(_, number) and result is :proceed(changes) {
+    database.description(number, :own(tx)) is not none
+      and changes.first() == Change.lock(number, Holder { tx, strength: :key_share })
+      and every other: TxId { other == tx or database.lock_of(number, other) != :exclusive }
+  }
+
+  found = blockers(database, tx, action)
+  if not found.is_empty() { return :wait(found) }
+  :proceed(changes_for(database, tx, action) catch refusal { return :refuse(refusal) })
+}
+
+spec fn only_sharers_besides(database: Database, number: PlanNumber, tx: TxId) -> Bool {
+  every other: TxId {
+    other == tx or database.lock_of(number, other) is none | some(:key_share)
+  }
+}
+
+spec fn removed_plan(action: Action) -> PlanNumber? {
+  if action is :delete(number) | :renumber(number, _) { number } else { none }
+}
+
+pub fn blockers(database: Database, tx: TxId, action: Action) -> List<Blocker> {
+  match action {
+    // Key-share is enough to learn whether a number is taken, so a create doesn't wait for sign-ups
+    // only to be refused. If the number is free and nobody is changing that, it has no holders.
+    :create(number, _) => lock_blockers(database, tx, number, :key_share)
+    :describe(number, _) => lock_blockers(database, tx, number, :no_key_update)
+    :delete(number) => lock_blockers(database, tx, number, :exclusive)
+    :renumber(from, to) => {
+      on_old = lock_blockers(database, tx, from, :exclusive)
+      if from == to { on_old } else { on_old + lock_blockers(database, tx, to, :key_share) }
+    }
+    :sign_up(person, number) | :cancel(person, number) => {
+      on_plan = lock_blockers(database, tx, number, :key_share)
+      if on_plan.is_empty() { signup_blockers(database, tx, number, person) } else { on_plan }
+    }
+  }
+}
+
+fn lock_blockers(
+  database: Database,
+  tx: TxId,
+  number: PlanNumber,
+  strength: Strength,
+) -> List<Blocker> {
+  // The list has just the other holders whose locks conflict, each with its true strength.
+  claim every blocker in result {
+    blocker.tx != tx
+      and blocker.number == number
+      and blocker.obstacle is :lock(held)
+      and database.lock_of(number, blocker.tx) == held
+      and locks.conflicts(held, strength)
+  }
+
+  claim every other: TxId {
+    if other != tx
+        and database.lock_of(number, other) is some(held)
+        and locks.conflicts(held, strength) {
+      result.any(blocker => blocker.tx == other)
+    }
+  }
+
+  database.groups.blockers(database.stamp(number), Holder { tx, strength }, database.transactions)
+    .map((other, held) => Blocker { tx: other, number, obstacle: :lock(held) })
+}
+
+fn signup_blockers(database: Database, tx: TxId, number: PlanNumber, person: Str) -> List<Blocker> {
+  plan = database.plans.get(number) else return []
+  writer = plan.signups.get(person)?.writer() else return []
+  if writer == tx { [] } else { [Blocker { tx: writer, number, obstacle: :signup(person) }] }
+}
+
+// Fails with a Refusal. Nobody blocks the action by now, so what it sees can't change under it.
+fn changes_for(database: Database, tx: TxId, action: Action) -> List<Change> {
+  match action {
+    :create(number, description) => creation(database, tx, number, description)
+    :describe(number, description) => {
+      _ = description_of(database, tx, number)
+      [lock(tx, number, :no_key_update), :write_plan(tx, number, description)]
+    }
+    :delete(number) => removal(database, tx, number)
+    :renumber(from, to) => {
+      removal(database, tx, from) + creation(database, tx, to, description_of(database, tx, from))
+    }
+    :sign_up(person, number) => signup_change(database, tx, number, person, true)
+    :cancel(person, number) => signup_change(database, tx, number, person, false)
+  }
+}
+
+fn creation(database: Database, tx: TxId, number: PlanNumber, description: Str) -> List<Change> {
+  if database.description(number, :own(tx)) is not none { fail Refusal.number_taken(number) }
+  [lock(tx, number, :exclusive), :write_plan(tx, number, description)]
+}
+
+fn removal(database: Database, tx: TxId, number: PlanNumber) -> List<Change> {
+  _ = description_of(database, tx, number)
+  count = database.count_signups(number, :own(tx))
+  if count > 0 { fail Refusal.has_signups(number, count) }
+  [lock(tx, number, :exclusive), :write_plan(tx, number, none)]
+}
+
+// A cancel holds the plan too, so that a delete waits to learn whether the sign-up is really gone.
+fn signup_change(
+  database: Database,
+  tx: TxId,
+  number: PlanNumber,
+  person: Str,
+  is_signing_up: Bool,
+) -> List<Change> {
+  _ = description_of(database, tx, number)
+  is_signed_up = database.plans[number].has_signup(person, :own(tx))
+  if is_signing_up and is_signed_up { fail Refusal.already_signed_up(person, number) }
+  if not is_signing_up and not is_signed_up { fail Refusal.not_signed_up(person, number) }
+  [lock(tx, number, :key_share), :write_signup(tx, number, person, is_signing_up)]
+}
+
+fn description_of(database: Database, tx: TxId, number: PlanNumber) -> Text {
+  database.description(number, :own(tx)) else fail Refusal.no_plan(number)
+}
+
+fn lock(tx: TxId, number: PlanNumber, strength: Strength) -> Change {
+  :lock(number, Holder { tx, strength })
+}
