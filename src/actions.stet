@@ -1,4 +1,4 @@
-// What a transaction can ask to change, and the reasons why that may be refused.
+// What a transaction can ask for, and the reasons why that may be refused.
 import ./plans { PlanNumber }
 
 pub type Action =
@@ -9,9 +9,15 @@ pub type Action =
   | sign_up(person: Text, number: PlanNumber)
   | cancel(person: Text, number: PlanNumber)
 
+pub type Request = begin | begin_reader | act(Action) | commit | roll_back
+
 pub type Refusal =
   | no_plan(PlanNumber)
   | number_taken(PlanNumber)
   | has_signups(number: PlanNumber, count: Int)
   | already_signed_up(person: Text, number: PlanNumber)
   | not_signed_up(person: Text, number: PlanNumber)
+  | already_open
+  | not_open
+  | still_waiting
+  | read_only

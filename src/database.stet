@@ -1,9 +1,10 @@
 // The whole state of a database, and the small changes that are the only way to alter it.
+import ./actions { Action }
 import ./groups { Groups, Holder, Stamp }
 import ./locks { Strength, upgraded }
 import ./plans { Plan, PlanNumber }
 import ./rows { CommitNumber, View }
-import ./transactions { Transaction, Transactions, TxId }
+import ./transactions { Mode, Transaction, Transactions, TxId }
 
 pub type Database {
   pub readonly plans: Map<PlanNumber, Plan>,
@@ -14,10 +15,12 @@ pub type Database {
 
 // A change has been decided already, so applying one never waits and is never refused.
 pub type Change =
-  | begin(name: Text, is_reader: Bool)
+  | begin(name: Text, mode: Mode)
   | lock(number: PlanNumber, holder: Holder)
   | write_plan(tx: TxId, number: PlanNumber, description: Text?)
   | write_signup(tx: TxId, number: PlanNumber, person: Text, is_signed_up: Bool)
+  | start_wait(tx: TxId, action: Action)
+  | end_wait(TxId)
   | commit(TxId)
   | roll_back(TxId)
 
@@ -28,7 +31,7 @@ pub fn Database.new() -> Database {
 // What a transaction reads, or with none, what a statement outside any transaction does.
 pub fn Database.view(self, tx: TxId?) -> View {
   id = tx else return :latest
-  if @transactions.get(id).snapshot is some(commit) { :as_of(commit) } else { :own(id) }
+  if @transactions.get(id).mode is :reader(commit) { :as_of(commit) } else { :own(id) }
 }
 
 pub fn Database.description(self, number: PlanNumber, view: View) -> Str? {
@@ -53,10 +56,7 @@ pub fn Database.holders(self, number: PlanNumber) -> Map<TxId, Strength> {
 
 pub fn Database.apply(edit self, change: Change) {
   match change {
-    :begin(name, is_reader) => {
-      snapshot = if is_reader { some(@last_commit) } else { none }
-      @transactions.begin(Transaction { name, snapshot })
-    }
+    :begin(name, mode) => @transactions.begin(Transaction { name, mode })
     :lock(number, holder) => @lock(number, holder)
     :write_plan(tx, number, description) => {
       @plans[number].write(tx, description)
@@ -66,6 +66,8 @@ pub fn Database.apply(edit self, change: Change) {
       @plans[number].write_signup(tx, person, is_signed_up)
       @transactions.note_draft(tx, number, person)
     }
+    :start_wait(tx, action) => @transactions.start_wait(tx, action)
+    :end_wait(tx) => @transactions.end_wait(tx)
     :commit(tx) => @commit(tx)
     :roll_back(tx) => @roll_back(tx)
   }

@@ -1,5 +1,5 @@
-fn Database.open(edit self, name: Str, is_reader: Bool = false) -> TxId {
-  @apply(:begin(name, is_reader))
+fn Database.open(edit self, name: Str, mode: Mode = :explicit) -> TxId {
+  @apply(:begin(name, mode))
   @transactions.named(name) else panic("it has just begun")
 }
 
@@ -43,7 +43,7 @@ test "a rollback doesn't touch the groups" {
 test "a reader keeps seeing the version that it began with" {
   var database = Database()
   database.apply(:commit(database.describe(7, "Dental")))
-  reader = database.open("report", is_reader: true)
+  reader = database.open("report", :reader(database.last_commit))
   database.apply(:commit(database.describe(7, "Dental Plus")))
   expect database.description(7, database.view(reader)) == "Dental"
   expect database.description(7, database.view(none)) == "Dental Plus"

@@ -1,6 +1,6 @@
 // Begins a transaction, and has it do these actions, which all have to go ahead.
 fn doing(edit database: Database, name: Str, actions: [Action]) -> TxId {
-  database.apply(:begin(name, false))
+  database.apply(:begin(name, :explicit))
   tx = database.transactions.named(name) else panic("it has just begun")
   for action in actions {
     :proceed(changes) = decide(database, tx, action) else panic("{name} was held up")

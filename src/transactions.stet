@@ -2,27 +2,40 @@
 //
 // A lock counts only while its holder is in this table, and an id is never used twice. So removing
 // one entry releases all of that transaction's locks, without touching any holder group.
+import ./actions { Action }
 import ./plans { PlanNumber }
 import ./rows { CommitNumber }
 
 pub type TxId = distinct Int
 
+pub type Mode =
+  | explicit              // It lasts until it's told to end.
+  | single                // It ends with its one action.
+  | reader(CommitNumber)  // It changes nothing, and sees this commit for as long as it's open.
+
+// Waiting actions are tried again in the order of their tickets.
+pub data Wait { action: Action, ticket: Int }
+
 pub data Transaction {
   name: Text,
-  snapshot: CommitNumber? = none,  // A reader sees this commit for as long as it's open.
+  mode: Mode = :explicit,
+  wait: Wait? = none,
   written: Map<PlanNumber, Set<Text>> = Map(),  // Where its drafts are: plans, and people in them.
 }
 
 pub type Transactions {
   pub readonly open: Map<TxId, Transaction> = Map(),
   by_name: Map<Text, TxId> = Map(),
-  pub readonly begun: Int = 0,
+  begun: Int = 0,
+  tickets: Int = 0,
 }
   claim every id, _ in @open { Int(id) < @begun }
 
 pub fn Transactions.new() -> Transactions { Transactions {} }
 
 pub fn Transactions.is_open(self, id: TxId) -> Bool { @open.has(id) }
+
+pub fn Transactions.next_id(self) -> TxId { TxId(@begun) }
 
 pub fn Transactions.named(self, name: Str) -> TxId? { @by_name.get(name) }
 
@@ -34,6 +47,21 @@ pub fn Transactions.note_draft(edit self, id: TxId, number: PlanNumber, person: 
   if person is some(name) { people.add(name) }
 }
 
+pub fn Transactions.start_wait(edit self, id: TxId, action: Action) {
+  @open[id].wait = Wait { action, ticket: @tickets }
+  @tickets += 1
+}
+
+pub fn Transactions.end_wait(edit self, id: TxId) { @open[id].wait = none }
+
+// Returns the transactions that are waiting, the one that has waited longest first.
+pub fn Transactions.waiting(self) -> List<TxId> {
+  @open
+    .filter_map((id, transaction) => transaction.wait.map(wait => (wait.ticket, id)))
+    .sorted_by(entry => entry.0)
+    .map(entry => entry.1)
+}
+
 pub fn Transactions.begin(edit self, take transaction: Transaction) -> ignorable TxId {
   require @named(transaction.name) is none
 
@@ -41,7 +69,7 @@ pub fn Transactions.begin(edit self, take transaction: Transaction) -> ignorable
   claim Int(result) == old @begun and @begun == old @begun + 1
   claim every id: TxId { @is_open(id) == (id == result or (old self).is_open(id)) }
 
-  id = TxId(@begun)
+  id = @next_id()
   @begun += 1
   @by_name[transaction.name] = id
   @open[id] = transaction

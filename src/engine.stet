@@ -1,0 +1,161 @@
+// Runs the requests of many named transactions, one at a time. An action that's blocked is put
+// aside, and runs when its last blocker ends. Nothing here uses a port: the caller saves the
+// changes.
+import ./actions { Action, Refusal, Request }
+import ./database { Change, Database }
+import ./decisions { Blocker }
+import ./transactions { Mode, TxId }
+
+pub type Outcome = done | waits(blockers: List<Text>) | refused(Refusal)
+
+// One request can cause several events, since ending a transaction lets others go on.
+pub data Event { name: Text, request: Request, outcome: Outcome, has_waited: Bool = false }
+
+// A blocker stays one until it ends, so there's no need to try again while any of these is open.
+// Without this, each of a plan's holders would walk the whole group as it ended.
+data Waiter { tx: TxId, known_blockers: List<TxId> = [] }
+
+pub type Engine { pub readonly database: Database, queue: List<Waiter>, unsaved: List<Change> }
+
+pub fn Engine.new(take database: Database) -> Engine {
+  queue = database.transactions.waiting().map(tx => Waiter { tx })
+  Engine { database, queue, unsaved: [] }
+}
+
+// Returns the changes since the last call. Applying them to the database of that time gives this
+// one.
+pub fn Engine.take_changes(edit self) -> List<Change> { replace(edit @unsaved, []) }
+
+pub fn Engine.run(edit self, name: Str, request: Request) -> List<Event> {
+  outcome = @perform(name, request) catch refusal { :refused(refusal) }
+  has_ended = request is :commit | :roll_back and outcome is :done
+  var events: List<Event> = [Event { name, request, outcome }]
+  if has_ended { events += @wake_waiters() }
+  events
+}
+
+// Runs an action in a transaction of its own, which commits as soon as the action is done.
+pub fn Engine.run_single(edit self, action: Action) -> Event {
+  name = "@{Int(@database.transactions.next_id())}"
+  tx = @begin(name, :single)
+  Event { name, request: :act(action), outcome: @start(tx, action) }
+}
+
+// Rolls back every open transaction, and returns how many there were. No waiting action runs.
+pub fn Engine.abandon(edit self) -> Int {
+  open = @database.transactions.open.keys()
+  for tx in open { @apply(:roll_back(tx)) }
+  @queue.clear()
+  open.size
+}
+
+// Fails with a Refusal if the transaction is in no state to make the request.
+fn Engine.perform(edit self, name: Str, request: Request) -> Outcome {
+  match request {
+    :begin | :begin_reader => {
+      if @database.transactions.named(name) is not none { fail Refusal.already_open }
+      @begin(name, if request is :begin { :explicit } else { :reader(@database.last_commit) })
+    }
+    :act(action) => {
+      tx = @running(name)
+      if @database.transactions.get(tx).mode is :reader(_) { fail Refusal.read_only }
+      return @start(tx, action)
+    }
+    :commit => @apply(:commit(@running(name)))
+    :roll_back => @apply(:roll_back(@database.transactions.named(name) else fail Refusal.not_open))
+  }
+
+  :done
+}
+
+fn Engine.running(self, name: Str) -> TxId {
+  tx = @database.transactions.named(name) else fail Refusal.not_open
+  if @database.transactions.get(tx).wait is not none { fail Refusal.still_waiting }
+  tx
+}
+
+fn Engine.begin(edit self, name: Str, mode: Mode) -> ignorable TxId {
+  tx = @database.transactions.next_id()
+  @apply(:begin(name, mode))
+  tx
+}
+
+fn Engine.start(edit self, tx: TxId, action: Action) -> Outcome {
+  match take decisions.decide(@database, tx, action) {
+    :proceed(changes) => @proceed(tx, changes)
+    :refuse(refusal) => @refuse(tx, refusal)
+    :wait(blockers) => {
+      known_blockers = ids_of(blockers)
+      names = @names_of(known_blockers)
+      @apply(:start_wait(tx, action))
+      @queue.push(Waiter { tx, known_blockers })
+      :waits(names)
+    }
+  }
+}
+
+// One pass is enough. A waiting action holds nothing, so running it can't let another one go on.
+fn Engine.wake_waiters(edit self) -> List<Event> {
+  var events = List<Event>(), queue = replace(edit @queue, [])
+  for edit waiter in queue {
+    while waiter.known_blockers.last() is some(tx) and not @database.transactions.is_open(tx) {
+      _ = waiter.known_blockers.pop()
+    }
+
+    if waiter.known_blockers.is_empty() and @retry(edit waiter) is some(event) {
+      events.push(event)
+    }
+  }
+
+  queue.retain(waiter => @database.transactions.open.get(waiter.tx)?.wait is not none)
+  @queue = queue
+  events
+}
+
+// Returns none if the action still has to wait, or if its transaction has been rolled back.
+fn Engine.retry(edit self, edit waiter: Waiter) -> Event? {
+  tx = waiter.tx
+  action = copy (try @database.transactions.open.get(tx)?.wait).action
+  decision = decisions.decide(@database, tx, action)
+  name = copy @database.transactions.get(tx).name
+  outcome = match take decision {
+    :proceed(changes) => @proceed(tx, changes)
+    :refuse(refusal) => @refuse(tx, refusal)
+    :wait(blockers) => {
+      waiter.known_blockers = ids_of(blockers)
+      return none
+    }
+  }
+
+  if @database.transactions.is_open(tx) { @apply(:end_wait(tx)) }
+  Event { name, request: :act(action), outcome, has_waited: true }
+}
+
+fn Engine.proceed(edit self, tx: TxId, take changes: List<Change>) -> Outcome {
+  for change in take changes { @apply(change) }
+  if @database.transactions.get(tx).mode is :single { @apply(:commit(tx)) }
+  :done
+}
+
+// An explicit transaction goes on as if it hadn't asked.
+fn Engine.refuse(edit self, tx: TxId, take refusal: Refusal) -> Outcome {
+  if @database.transactions.get(tx).mode is :single { @apply(:roll_back(tx)) }
+  :refused(refusal)
+}
+
+fn Engine.apply(edit self, take change: Change) {
+  @database.apply(change)
+  @unsaved.push(change)
+}
+
+fn Engine.names_of(self, ids: [TxId]) -> List<Text> {
+  ids.map(tx => copy @database.transactions.get(tx).name)
+}
+
+// Each blocker once, the oldest first.
+fn ids_of(blockers: [Blocker]) -> List<TxId> {
+  var ids = blockers.map(blocker => blocker.tx)
+  ids.sort_by_int(tx => Int(tx))
+  ids.dedup()
+  ids
+}

@@ -1,0 +1,64 @@
+fn with_plans() -> Engine {
+  var engine = Engine(Database())
+  for number in [7, 8] { _ = engine.run_single(:create(number, "A plan")) }
+  engine
+}
+
+// Begins a transaction with one action, and returns how that went.
+fn Engine.open_with(edit self, name: Str, action: Action) -> Outcome {
+  _ = @run(name, :begin)
+  @run(name, :act(action))[0].outcome
+}
+
+// Ends a transaction, and returns what became of the actions that it let go on.
+fn Engine.end_with(edit self, name: Str, request: Request) -> List<(Text, Outcome)> {
+  events = @run(name, request)
+  expect events[0].outcome == :done
+  events[1..].map(event => (event.name, event.outcome))
+}
+
+test "a delete runs when its last blocker ends, even one that came later" {
+  var engine = with_plans()
+  expect engine.open_with("ann", :sign_up("ann", 7)) == :done
+  expect engine.open_with("staff", :delete(7)) == :waits(["ann"])
+  expect engine.open_with("bob", :sign_up("bob", 7)) == :done
+  expect engine.end_with("ann", :roll_back).is_empty()
+  expect engine.end_with("bob", :roll_back) == [("staff", :done)]
+}
+
+test "an edit doesn't queue behind a delete that waits for sign-ups" {
+  var engine = with_plans()
+  _ = engine.open_with("ann", :sign_up("ann", 7))
+  expect engine.run_single(:delete(7)).outcome == :waits(["ann"])
+  expect engine.run_single(:describe(7, "Dental")).outcome == :done
+  expect engine.end_with("ann", :commit) == [("@3", :refused(:has_signups(7, 1)))]
+  expect engine.database.transactions.open.is_empty()
+}
+
+test "waiters go on in the order that they came, in a new engine too" {
+  var engine = with_plans()
+  _ = engine.run("last", :begin)
+  for name in ["first", "second"] { _ = engine.open_with(name, :describe(7, name)) }
+  _ = engine.run("last", :act(:describe(7, "last")))
+  if each(true, false) { engine = Engine(copy engine.database) }
+  expect engine.end_with("first", :commit) == [("second", :done)]
+  expect engine.end_with("second", :commit) == [("last", :done)]
+}
+
+test "a waiting transaction can only be rolled back" {
+  var engine = with_plans()
+  _ = engine.open_with("ann", :sign_up("ann", 7))
+  _ = engine.open_with("staff", :delete(7))
+  request = each(Request.commit, Request.act(:delete(8)))
+  expect engine.run("staff", request)[0].outcome == :refused(:still_waiting)
+  expect engine.end_with("staff", :roll_back).is_empty()
+  expect engine.end_with("ann", :roll_back).is_empty()
+  expect engine.database.description(7, :latest) == "A plan"
+}
+
+test "abandoning everything doesn't let a waiting delete through" {
+  var engine = with_plans()
+  _ = engine.open_with("ann", :sign_up("ann", 7))
+  _ = engine.run_single(:delete(7))
+  expect engine.abandon() == 2 and engine.database.description(7, :latest) == "A plan"
+}
