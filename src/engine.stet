@@ -3,10 +3,15 @@
 // changes.
 import ./actions { Action, Refusal, Request }
 import ./database { Change, Database }
+import ./deadlocks
 import ./decisions { Blocker }
 import ./transactions { Mode, TxId }
 
-pub type Outcome = done | waits(blockers: List<Text>) | refused(Refusal)
+pub type Outcome =
+  | done
+  | waits(blockers: List<Text>)
+  | refused(Refusal)
+  | deadlock(circle: List<Text>)  // The wait would never end, so the transaction was rolled back.
 
 // One request can cause several events, since ending a transaction lets others go on.
 pub data Event { name: Text, request: Request, outcome: Outcome, has_waited: Bool = false }
@@ -28,7 +33,7 @@ pub fn Engine.take_changes(edit self) -> List<Change> { replace(edit @unsaved, [
 
 pub fn Engine.run(edit self, name: Str, request: Request) -> List<Event> {
   outcome = @perform(name, request) catch refusal { :refused(refusal) }
-  has_ended = request is :commit | :roll_back and outcome is :done
+  has_ended = outcome is :deadlock(_) or (request is :commit | :roll_back and outcome is :done)
   var events: List<Event> = [Event { name, request, outcome }]
   if has_ended { events += @wake_waiters() }
   events
@@ -70,7 +75,7 @@ fn Engine.perform(edit self, name: Str, request: Request) -> Outcome {
 
 fn Engine.running(self, name: Str) -> TxId {
   tx = @database.transactions.named(name) else fail Refusal.not_open
-  if @database.transactions.get(tx).wait is not none { fail Refusal.still_waiting }
+  if @database.transactions.is_waiting(tx) { fail Refusal.still_waiting }
   tx
 }
 
@@ -84,14 +89,19 @@ fn Engine.start(edit self, tx: TxId, action: Action) -> Outcome {
   match take decisions.decide(@database, tx, action) {
     :proceed(changes) => @proceed(tx, changes)
     :refuse(refusal) => @refuse(tx, refusal)
-    :wait(blockers) => {
-      known_blockers = ids_of(blockers)
-      names = @names_of(known_blockers)
-      @apply(:start_wait(tx, action))
-      @queue.push(Waiter { tx, known_blockers })
-      :waits(names)
-    }
+    :wait(blockers) => @wait(tx, action, ids_of(blockers))
   }
+}
+
+fn Engine.wait(edit self, tx: TxId, action: Action, blockers: [TxId]) -> Outcome {
+  if deadlocks.circle(@database, tx, blockers) is some(others) {
+    @apply(:roll_back(tx))
+    return :deadlock(@names_of(others))
+  }
+
+  @apply(:start_wait(tx, action))
+  @queue.push(Waiter { tx, known_blockers: copy blockers })
+  :waits(@names_of(blockers))
 }
 
 // One pass is enough. A waiting action holds nothing, so running it can't let another one go on.
@@ -107,7 +117,7 @@ fn Engine.wake_waiters(edit self) -> List<Event> {
     }
   }
 
-  queue.retain(waiter => @database.transactions.open.get(waiter.tx)?.wait is not none)
+  queue.retain(waiter => @database.transactions.is_waiting(waiter.tx))
   @queue = queue
   events
 }

@@ -62,3 +62,27 @@ test "abandoning everything doesn't let a waiting delete through" {
   _ = engine.run_single(:delete(7))
   expect engine.abandon() == 2 and engine.database.description(7, :latest) == "A plan"
 }
+
+test "the transaction that would close a circle is rolled back, and the others go on" {
+  var engine = with_plans()
+  _ = engine.open_with("a", :sign_up("ann", 7))
+  _ = engine.open_with("b", :describe(8, "Vision"))
+  _ = engine.open_with("c", :create(9, "Legal"))
+  expect engine.run("b", :act(:delete(7)))[0].outcome == :waits(["a"])
+  expect engine.run("c", :act(:describe(8, "Eyes")))[0].outcome == :waits(["b"])
+
+  events = engine.run("a", :act(:sign_up("ann", 9)))
+  expect events.map(event => (event.name, event.outcome))
+    == [("a", :deadlock(["c", "b"])), ("b", :done)]
+
+  expect engine.database.transactions.named("a") is none
+}
+
+test "a circle through a holder that joined during the wait is found too" {
+  var engine = with_plans()
+  _ = engine.open_with("ann", :sign_up("ann", 7))
+  _ = engine.open_with("staff", :create(9, "Legal"))
+  _ = engine.run("staff", :act(:delete(7)))
+  _ = engine.open_with("bob", :sign_up("bob", 7))
+  expect engine.run("bob", :act(:sign_up("bob", 9)))[0].outcome == :deadlock(["staff"])
+}

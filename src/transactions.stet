@@ -35,6 +35,8 @@ pub fn Transactions.new() -> Transactions { Transactions {} }
 
 pub fn Transactions.is_open(self, id: TxId) -> Bool { @open.has(id) }
 
+pub fn Transactions.is_waiting(self, id: TxId) -> Bool { @open.get(id)?.wait is not none }
+
 pub fn Transactions.next_id(self) -> TxId { TxId(@begun) }
 
 pub fn Transactions.named(self, name: Str) -> TxId? { @by_name.get(name) }
