@@ -1,0 +1,194 @@
+// A slow, plain model of the rules, for the engine to be compared with. It has no versions, groups
+// or stamps: each transaction lists its own locks and writes. It uses only the engine's types.
+import ./actions { Action, Refusal, Request }
+import ./engine { Event, Outcome }
+import ./locks { Strength }
+
+pub data Tables { plans: Map<Int, Text> = Map(), signups: Set<(Text, Int)> = Set() }
+
+pub data Session {
+  name: Text,
+  is_single: Bool = false,
+  snapshot: Tables? = none,
+  done: List<Action> = [],
+  locks: List<(Int, Strength)> = [],
+  waiting_for: Action? = none,
+}
+
+// The sessions are in the order that they began, and the queue in the order that they began to
+// wait.
+pub data Model {
+  committed: Tables = Tables {},
+  sessions: List<Session> = [],
+  queue: List<Text> = [],
+  begun: Int = 0,
+}
+
+fn Tables.change(edit self, action: Action) {
+  match action {
+    :create(number, text) | :describe(number, text) => @plans[number] = text
+    :delete(number) => @plans.swap_remove(number)
+    :renumber(from, to) => @plans[to] = @plans.swap_remove(from) else panic("it was there")
+    :sign_up(person, number) => @signups.add((person, number))
+    :cancel(person, number) => @signups.swap_remove((person, number))
+  }
+}
+
+fn Tables.refusal(self, action: Action) -> Refusal? {
+  number = locks_for(action)[0].0
+  if action is :create(_, _) {
+    return if @plans.has(number) { :number_taken(number) } else { none }
+  }
+
+  if not @plans.has(number) { return :no_plan(number) }
+  count = @signups.count(signup => signup.1 == number)
+  match action {
+    :delete(_) | :renumber(_, _) if count > 0 => :has_signups(number, count)
+    :renumber(_, to) if @plans.has(to) => :number_taken(to)
+    :sign_up(person, _) if @signups.has((person, number)) => :already_signed_up(person, number)
+    :cancel(person, _) if not @signups.has((person, number)) => :not_signed_up(person, number)
+    else => none
+  }
+}
+
+fn locks_for(action: Action) -> List<(Int, Strength)> {
+  match action {
+    :create(number, _) | :delete(number) => [(number, :exclusive)]
+    :describe(number, _) => [(number, :no_key_update)]
+    :renumber(from, to) => [(from, :exclusive), (to, :exclusive)]
+    :sign_up(_, number) | :cancel(_, number) => [(number, :key_share)]
+  }
+}
+
+pub fn Session.lock_on(self, number: Int) -> Strength? {
+  for strength in [Strength.exclusive, Strength.no_key_update, Strength.key_share] {
+    if @locks.has((number, strength)) { return strength }
+  }
+
+  none
+}
+
+fn Session.blocks(self, action: Action) -> Bool {
+  match action {
+    :create(number, _) => @lock_on(number) == :exclusive
+    :describe(number, _) => @lock_on(number) is some(:no_key_update | :exclusive)
+    :delete(number) => @lock_on(number) is not none
+    :renumber(from, to) => @lock_on(from) is not none or @lock_on(to) == :exclusive
+    :sign_up(person, number) | :cancel(person, number) => @lock_on(number) == :exclusive
+      or @done.has(:sign_up(person, number))
+      or @done.has(:cancel(person, number))
+  }
+}
+
+pub fn Model.blockers(self, name: Str, action: Action) -> List<Text> {
+  @sessions
+    .filter(other => other.name != name and other.blocks(action))
+    .map(other => copy other.name)
+}
+
+pub fn Model.seen_by(self, session: Session) -> Tables {
+  if session.snapshot is some(tables) { return tables }
+  var tables = copy @committed
+  for action in session.done { tables.change(action) }
+  tables
+}
+
+fn Model.session(self, name: Str) -> edit Session? {
+  @sessions.first_where(session => session.name == name)
+}
+
+// Whether `name` waits for `goal`, directly or through others. A circle would make this loop.
+pub fn Model.waits_for(self, name: Str, goal: Str) -> Bool {
+  action = @session(name)?.waiting_for else return false
+  @blockers(name, action).any(blocker => blocker == goal or @waits_for(blocker, goal))
+}
+
+// A deadlock's circle is left empty, since there may be several.
+pub fn Model.run(edit self, name: Str, request: Request) -> List<Event> {
+  outcome = @perform(name, request)
+  var events: List<Event> = [Event { name, request, outcome }]
+  while @first_unblocked() is some((waiter, action)) {
+    @queue.retain(other => other != waiter)
+    outcome_now = @act(waiter, action)
+    events.push(Event {
+      name: waiter,
+      request: :act(action),
+      outcome: outcome_now,
+      has_waited: true,
+    })
+  }
+
+  events
+}
+
+pub fn Model.run_single(edit self, action: Action) -> List<Event> {
+  name = "@{@begun}"
+  @begin(Session { name, is_single: true })
+  @run(name, :act(action))
+}
+
+fn Model.first_unblocked(self) -> (Text, Action)? {
+  for name in @queue {
+    action = @session(name)?.waiting_for else panic("it's in the queue")
+    if @blockers(name, action).is_empty() { return (name, action) }
+  }
+
+  none
+}
+
+fn Model.perform(edit self, name: Str, request: Request) -> Outcome {
+  if request is :begin | :begin_reader {
+    if @session(name) is not none { return :refused(:already_open) }
+    @begin(Session { name, snapshot: if request is :begin { none } else { some(copy @committed) } })
+    return :done
+  }
+
+  session = copy (@session(name) else return :refused(:not_open))
+  if request is not :roll_back and session.waiting_for is not none {
+    return :refused(:still_waiting)
+  }
+
+  if request is :act(action) {
+    return if session.snapshot is none { @act(name, action) } else { :refused(:read_only) }
+  }
+
+  @end(name, keeps_writes: request is :commit)
+  :done
+}
+
+fn Model.act(edit self, name: Str, action: Action) -> Outcome {
+  at = @sessions.find_where(session => session.name == name) else panic("it's open")
+  blockers = @blockers(name, action)
+  if blockers.any(blocker => @waits_for(blocker, name)) {
+    @end(name, keeps_writes: false)
+    return :deadlock([])
+  }
+
+  if not blockers.is_empty() {
+    @sessions[at].waiting_for = action
+    @queue.push(name)
+    return :waits(blockers)
+  }
+
+  @sessions[at].waiting_for = none
+  refusal = @seen_by(@sessions[at]).refusal(action)
+  if refusal is none {
+    @sessions[at].done.push(action)
+    @sessions[at].locks += locks_for(action)
+  }
+
+  if @sessions[at].is_single { @end(name, keeps_writes: true) }
+  if refusal is some(reason) { :refused(reason) } else { :done }
+}
+
+fn Model.begin(edit self, take session: Session) {
+  @sessions.push(session)
+  @begun += 1
+}
+
+fn Model.end(edit self, name: Str, keeps_writes: Bool) {
+  session = copy (@session(name) else panic("it's open"))
+  if keeps_writes and session.snapshot is none { @committed = @seen_by(session) }
+  @sessions.retain(other => other.name != name)
+  @queue.retain(other => other != name)
+}

@@ -1,0 +1,124 @@
+// Runs the engine and the model side by side on random scripts. There are only a few plans, people
+// and transactions, so that they often get in each other's way.
+import random
+import ./actions { Action, Request }
+import ./database { Database }
+import ./engine { Engine, Event }
+import ./model { Model, Tables }
+import ./rows { View }
+
+const plan_count = 3
+const people: List<Text> = ["ann", "bob", "cy"]
+
+fn random_action(edit rng: random.Rng) -> Action {
+  number = rng.below(plan_count)
+  person = people[rng.below(people.size)]
+  match rng.below(12) {
+    0..=1 => :create(number, "new {rng.below(100)}")
+    2..=3 => :describe(number, "edit {rng.below(100)}")
+    4 => :delete(number)
+    5 => :renumber(number, rng.below(plan_count))
+    6..=8 => :sign_up(person, number)
+    else => :cancel(person, number)
+  }
+}
+
+fn random_request(edit rng: random.Rng, is_open: Bool) -> Request {
+  roll = rng.below(20)
+  if roll == 0 { return :begin_reader }
+  if roll == 1 or (not is_open and roll < 17) { return :begin }
+  match rng.below(9) {
+    0 => :commit
+    1 => :roll_back
+    else => :act(random_action(edit rng))
+  }
+}
+
+fn tables_in(database: Database, view: View) -> Tables {
+  var tables = Tables {}
+  for number, plan in database.plans {
+    if plan.description(view) is some(description) { tables.plans[number] = description }
+    for person, _ in plan.signups {
+      if plan.has_signup(person, view) { tables.signups.add((person, number)) }
+    }
+  }
+
+  tables
+}
+
+fn expect_same_state(database: Database, model: Model) {
+  committed = tables_in(database, :latest)
+  expect committed.signups.all(signup => committed.plans.has(signup.1))
+  expect committed == model.committed
+  expect database.transactions.open.size == model.sessions.size
+  for session in model.sessions {
+    tx = database.transactions.named(session.name) else panic("{session.name} isn't open")
+    expect tables_in(database, database.view(tx)) == model.seen_by(session)
+    expect database.transactions.get(tx).wait?.action == session.waiting_for
+    for number in 0..plan_count {
+      expect database.holders(number).get(tx) == session.lock_on(number)
+    }
+  }
+}
+
+// The model doesn't choose among circles, so this checks the one that the engine named.
+fn without_circle(take event: Event, model: Model) -> Event {
+  :deadlock(circle) = event.outcome else return event
+  :act(action) = event.request else panic("only an action waits")
+  expect model.blockers(event.name, action).has(circle[0])
+  for at, name in circle {
+    expect model.waits_for(name, circle.get(at + 1) else event.name)
+  }
+
+  Event { ..event, outcome: :deadlock([]) }
+}
+
+// Takes one random step in both, and returns what happened.
+fn step(edit engine: Engine, edit model: Model, edit rng: random.Rng) -> List<Event> {
+  if rng.below(6) == 0 {
+    action = random_action(edit rng)
+    events: List<Event> = [engine.run_single(action)]
+    expect events == model.run_single(action)
+    return events
+  }
+
+  // Now and then this names a single action's transaction, which can be rolled back as it waits.
+  name = if rng.below(20) == 0 and rng.choice(model.queue) is some(waiter) {
+    copy waiter
+  } else {
+    "t{rng.below(6)}"
+  }
+
+  request = random_request(edit rng, model.sessions.any(session => session.name == name))
+  events = engine.run(name, request).map(event => without_circle(event, model))
+  expect events == model.run(name, request)
+  events
+}
+
+fn random_run(seed: u64, steps: Int) -> List<Event> {
+  var rng = random.new(seed), engine = Engine(Database()), model = Model {}
+  var replayed = Database(), events = List<Event>()
+  for _ in 0..steps {
+    events += step(edit engine, edit model, edit rng)
+    expect_same_state(engine.database, model)
+
+    // The changes alone rebuild the database, and an engine can go on from there.
+    for change in engine.take_changes() { replayed.apply(change) }
+    if rng.below(25) == 0 { engine = Engine(copy replayed) }
+  }
+
+  events
+}
+
+test "the engine agrees with the model" (seed: u64) { _ = random_run(seed, 150) }
+
+test "a long run agrees too, and has every kind of outcome" {
+  events = random_run(1, 10_000)
+  expect events.any(event => event.outcome is :deadlock(_))
+  expect events.any(event => event.has_waited and event.outcome is :refused(:has_signups(_, _)))
+  expect events.any(event => event.has_waited and event.outcome is :refused(:no_plan(_)))
+  expect events.any(
+    event => event.has_waited and event.outcome is :done and event.request is :act(:delete(_))
+  )
+  expect events.any(event => event.outcome is :waits(blockers) and blockers.size > 2)
+}
