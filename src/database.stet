@@ -6,11 +6,15 @@ import ./plans { Plan, PlanNumber }
 import ./rows { CommitNumber, View }
 import ./transactions { Mode, Transaction, Transactions, TxId }
 
+const min_changes_between_cleanups = 10_000
+
 pub type Database {
   pub readonly plans: Map<PlanNumber, Plan>,
   pub readonly groups: Groups,
   pub readonly transactions: Transactions,
   pub readonly last_commit: CommitNumber,
+  changes_since_cleanup: Int = 0,
+  size_after_cleanup: Int = 0,
 }
 
 // A change has been decided already, so applying one never waits and is never refused.
@@ -23,6 +27,7 @@ pub type Change =
   | end_wait(TxId)
   | commit(TxId)
   | roll_back(TxId)
+  | clean_up
 
 pub fn Database.new() -> Database {
   Database { plans: Map(), groups: Groups(), transactions: Transactions(), last_commit: 0 }
@@ -54,7 +59,19 @@ pub fn Database.holders(self, number: PlanNumber) -> Map<TxId, Strength> {
   @groups.holders(@stamp(number), @transactions)
 }
 
+pub fn Database.count_versions(self) -> Int {
+  var count = 0
+  for _, plan in @plans { count += plan.count_versions() }
+  count
+}
+
+// A cleanup visits the whole database, so this spaces them out as it grows.
+pub fn Database.is_cleanup_due(self) -> Bool {
+  @changes_since_cleanup >= max(@size_after_cleanup, min_changes_between_cleanups)
+}
+
 pub fn Database.apply(edit self, change: Change) {
+  @changes_since_cleanup += 1
   match change {
     :begin(name, mode) => @transactions.begin(Transaction { name, mode })
     :lock(number, holder) => @lock(number, holder)
@@ -70,6 +87,7 @@ pub fn Database.apply(edit self, change: Change) {
     :end_wait(tx) => @transactions.end_wait(tx)
     :commit(tx) => @commit(tx)
     :roll_back(tx) => @roll_back(tx)
+    :clean_up => @clean_up()
   }
 }
 
@@ -105,6 +123,62 @@ fn Database.roll_back(edit self, tx: TxId) {
     invariant every any_number: PlanNumber { @stamp(any_number) == (old self).stamp(any_number) }
 
     @plans[number].roll_back(tx, people)
+  }
+}
+
+// Drops the versions that nobody can read, and moves the open holders to a fresh store of groups.
+fn Database.clean_up(edit self) {
+  claim every number: PlanNumber, tx: TxId {
+    @lock_of(number, tx) == (old self).lock_of(number, tx)
+  }
+
+  @rebuild_groups()
+  @prune(@transactions.oldest_snapshot() else @last_commit)
+  @changes_since_cleanup = 0
+  @size_after_cleanup = @count_versions() + @groups.stored.size + @transactions.open.size
+}
+
+fn Database.rebuild_groups(edit self) {
+  claim every number: PlanNumber, tx: TxId {
+    @lock_of(number, tx) == (old self).lock_of(number, tx)
+  }
+
+  stale = replace(edit @groups, Groups())
+  numbers = @plans.keys()
+  for at, number in numbers {
+    invariant every other: PlanNumber {
+      if numbers[..at].has(other) {
+        groups.depth(@stamp(other)) <= @groups.stored.size
+      } else {
+        @stamp(other) == (old self).stamp(other)
+      }
+    }
+
+    invariant every other: PlanNumber, tx: TxId {
+      if numbers[..at].has(other) { @lock_of(other, tx) == (old self).lock_of(other, tx) }
+    }
+
+    spec earlier = self
+    stamp = @groups.adopt(stale, @stamp(number), @transactions)
+    @plans[number].restamp(stamp)
+    prove every other: PlanNumber, tx: TxId {
+      if numbers[..at].has(other) {
+        @groups.lock_of(earlier.stamp(other), tx, @transactions) == earlier.lock_of(other, tx)
+      }
+    } by {
+      groups.growth_keeps_groups(earlier.groups.stored, @groups.stored, earlier.stamp(other), tx)
+    }
+  }
+}
+
+fn Database.prune(edit self, horizon: CommitNumber) {
+  claim every number: PlanNumber { @stamp(number) == (old self).stamp(number) }
+
+  for number in @plans.keys() {
+    invariant every other: PlanNumber { @stamp(other) == (old self).stamp(other) }
+
+    @plans[number].prune(horizon)
+    if @plans[number].is_vacant() { @plans.swap_remove(number) }
   }
 }
 

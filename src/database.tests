@@ -48,3 +48,16 @@ test "a reader keeps seeing the version that it began with" {
   expect database.description(7, database.view(reader)) == "Dental"
   expect database.description(7, database.view(none)) == "Dental Plus"
 }
+
+test "a cleanup keeps what an open reader sees, and drops it afterward" {
+  var database = Database()
+  for text in ["one", "two"] { database.apply(:commit(database.describe(7, text))) }
+  reader = database.open("report", :reader(database.last_commit))
+  database.apply(:commit(database.describe(7, "three")))
+  database.apply(:clean_up)
+  expect database.count_versions() == 2 and database.description(7, database.view(reader)) == "two"
+
+  database.apply(:commit(reader))
+  database.apply(:clean_up)
+  expect database.count_versions() == 1 and database.groups.stored.is_empty()
+}

@@ -36,6 +36,7 @@ pub fn Engine.run(edit self, name: Str, request: Request) -> List<Event> {
   has_ended = outcome is :deadlock(_) or (request is :commit | :roll_back and outcome is :done)
   var events: List<Event> = [Event { name, request, outcome }]
   if has_ended { events += @wake_waiters() }
+  @clean_up_if_due()
   events
 }
 
@@ -43,7 +44,9 @@ pub fn Engine.run(edit self, name: Str, request: Request) -> List<Event> {
 pub fn Engine.run_single(edit self, action: Action) -> Event {
   name = "@{Int(@database.transactions.next_id())}"
   tx = @begin(name, :single)
-  Event { name, request: :act(action), outcome: @start(tx, action) }
+  outcome = @start(tx, action)
+  @clean_up_if_due()
+  Event { name, request: :act(action), outcome }
 }
 
 // Rolls back every open transaction, and returns how many there were. No waiting action runs.
@@ -52,6 +55,12 @@ pub fn Engine.abandon(edit self) -> Int {
   for tx in open { @apply(:roll_back(tx)) }
   @queue.clear()
   open.size
+}
+
+pub fn Engine.clean_up(edit self) { @apply(:clean_up) }
+
+fn Engine.clean_up_if_due(edit self) {
+  if @database.is_cleanup_due() { @clean_up() }
 }
 
 // Fails with a Refusal if the transaction is in no state to make the request.

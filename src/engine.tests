@@ -86,3 +86,18 @@ test "a circle through a holder that joined during the wait is found too" {
   _ = engine.open_with("bob", :sign_up("bob", 7))
   expect engine.run("bob", :act(:sign_up("bob", 9)))[0].outcome == :deadlock(["staff"])
 }
+
+test "finished holders and dead versions don't pile up behind a holder that stays" {
+  var engine = with_plans()
+  _ = engine.open_with("slow", :sign_up("slow", 7))
+  for turn in 0..20_000 {
+    // Each overlaps the one before, so that no finished holder is ever first in the group.
+    _ = engine.open_with("t{turn}", :sign_up("person{turn}", 7))
+    _ = engine.run("t{turn - 1}", :roll_back)
+    _ = engine.run_single(:describe(7, "edit {turn}"))
+  }
+
+  expect engine.database.groups.stored.size < 5000 and engine.database.count_versions() < 5000
+  expect engine.database.plans[7].signups.size < 5000
+  expect engine.run_single(:delete(7)).outcome == :waits(["slow", "t19999"])
+}

@@ -27,7 +27,7 @@ fn is_shared(stored: [Group], stamp: Stamp) -> Bool {
 }
 
 // This gets smaller at each step along a group.
-spec fn depth(stamp: Stamp) -> Int {
+pub spec fn depth(stamp: Stamp) -> Int {
   if stamp is some(id) { id + 1 } else { 0 }
 }
 
@@ -138,6 +138,7 @@ pub fn Groups.join(edit self, stamp: Stamp, holder: Holder, transactions: Transa
   }
 
   // No stored group changes, so no other row's locks do.
+  claim depth(result) <= @stored.size
   claim @stored.size >= old @stored.size and @stored[..old @stored.size] == old @stored
 
   writer = @writer(stamp, transactions)
@@ -150,6 +151,36 @@ pub fn Groups.join(edit self, stamp: Stamp, holder: Holder, transactions: Transa
   is_first = sharers is some(id) and @stored[id].first == holder
   if not is_first { sharers = @store(holder, sharers) }
   if writer is some(other) { @store(other, sharers) } else { sharers }
+}
+
+// Stores the open holders of a group from another store. They go in a fixed order, so that groups
+// with the same holders become one, in whatever order those had joined.
+pub fn Groups.adopt(edit self, source: Groups, stamp: Stamp, transactions: Transactions) -> Stamp {
+  claim every tx: TxId {
+    @lock_of(result, tx, transactions) == source.lock_of(stamp, tx, transactions)
+  }
+
+  claim depth(result) <= @stored.size
+  claim @stored.size >= old @stored.size and @stored[..old @stored.size] == old @stored
+
+  holders = source.holders(stamp, transactions)
+  var ids = holders.keys(), adopted: Stamp = none
+  ids.sort_by_int(tx => Int(tx))
+  ids.sort_by_int(tx => Int(holders[tx]))  // The writer joins last, so it's stored only once.
+  for at, tx in ids {
+    invariant every other: TxId {
+      @lock_of(adopted, other, transactions)
+        == if ids[..at].has(other) { holders.get(other) } else { none }
+    }
+
+    invariant depth(adopted) <= @stored.size
+    invariant @stored.size >= old @stored.size and @stored[..old @stored.size] == old @stored
+
+    // allow(slow-guard): An exclusive holder is alone in its group, so there's nothing to walk.
+    adopted = @join(adopted, Holder { tx, strength: holders[tx] }, transactions)
+  }
+
+  adopted
 }
 
 // Returns the part of a group that starts at its first open key-share holder. That's how finished

@@ -49,3 +49,12 @@ test "each of thousands of holders adds one stored entry" {
   stamp = groups.of_holders(List.filled_by(5000, number => sharer(number)), open)
   expect groups.stored.size == 5000 and groups.holders(stamp, open).size == 5000
 }
+
+test "adopting drops finished holders, and merges groups that differ only in order" {
+  var open = open_transactions(4), groups = Groups(), fresh = Groups()
+  first = groups.of_holders([sharer(0), sharer(3), editor(1), sharer(2), sharer(0)], open)
+  second = groups.of_holders([sharer(2), sharer(1), sharer(0), editor(1)], open)
+  open.end(TxId(3))
+  adopted = fresh.adopt(groups, first, open)
+  expect fresh.adopt(groups, second, open) == adopted and fresh.stored.size == 3
+}

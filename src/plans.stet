@@ -76,3 +76,26 @@ pub fn Plan.roll_back(edit self, tx: TxId, people: Set<Text>) {
   for person in people { @signups[person].draft = none }
   if @row.writer() == tx { @row.draft = none }
 }
+
+// Drops the versions that nobody who reads at `horizon` or later can see.
+pub fn Plan.prune(edit self, horizon: CommitNumber) {
+  claim @stamp() == (old self).stamp()
+
+  @row.prune(horizon)
+  for _, edit signup in @signups { signup.prune(horizon) }
+  @signups.retain((_, signup) => signup.current.value or signup.has_other_versions())
+}
+
+// Whether forgetting this number would make no difference to anyone.
+pub fn Plan.is_vacant(self) -> Bool {
+  @stamp() is none
+    and @row.current.value.description is none
+    and not @row.has_other_versions()
+    and @signups.is_empty()
+}
+
+pub fn Plan.count_versions(self) -> Int {
+  var count = @row.count_versions()
+  for _, signup in @signups { count += signup.count_versions() }
+  count
+}

@@ -100,6 +100,7 @@ fn random_run(seed: u64, steps: Int) -> List<Event> {
   var replayed = Database(), events = List<Event>()
   for _ in 0..steps {
     events += step(edit engine, edit model, edit rng)
+    if rng.below(10) == 0 { engine.clean_up() }
     expect_same_state(engine.database, model)
 
     // The changes alone rebuild the database, and an engine can go on from there.
@@ -107,6 +108,12 @@ fn random_run(seed: u64, steps: Int) -> List<Event> {
     if rng.below(25) == 0 { engine = Engine(copy replayed) }
   }
 
+  // With nothing open, a cleanup leaves one version of each row, and nothing else.
+  _ = engine.abandon()
+  engine.clean_up()
+  Tables { plans, signups } = model.committed
+  expect engine.database.groups.stored.is_empty() and engine.database.plans.size == plans.size
+  expect engine.database.count_versions() == plans.size + signups.size
   events
 }
 

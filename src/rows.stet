@@ -31,6 +31,12 @@ pub fn Row.seen(self, view: View) -> read T? {
 
 pub fn Row.writer(self) -> TxId? { @draft?.writer }
 
+pub fn Row.has_other_versions(self) -> Bool { @draft is not none or not @older.is_empty() }
+
+pub fn Row.count_versions(self) -> Int {
+  @older.size + Int(@current.since > 0) + Int(@draft is not none)
+}
+
 pub fn Row.write(edit self, writer: TxId, take value: T) {
   require @writer() is none or @writer() == writer
 

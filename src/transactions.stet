@@ -43,6 +43,12 @@ pub fn Transactions.named(self, name: Str) -> TxId? { @by_name.get(name) }
 
 pub fn Transactions.get(self, id: TxId) -> read Transaction { @open[id] }
 
+pub fn Transactions.oldest_snapshot(self) -> CommitNumber? {
+  @open
+    .filter_map((_, open) => if open.mode is :reader(commit) { some(commit) } else { none })
+    .min()
+}
+
 // Notes that a transaction has a draft of a plan, or of a person's sign-up for it.
 pub fn Transactions.note_draft(edit self, id: TxId, number: PlanNumber, person: Str?) {
   edit people = @open[id].written.get_or_insert(number, Set())
