@@ -1,4 +1,5 @@
 // The whole state of a database, and the small changes that are the only way to alter it.
+import bytes { Bytes }
 import ./actions { Action }
 import ./groups { Groups, Holder, Stamp }
 import ./locks { Strength, upgraded }
@@ -28,6 +29,9 @@ pub type Change =
   | commit(TxId)
   | roll_back(TxId)
   | clean_up
+
+pub Database is Bytes { is_saved = true }
+pub Change is Bytes { is_saved = true }
 
 pub fn Database.new() -> Database {
   Database { plans: Map(), groups: Groups(), transactions: Transactions(), last_commit: 0 }

@@ -20,6 +20,21 @@ pub type Groups { pub readonly stored: List<Group> = [], ids: Map<Group, GroupId
   claim every id, group in @stored { group.rest is none or is_shared(@stored[..id], group.rest) }
   claim every group, id in @ids { id < @stored.size and @stored[id] == group }
 
+// Only the groups are saved. Their index is made again as they're read.
+pub Groups is StandIn {
+  fn stand_in(self) -> List<Group> { copy @stored }
+
+  fn from_stand_in(take stored: List<Group>) -> Groups? {
+    var groups = Groups()
+    for id, group in stored {
+      if not is_shared(groups.stored, group.rest) { return none }
+      if groups.store(group.first, group.rest) != id { return none }
+    }
+
+    groups
+  }
+}
+
 // Whether the stamp refers to a group that has no writer.
 fn is_shared(stored: [Group], stamp: Stamp) -> Bool {
   id = stamp else return true

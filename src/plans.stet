@@ -1,4 +1,5 @@
 // All that's stored under one plan number: the plan's own row, and the rows of its sign-ups.
+import bytes { Bytes }
 import ./groups { Stamp }
 import ./rows { CommitNumber, Row, View }
 import ./transactions { TxId }
@@ -15,6 +16,8 @@ pub type Plan { pub readonly row: Row<PlanVersion>, pub readonly signups: Map<Te
     or every _, signup in @signups { not signup.current.value }
   // A draft carries the stamp, so the holders keep their locks whether or not it's committed.
   claim if @row.draft is some(draft) { draft.value.stamp == @row.current.value.stamp }
+
+pub Plan is Bytes
 
 pub fn Plan.new() -> Plan {
   Plan { row: Row(PlanVersion { description: none, stamp: none }), signups: Map() }

@@ -2,6 +2,7 @@
 //
 // A lock counts only while its holder is in this table, and an id is never used twice. So removing
 // one entry releases all of that transaction's locks, without touching any holder group.
+import bytes { Bytes }
 import ./actions { Action }
 import ./plans { PlanNumber }
 import ./rows { CommitNumber }
@@ -30,6 +31,8 @@ pub type Transactions {
   tickets: Int = 0,
 }
   claim every id, _ in @open { Int(id) < @begun }
+
+pub Transactions is Bytes
 
 pub fn Transactions.new() -> Transactions { Transactions {} }
 

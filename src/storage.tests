@@ -1,0 +1,76 @@
+import sim
+import system { FakeDisk }
+import ./actions { Action }
+import ./engine { Engine }
+
+with Fs, Disk, FileInfo, FileControl = FakeDisk.new()
+
+fn hold(edit engine: Engine, name: Str, action: Action) {
+  _ = engine.run(name, :begin)
+  _ = engine.run(name, :act(action))
+}
+
+// Saves three batches, with a checkpoint after the second. `states` gets the database as it is
+// before the first and after each, and `saved` counts the batches that were confirmed.
+fn enroll(edit states: List<Database>, edit saved: Int) {
+  (opened, database) = open("db")
+  var storage = opened, engine = Engine(database)
+  for batch in 0..3 {
+    _ = engine.run_single(:create(batch, "A plan"))
+    hold(edit engine, "ann{batch}", :sign_up("ann", batch))
+    hold(edit engine, "edit{batch}", :describe(batch, "Dental"))
+    _ = engine.run_single(:delete(batch))
+    states.push(engine.database)
+    storage.append(engine.take_changes())
+    saved += 1
+    if batch == 1 { storage.checkpoint(engine.database) }
+  }
+}
+
+fn reopened() -> Database { open("db").1 }
+
+test "groups, drafts and waits come back from the checkpoint and the log" {
+  var states: List<Database> = [Database()], saved = 0
+  enroll(edit states, edit saved)
+  expect reopened() == states[3]
+  expect file_format.read(io.read("db/database")).batches.is_empty()
+  expect reopened() == states[3]
+}
+
+test "a power cut at any write keeps each confirmed batch, and no part of another" {
+  var states: List<Database> = [Database()], saved = 0
+  Disk.power_loss_after = each(0..30)
+  enroll(edit states, edit saved) catch _ {}
+  Disk.restart(each(0..10))
+  expect states[saved..].has(reopened())
+}
+
+test "a failing disk loses nothing that was confirmed, or that a later run has seen" {
+  var states: List<Database> = [Database()], saved = 0
+  simulate(() => {
+    enroll(edit states, edit saved) catch _ {}
+  })
+
+  seen = reopened()
+  expect states[saved..].has(seen)
+  Disk.restart(Sim.below(9))
+  expect reopened() == seen
+}
+
+test "a damaged file is refused and left alone" {
+  var states = List<Database>(), saved = 0
+  enroll(edit states, edit saved)
+  Fs.files["db/database"][40] ^= 1
+  damaged = io.read("db/database")
+  expect reopened() fails BadFile.damage(:bad_frame(11))
+  expect io.read("db/database") == damaged
+}
+
+test "a checkpoint is due once the log has reached a megabyte" {
+  (opened, _) = open("db")
+  var storage = opened
+  storage.append([:begin("ann", :explicit)])
+  expect storage.has_log() and not storage.is_checkpoint_due()
+  storage.append([:begin("a".repeat(1 << 20), :explicit)])
+  expect storage.is_checkpoint_due()
+}
