@@ -18,6 +18,14 @@ pub unique type Storage {
 
 pub type BadFile = damage(file_format.Damage) | unknown_contents
 
+pub fn BadFile.message(self) -> Text {
+  match self {
+    :damage(:not_a_database) => "the folder's file \"database\" isn't one of holdplan's"
+    :damage(:bad_frame(offset)) => "the database is damaged at byte {offset}"
+    :unknown_contents => "the database has contents that this version can't read"
+  }
+}
+
 // Waits for any other run that has the folder open. Makes an empty database if there's none.
 pub fn open(folder: Path) -> (Storage, Database) {
   io.make_folders(folder)
