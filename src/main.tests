@@ -77,6 +77,74 @@ test "each refusal says why, and a deadlock says who" with scenarios {
   )
 }
 
+test "the reports show the stamp on each version, the holders, and who blocks whom" with scenarios {
+  with_tool(() => expect_transcript("""
+    @0: create 7 Dentl -> ok
+    @1: create 8 Vision -> ok
+    ann: begin -> ok
+    ann: signup ann 7 -> ok
+    ann: signup ann 8 -> ok
+    groups -> 1 on plans, 3 stored
+      group 2  1 holder  plan 7, plan 8
+    staff: begin -> ok
+    staff: describe 7 Dental -> ok
+    inspect 7 -> 2 versions
+      commit 1        group 3  Dentl
+      draft by staff  group 3  Dental
+      and 2 holders
+      ann    key-share
+      staff  edit
+    @4: renumber 7 9 -> waits for ann, staff
+    @5: cancel ann 8 -> waits for ann
+    blockers -> 2 waiting changes
+      @4: renumber 7 9 is blocked by
+        ann    key-share lock on plan 7
+        staff  edit lock on plan 7
+      @5: cancel ann 8 is blocked by
+        ann  unfinished change to ann's sign-up for plan 8
+    staff: commit -> ok
+    inspect 7 -> 2 versions
+      commit 1  no group  Dentl
+      commit 3  group 3   Dental
+      and 1 holder
+      ann  key-share
+    transactions -> 3 open transactions
+      ann  holds 2 plans
+      @4   waits to renumber 7 9
+      @5   waits to cancel ann 8
+    """))
+}
+
+test "a transaction sees its own changes, and a reader sees its snapshot" with scenarios {
+  with_tool(
+    () => expect_transcript(
+      """
+        @0: create 7 Dental -> ok
+        @1: signup bob 7 -> ok
+        audit: begin read-only -> ok
+        ann: begin -> ok
+        ann: signup ann 7 -> ok
+        ann: signups 7 -> 2 sign-ups
+          ann
+          bob
+        plans -> 1 plan
+          7  1 sign-up  Dental
+        ann: rollback -> ok
+        @4: cancel bob 7 -> ok
+        @5: delete 7 -> ok
+        cleanup -> versions: 4 to 4, groups: 5 to 0
+        signups 7 -> there's no plan 7
+        audit: plans -> 1 plan
+          7  1 sign-up  Dental
+        audit: commit -> ok
+        audit: plans -> refused: no such transaction is open
+        cleanup -> versions: 4 to 0, groups: 0 to 0
+        """,
+      exit_code: 1,
+    )
+  )
+}
+
 test "a wait names five blockers, and counts the rest" with scenarios {
   signups = List.filled_by(7, n => "t{n}: begin\nt{n}: signup p{n} 7\n").join("")
   with_tool(() => {

@@ -3,22 +3,41 @@
 import ./actions { Action, Request }
 import ./plans { PlanNumber }
 
-pub type Statement = request(name: Text, request: Request) | single(Action) | clean_up | abandon
+pub type Statement =
+  | request(name: Text, request: Request)
+  | single(Action)
+  | report(name: Text?, report: Report)
+  | clean_up
+  | abandon
+
+pub type Report =
+  | plans
+  | signups(PlanNumber)
+  | inspect(PlanNumber)
+  | groups
+  | transactions
+  | blockers
 
 pub data SyntaxError { message: Text }
 
-table Verb | operands: Str {
-  begin    | " [read-only]"
-  commit   | ""
-  rollback | ""
-  create   | " PLAN DESCRIPTION"
-  describe | " PLAN DESCRIPTION"
-  delete   | " PLAN"
-  renumber | " PLAN NEW-NUMBER"
-  signup   | " PERSON PLAN"
-  cancel   | " PERSON PLAN"
-  cleanup  | ""
-  abandon  | ""
+table Verb     | operands: Str {
+  begin        | " [read-only]"
+  commit       | ""
+  rollback     | ""
+  create       | " PLAN DESCRIPTION"
+  describe     | " PLAN DESCRIPTION"
+  delete       | " PLAN"
+  renumber     | " PLAN NEW-NUMBER"
+  signup       | " PERSON PLAN"
+  cancel       | " PERSON PLAN"
+  plans        | ""
+  signups      | " PLAN"
+  inspect      | " PLAN"
+  groups       | ""
+  transactions | ""
+  blockers     | ""
+  cleanup      | ""
+  abandon      | ""
 }
 
 const blank = ascii_set(" \t")
@@ -54,6 +73,12 @@ fn parse_statement(name: Str?, text: Str) -> Statement {
     (:renumber, [from, to]) => action(name, :renumber(plan_number(from), plan_number(to)))
     (:signup, [person, plan]) => action(name, :sign_up(person, plan_number(plan)))
     (:cancel, [person, plan]) => action(name, :cancel(person, plan_number(plan)))
+    (:plans, []) => :report(name, :plans)
+    (:signups, [plan]) => :report(name, :signups(plan_number(plan)))
+    (:inspect, [plan]) => unnamed(name, verb, :report(none, :inspect(plan_number(plan))))
+    (:groups, []) => unnamed(name, verb, :report(none, :groups))
+    (:transactions, []) => unnamed(name, verb, :report(none, :transactions))
+    (:blockers, []) => unnamed(name, verb, :report(none, :blockers))
     (:cleanup, []) => unnamed(name, verb, :clean_up)
     (:abandon, []) => unnamed(name, verb, :abandon)
     else => fail syntax_error("expected \"{verb.name}{verb.operands}\"")
@@ -112,5 +137,16 @@ pub fn request_text(wanted: Request) -> Text {
     :act(:renumber(from, to)) => "renumber {from} {to}"
     :act(:sign_up(person, number)) => "signup {person} {number}"
     :act(:cancel(person, number)) => "cancel {person} {number}"
+  }
+}
+
+pub fn report_text(report: Report) -> Text {
+  match report {
+    :plans => "plans"
+    :signups(number) => "signups {number}"
+    :inspect(number) => "inspect {number}"
+    :groups => "groups"
+    :transactions => "transactions"
+    :blockers => "blockers"
   }
 }

@@ -1,7 +1,8 @@
 // Runs a script's statements on an engine, and words what happened.
 import ./actions { Refusal }
 import ./engine { Engine, Event, Outcome }
-import ./script { Statement }
+import ./reports
+import ./script { Report, Statement }
 
 // A wait names this many of its blockers, and counts the rest.
 const max_names = 5
@@ -13,12 +14,26 @@ pub fn Session.run(edit self, statement: Statement) {
   match statement {
     :request(name, request) => for event in @engine.run(name, request) { @tell(event) }
     :single(action) => @tell(@engine.run_single(action))
+    :report(name, report) => @show(name, report)
     :clean_up => @clean_up()
     :abandon => {
       @output.add(
         "abandon -> rolled back {@engine.abandon().with_noun("transaction", "transactions")}\n"
       )
     }
+  }
+}
+
+fn Session.show(edit self, name: Text?, report: Report) {
+  if name is some(given) { @output.add("{given}: ") }
+  @output.add("{script.report_text(report)} -> ")
+  database = @engine.database
+  tx = if name is some(given) { database.transactions.named(given) } else { none }
+  if name is not none and tx is none {
+    @has_refusals = true
+    @output.add("{outcome_text(:refused(:not_open))}\n")
+  } else {
+    @output.add(reports.text(database, report, database.view(tx)))
   }
 }
 
