@@ -1,6 +1,7 @@
 // These tests run the real main on a simulated machine.
 import server/scenarios {
-  CommandResult, becomes_true, read_file_bytes, run_command, start_command, write_file,
+  CommandResult, becomes_true, check_all_or_nothing, check_concurrent, power_loss, read_file_bytes,
+  run_command, start_command, write_file,
 }
 
 fn with_tool(scene: fn()) { scenarios.run(main, autostart: false, scene) }
@@ -200,4 +201,63 @@ test "a reader that goes away stops the script" with scenarios {
     process.type_text("create 7 Dental\n")
     expect process.wait_for_exit(1m) == 3
   })
+}
+
+// Two sign-ups and an edit hold plan 7, and a delete waits for them.
+const enrollment = """
+  create 7 Dentl
+  ann: begin
+  ann: signup ann 7
+  staff: begin
+  staff: describe 7 Dental
+  bob: begin
+  bob: signup bob 7
+  delete 7
+  """
+
+const show_everything = "plans\nsignups 7\ninspect 7\ngroups\ntransactions\nblockers\n"
+
+// Each of these is short enough to be one batch.
+table Work | lines: Str {
+  join     | "cy: begin\ncy: signup cy 7\n"
+  leave    | "ann: rollback\ncleanup\n"
+  finish   | "staff: commit\nann: rollback\nbob: rollback\n"
+  look     | "blockers\n"
+}
+
+fn with_enrollment(scene: fn()) {
+  with_tool(() => {
+    expect run_script(enrollment).exit_code == 0
+    write_file("show", show_everything)
+    for work in Work.all { write_file(work.name, work.lines) }
+    scene()
+  })
+}
+
+test "whatever fails, a batch happens completely or not at all" with scenarios {
+  work = each(Work.join, Work.leave, Work.finish)
+  with_enrollment(() => check_all_or_nothing("db {work.name}", reads: ["db show"]))
+}
+
+test "whatever fails, a new database is empty or complete" with scenarios {
+  with_tool(() => {
+    write_file("enroll", "{enrollment}\n")
+    write_file("show", show_everything)
+    check_all_or_nothing("db enroll", reads: ["db show"])
+  })
+}
+
+test "whatever fails, a sign-up that was reported still holds its plan" with scenarios {
+  with_enrollment(() => {
+    result = simulate(() => run_command("db join"))
+    power_loss()
+    blockers = run_script("blockers").stdout
+    expect blockers.contains("ann ") and blockers.contains("bob ")
+    expect blockers.contains("cy ") or not result.stdout.contains("signup")
+  })
+}
+
+test "two runs at once act as if one ran after the other" with scenarios {
+  (first, second) = (each(Work.all), each(Work.all))
+  with_enrollment(() => check_concurrent("db {first.name}", "db {second.name}", reads: ["db show"]))
 }
