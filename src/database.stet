@@ -75,6 +75,12 @@ pub fn Database.is_cleanup_due(self) -> Bool {
 }
 
 pub fn Database.apply(edit self, change: Change) {
+  claim if change is :commit(tx) | :roll_back(tx) { releases_only(old self, self, tx) }
+
+  // A new version, a wait or a cleanup makes no difference to any lock.
+  claim change is :begin(_, _) | :lock(_, _) | :commit(_) | :roll_back(_)
+    or every number: PlanNumber, tx: TxId { @lock_of(number, tx) == (old self).lock_of(number, tx) }
+
   @changes_since_cleanup += 1
   match change {
     :begin(name, mode) => @transactions.begin(Transaction { name, mode })

@@ -37,10 +37,20 @@ pub fn decide(database: Database, tx: TxId, action: Action) -> Decision {
     database.count_signups(number, :own(tx)) == 0
   }
 
+  // With no other holders, a plan that exists and has no sign-ups can always be deleted.
+  claim if action is :delete(number)
+      and every other: TxId { other == tx or database.lock_of(number, other) is none } {
+    (result is :proceed(_))
+      == (database.description(number, :own(tx)) is not none
+        and database.count_signups(number, :own(tx)) == 0)
+  }
+
   // A sign-up goes ahead only for a plan that exists and isn't being removed, and then locks it.
-  claim if action is :sign_up(_, number) and result is :proceed(changes) {
+  claim if action is :sign_up(person, number) and result is :proceed(changes) {
     database.description(number, :own(tx)) is not none
-      and changes.first() == Change.lock(number, Holder { tx, strength: :key_share })
+      and changes.size == 2
+      and changes[0] == Change.lock(number, Holder { tx, strength: :key_share })
+      and changes[1] == Change.write_signup(tx, number, person, true)
       and every other: TxId { other == tx or database.lock_of(number, other) != :exclusive }
   }
 
