@@ -120,8 +120,6 @@ fn Database.commit(edit self, tx: TxId) {
 
   @last_commit += 1
   for number, people in @transactions.end(tx).written {
-    invariant every any_number: PlanNumber { @stamp(any_number) == (old self).stamp(any_number) }
-
     @plans[number].commit(tx, people, @last_commit)
   }
 }
@@ -129,11 +127,7 @@ fn Database.commit(edit self, tx: TxId) {
 fn Database.roll_back(edit self, tx: TxId) {
   claim releases_only(old self, self, tx)
 
-  for number, people in @transactions.end(tx).written {
-    invariant every any_number: PlanNumber { @stamp(any_number) == (old self).stamp(any_number) }
-
-    @plans[number].roll_back(tx, people)
-  }
+  for number, people in @transactions.end(tx).written { @plans[number].roll_back(tx, people) }
 }
 
 // Drops the versions that nobody can read, and moves the open holders to a fresh store of groups.

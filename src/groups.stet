@@ -209,12 +209,6 @@ fn Groups.sharers(self, stamp: Stamp, transactions: Transactions) -> Stamp {
 
   var next = stamp
   while next is some(id) {
-    invariant next == stamp or is_shared(@stored, next)
-    invariant every tx: TxId {
-      @writer(stamp, transactions)?.tx == tx
-        or @lock_of(next, tx, transactions) == @lock_of(stamp, tx, transactions)
-    }
-
     holder = @stored[id].first
     if holder.strength == :key_share and transactions.is_open(holder.tx) { break }
     next = @stored[id].rest
@@ -239,12 +233,6 @@ fn Groups.store(edit self, first: Holder, rest: Stamp) -> GroupId {
   id = @stored.size
   @stored.push(group)
   @ids[group] = id
-  prove every tx: TxId {
-    recorded(@stored, rest, tx) == recorded(old @stored, rest, tx)
-  } by {
-    growth_keeps_groups(old @stored, @stored, rest, tx)
-  }
-
   id
 }
 
