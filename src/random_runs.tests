@@ -1,5 +1,6 @@
 // Runs the engine and the model side by side on random scripts. There are only a few plans, people
 // and transactions, so that they often get in each other's way.
+import bytes
 import random
 import ./actions { Action, Request }
 import ./database { Database }
@@ -103,9 +104,12 @@ fn random_run(seed: u64, steps: Int) -> List<Event> {
     if rng.below(10) == 0 { engine.clean_up() }
     expect_same_state(engine.database, model)
 
-    // The changes alone rebuild the database, and an engine can go on from there.
+    // The changes alone rebuild the database, and an engine can go on from a checkpoint of that.
     for change in engine.take_changes() { replayed.apply(change) }
-    if rng.below(25) == 0 { engine = Engine(copy replayed) }
+    if rng.below(25) == 0 {
+      expect replayed == engine.database
+      engine = Engine(bytes.try_decode<Database>(bytes.encode(replayed)) else panic("unreadable"))
+    }
   }
 
   // With nothing open, a cleanup leaves one version of each row, and nothing else.
