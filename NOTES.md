@@ -15,3 +15,26 @@
 4. What the command has reported is never lost, and a kill never leaves half of a statement.
 5. Cleaning up never takes away a lock, or a version that someone can still read.
 6. A change waits only while someone blocks it, I can see exactly who, and a deadlock never lasts.
+
+## Other rules
+- Only locks that are held block a change. So new sign-ups pass a waiting delete, which then waits
+  for them too, however long that takes. Waiters that can go on do so in the order that they came.
+- An edit does wait for another transaction's unfinished edit, create, delete or renumber of the plan.
+- A change to a person's sign-up waits for another transaction's unfinished change to the same one.
+- A person can sign up for several plans, but for each only once.
+- A refused statement changes nothing and takes no lock. Its transaction and the script go on.
+- A waiting transaction can read or roll back, but its other statements are refused, even `commit`.
+  `@4: rollback` withdraws a waiting change that had no name. `abandon` lets no waiting change run.
+- In a deadlock, the transaction whose wait would close the circle is rolled back.
+- Unless it's read-only, a transaction sees all that's committed at each statement, and its own changes.
+- A plan's number is a whole number from 0 to 2^63 - 1. A person or a transaction's name is one word,
+  compared exactly, and a new transaction's can't start with `@`. A description is the rest of the line.
+- A script is UTF-8, with no control characters but tabs, and no marks that change text direction.
+  A line that can't be parsed stops the script, and the lines before it stand.
+- After a kill or exit code 3, some lines past the last one reported may have been saved too, always
+  in order. `transactions` shows what's open.
+- Runs on the same folder take turns, and a run waits for as long as another has the folder.
+- A damaged file is refused and left as it is. But until a killed run has been recovered, damage to
+  its last batch looks like a torn write, and that batch is dropped.
+- Recovery rewrites the file, so the first run after a kill needs room for a copy, even to read.
+- Group ids change at a cleanup.
