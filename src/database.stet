@@ -51,6 +51,19 @@ pub fn Database.count_signups(self, number: PlanNumber, view: View) -> Int {
   if @plans.get(number) is some(plan) { plan.count_signups(view) } else { 0 }
 }
 
+pub spec fn Database.has_plan(self, number: PlanNumber, view: View) -> Bool {
+  @description(number, view) is not none
+}
+
+pub spec fn Database.has_signup(self, number: PlanNumber, person: Str, view: View) -> Bool {
+  @plans.get(number) is some(plan) and plan.has_signup(person, view)
+}
+
+// The transaction that has a draft of this sign-up.
+pub spec fn Database.signup_writer(self, number: PlanNumber, person: Str) -> TxId? {
+  (try @plans.get(number)).signups.get(person)?.writer()
+}
+
 pub fn Database.stamp(self, number: PlanNumber) -> Stamp { (try @plans.get(number)).stamp() }
 
 pub spec fn Database.lock_of(self, number: PlanNumber, tx: TxId) -> Strength? {

@@ -6,6 +6,7 @@ import ./database { Change, Database }
 import ./groups { Holder }
 import ./locks { Strength }
 import ./plans { PlanNumber }
+import ./rules
 import ./transactions { TxId }
 
 pub type Obstacle =
@@ -17,6 +18,16 @@ pub data Blocker { tx: TxId, number: PlanNumber, obstacle: Obstacle }
 pub type Decision = wait(List<Blocker>) | refuse(Refusal) | proceed(List<Change>)
 
 pub fn decide(database: Database, tx: TxId, action: Action) -> Decision {
+  // An action waits just when someone blocks it. Otherwise it goes ahead just when it's valid.
+  claim (result is :wait(_)) == rules.is_blocked(database, tx, action)
+  claim if result is :refuse(refusal) {
+    not rules.is_valid(database, :own(tx), action) and rules.is_true(database, :own(tx), refusal)
+  }
+
+  claim if result is :proceed(changes) {
+    rules.is_valid(database, :own(tx), action) and rules.carries_out(database, tx, action, changes)
+  }
+
   // An edit of a plan that exists goes ahead, however many sign-ups hold the plan.
   claim if action is :describe(number, _) and only_sharers_besides(database, number, tx) {
     if database.description(number, :own(tx)) is none {
@@ -55,6 +66,10 @@ pub fn decide(database: Database, tx: TxId, action: Action) -> Decision {
   }
 
   found = blockers(database, tx, action)
+  prove if found.first() is some(first) {
+    first.tx != tx and rules.blocks(database, first.tx, action)
+  }
+
   if not found.is_empty() { return :wait(found) }
   :proceed(changes_for(database, tx, action) catch refusal { return :refuse(refusal) })
 }
@@ -70,6 +85,12 @@ spec fn removed_plan(action: Action) -> PlanNumber? {
 }
 
 pub fn blockers(database: Database, tx: TxId, action: Action) -> List<Blocker> {
+  // The list names only those who are in the way, and is empty only if nobody is.
+  claim if result.is_empty() { not rules.is_blocked(database, tx, action) }
+  claim every blocker in result {
+    blocker.tx != tx and rules.blocks(database, blocker.tx, action)
+  }
+
   match action {
     // Key-share is enough to learn whether a number is taken, so a create doesn't wait for sign-ups
     // only to be refused. If the number is free and nobody is changing that, it has no holders.

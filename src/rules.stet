@@ -1,0 +1,82 @@
+// The rules for one action, stated for the claims on decisions and on the engine. They're written
+// apart from src/decisions.stet and the table of conflicts, so that one slip can't change both.
+import ./actions { Action, Refusal }
+import ./database { Change, Database }
+import ./groups { Holder }
+import ./plans { PlanNumber }
+import ./rows { View }
+import ./transactions { TxId }
+
+// Whether `other` is in the way of another transaction's action.
+pub spec fn blocks(database: Database, other: TxId, action: Action) -> Bool {
+  match action {
+    :create(number, _) => database.lock_of(number, other) == :exclusive
+    :describe(number, _) => database.lock_of(number, other) is some(:no_key_update | :exclusive)
+    :delete(number) => database.lock_of(number, other) is not none
+    :renumber(from, to) =>
+      database.lock_of(from, other) is not none or database.lock_of(to, other) == :exclusive
+    :sign_up(person, number) | :cancel(person, number) => {
+      database.lock_of(number, other) == :exclusive
+        or database.signup_writer(number, person) == other
+    }
+  }
+}
+
+pub spec fn is_blocked(database: Database, tx: TxId, action: Action) -> Bool {
+  any other: TxId { other != tx and blocks(database, other, action) }
+}
+
+// Whether the action makes sense on the data that this view sees.
+pub spec fn is_valid(database: Database, view: View, action: Action) -> Bool {
+  match action {
+    :create(number, _) => not database.has_plan(number, view)
+    :describe(number, _) => database.has_plan(number, view)
+    :delete(number) => is_removable(database, view, number)
+    :renumber(from, to) => is_removable(database, view, from) and not database.has_plan(to, view)
+    :sign_up(person, number) =>
+      database.has_plan(number, view) and not database.has_signup(number, person, view)
+    :cancel(person, number) =>
+      database.has_plan(number, view) and database.has_signup(number, person, view)
+  }
+}
+
+spec fn is_removable(database: Database, view: View, number: PlanNumber) -> Bool {
+  database.has_plan(number, view) and database.count_signups(number, view) == 0
+}
+
+// Whether what a refusal says about the data is so.
+pub spec fn is_true(database: Database, view: View, refusal: Refusal) -> Bool {
+  match refusal {
+    :no_plan(number) => not database.has_plan(number, view)
+    :number_taken(number) => database.has_plan(number, view)
+    :has_signups(number, count) => count > 0 and count == database.count_signups(number, view)
+    :already_signed_up(person, number) => database.has_signup(number, person, view)
+    :not_signed_up(person, number) => not database.has_signup(number, person, view)
+    :already_open | :not_open | :still_waiting | :read_only => false
+  }
+}
+
+// Whether these are exactly the locks that the action takes and the rows that it writes.
+pub spec fn carries_out(database: Database, tx: TxId, action: Action, changes: [Change]) -> Bool {
+  exclusive = Holder { tx, strength: :exclusive }
+  match action {
+    :create(number, description) => {
+      changes == [Change.lock(number, exclusive), :write_plan(tx, number, description)]
+    }
+    :describe(number, description) => changes == [
+      Change.lock(number, Holder { tx, strength: :no_key_update }),
+      :write_plan(tx, number, description),
+    ]
+    :delete(number) => changes == [Change.lock(number, exclusive), :write_plan(tx, number, none)]
+    :renumber(from, to) => changes == [
+      Change.lock(from, exclusive),
+      :write_plan(tx, from, none),
+      :lock(to, exclusive),
+      :write_plan(tx, to, database.description(from, :own(tx))),
+    ]
+    :sign_up(person, number) | :cancel(person, number) => changes == [
+      Change.lock(number, Holder { tx, strength: :key_share }),
+      :write_signup(tx, number, person, action is :sign_up(_, _)),
+    ]
+  }
+}
