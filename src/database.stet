@@ -9,14 +9,20 @@ import ./transactions { Mode, Transaction, Transactions, TxId }
 
 const min_changes_between_cleanups = 10_000
 
+pub type Plans = Map<PlanNumber, Plan>
+
 pub type Database {
-  pub readonly plans: Map<PlanNumber, Plan>,
+  pub readonly plans: Plans,
   pub readonly groups: Groups,
   pub readonly transactions: Transactions,
   pub readonly last_commit: CommitNumber,
   changes_since_cleanup: Int = 0,
   size_after_cleanup: Int = 0,
 }
+  // A stamp refers to a group that's stored, so storing another can't change what it means.
+  claim every _, plan in @plans { @groups.has(plan.stamp()) }
+  // A group lists only transactions that have begun, so a new one starts with no locks.
+  claim @groups.lists_only_begun(@transactions)
 
 // A change has been decided already, so applying one never waits and is never refused.
 pub type Change =
@@ -64,7 +70,7 @@ pub spec fn Database.signup_writer(self, number: PlanNumber, person: Str) -> TxI
   (try @plans.get(number)).signups.get(person)?.writer()
 }
 
-pub fn Database.stamp(self, number: PlanNumber) -> Stamp { (try @plans.get(number)).stamp() }
+pub fn Database.stamp(self, number: PlanNumber) -> Stamp { stamp_in(@plans, number) }
 
 pub spec fn Database.lock_of(self, number: PlanNumber, tx: TxId) -> Strength? {
   @groups.lock_of(@stamp(number), tx, @transactions)
@@ -89,14 +95,14 @@ pub fn Database.is_cleanup_due(self) -> Bool {
 
 pub fn Database.apply(edit self, change: Change) {
   claim if change is :commit(tx) | :roll_back(tx) { releases_only(old self, self, tx) }
+  claim if change is :lock(number, holder) { grants_only(old self, self, number, holder) }
 
-  // A new version, a wait or a cleanup makes no difference to any lock.
-  claim change is :begin(_, _) | :lock(_, _) | :commit(_) | :roll_back(_)
-    or every number: PlanNumber, tx: TxId { @lock_of(number, tx) == (old self).lock_of(number, tx) }
+  // A new transaction, a new version, a wait or a cleanup makes no difference to any lock.
+  claim change is :lock(_, _) | :commit(_) | :roll_back(_) or has_same_locks(old self, self)
 
   @changes_since_cleanup += 1
   match change {
-    :begin(name, mode) => @transactions.begin(Transaction { name, mode })
+    :begin(name, mode) => @begin(Transaction { name, mode })
     :lock(number, holder) => @lock(number, holder)
     :write_plan(tx, number, description) => {
       @plans[number].write(tx, description)
@@ -114,18 +120,31 @@ pub fn Database.apply(edit self, change: Change) {
   }
 }
 
+fn Database.begin(edit self, take transaction: Transaction) {
+  claim has_same_locks(old self, self)
+
+  spec id = @transactions.next_id()
+  prove every number: PlanNumber {
+    groups.recorded(@groups.stored, @stamp(number), id) is none
+  } by {
+    groups.unlisted_has_no_lock(@groups.stored, @stamp(number), id)
+  }
+
+  @transactions.begin(transaction)
+}
+
 fn Database.lock(edit self, number: PlanNumber, holder: Holder) {
   require @transactions.is_open(holder.tx)
-  claim @lock_of(number, holder.tx)
-    == upgraded((old self).lock_of(number, holder.tx), holder.strength)
-
-  claim every tx: TxId {
-    tx == holder.tx or @lock_of(number, tx) == (old self).lock_of(number, tx)
-  }
+  claim grants_only(old self, self, number, holder)
 
   // allow(slow-guard): Only an exclusive lock walks the group, and deciding on it did so too.
   stamp = @groups.join(@stamp(number), holder, @transactions)
   @plans.get_or_insert(number, Plan()).restamp(stamp)
+  prove every other: PlanNumber, tx: TxId {
+    @groups.lock_of((old self).stamp(other), tx, @transactions) == (old self).lock_of(other, tx)
+  } by {
+    groups.growth_keeps_groups(old @groups.stored, @groups.stored, (old self).stamp(other), tx)
+  }
 }
 
 fn Database.commit(edit self, tx: TxId) {
@@ -145,9 +164,7 @@ fn Database.roll_back(edit self, tx: TxId) {
 
 // Drops the versions that nobody can read, and moves the open holders to a fresh store of groups.
 fn Database.clean_up(edit self) {
-  claim every number: PlanNumber, tx: TxId {
-    @lock_of(number, tx) == (old self).lock_of(number, tx)
-  }
+  claim has_same_locks(old self, self)
 
   @rebuild_groups()
   @prune(@transactions.oldest_snapshot() else @last_commit)
@@ -156,37 +173,57 @@ fn Database.clean_up(edit self) {
 }
 
 fn Database.rebuild_groups(edit self) {
+  claim has_same_locks(old self, self)
+
+  @groups = regroup(edit @plans, @groups, @transactions)
+}
+
+// Returns a store with just the plans' open holders, and stamps each plan with its group there.
+fn regroup(edit all: Plans, stale: Groups, open: Transactions) -> Groups {
+  claim result.lists_only_begun(open)
+  claim every number: PlanNumber { result.has(stamp_in(all, number)) }
   claim every number: PlanNumber, tx: TxId {
-    @lock_of(number, tx) == (old self).lock_of(number, tx)
+    result.lock_of(stamp_in(all, number), tx, open)
+      == stale.lock_of(stamp_in(old all, number), tx, open)
   }
 
-  stale = replace(edit @groups, Groups())
-  numbers = @plans.keys()
+  var fresh = Groups()
+  numbers = all.keys()
   for at, number in numbers {
+    invariant fresh.lists_only_begun(open)
     invariant every other: PlanNumber {
       if numbers[..at].has(other) {
-        groups.depth(@stamp(other)) <= @groups.stored.size
+        fresh.has(stamp_in(all, other))
       } else {
-        @stamp(other) == (old self).stamp(other)
+        stamp_in(all, other) == stamp_in(old all, other)
       }
     }
 
     invariant every other: PlanNumber, tx: TxId {
-      if numbers[..at].has(other) { @lock_of(other, tx) == (old self).lock_of(other, tx) }
+      if numbers[..at].has(other) {
+        fresh.lock_of(stamp_in(all, other), tx, open)
+          == stale.lock_of(stamp_in(old all, other), tx, open)
+      }
     }
 
-    spec earlier = self
-    stamp = @groups.adopt(stale, @stamp(number), @transactions)
-    @plans[number].restamp(stamp)
+    spec earlier = fresh
+    stamp = fresh.adopt(stale, all[number].stamp(), open)
     prove every other: PlanNumber, tx: TxId {
       if numbers[..at].has(other) {
-        @groups.lock_of(earlier.stamp(other), tx, @transactions) == earlier.lock_of(other, tx)
+        fresh.lock_of(stamp_in(all, other), tx, open)
+          == earlier.lock_of(stamp_in(all, other), tx, open)
       }
     } by {
-      groups.growth_keeps_groups(earlier.groups.stored, @groups.stored, earlier.stamp(other), tx)
+      groups.growth_keeps_groups(earlier.stored, fresh.stored, stamp_in(all, other), tx)
     }
+
+    all[number].restamp(stamp)
   }
+
+  fresh
 }
+
+fn stamp_in(all: Plans, number: PlanNumber) -> Stamp { (try all.get(number)).stamp() }
 
 fn Database.prune(edit self, horizon: CommitNumber) {
   claim every number: PlanNumber { @stamp(number) == (old self).stamp(number) }
@@ -196,6 +233,28 @@ fn Database.prune(edit self, horizon: CommitNumber) {
 
     @plans[number].prune(horizon)
     if @plans[number].is_vacant() { @plans.swap_remove(number) }
+  }
+}
+
+pub spec fn has_same_locks(earlier: Database, later: Database) -> Bool {
+  every number: PlanNumber, tx: TxId { later.lock_of(number, tx) == earlier.lock_of(number, tx) }
+}
+
+// The holder has its lock on `locked`. Every other lock, on that plan or another, is as it was.
+spec fn grants_only(
+  earlier: Database,
+  later: Database,
+  locked: PlanNumber,
+  holder: Holder,
+) -> Bool {
+  every number: PlanNumber, tx: TxId {
+    held = earlier.lock_of(number, tx)
+    later.lock_of(number, tx)
+      == if number == locked and tx == holder.tx {
+        some(upgraded(held, holder.strength))
+      } else {
+        held
+      }
   }
 }
 

@@ -40,6 +40,16 @@ test "a rollback doesn't touch the groups" {
   expect Set.of(database.holders(7).keys()) == Set.of(holders.filter(tx => tx != gone))
 }
 
+test "joining a group that two plans share locks only one of them" {
+  var database = Database()
+  ann = database.share("ann", 7)
+  database.apply(:lock(8, Holder { tx: ann, strength: :key_share }))
+  expect database.stamp(7) == database.stamp(8)
+
+  _ = database.share("bob", 7)
+  expect database.holders(7).size == 2 and database.holders(8).keys() == [ann]
+}
+
 test "a reader keeps seeing the version that it began with" {
   var database = Database()
   database.apply(:commit(database.describe(7, "Dental")))

@@ -63,6 +63,12 @@ pub spec fn Groups.lock_of(self, stamp: Stamp, tx: TxId, transactions: Transacti
   if transactions.is_open(tx) { recorded(@stored, stamp, tx) } else { none }
 }
 
+pub spec fn Groups.has(self, stamp: Stamp) -> Bool { depth(stamp) <= @stored.size }
+
+pub spec fn Groups.lists_only_begun(self, transactions: Transactions) -> Bool {
+  every group in @stored { transactions.has_begun(group.first.tx) }
+}
+
 proof fn only_shares(groups: Groups, stamp: Stamp, tx: TxId) {
   require is_shared(groups.stored, stamp)
   claim recorded(groups.stored, stamp, tx) is none | some(:key_share)
@@ -155,6 +161,9 @@ pub fn Groups.join(edit self, stamp: Stamp, holder: Holder, transactions: Transa
   // No stored group changes, so no other row's locks do.
   claim depth(result) <= @stored.size
   claim @stored.size >= old @stored.size and @stored[..old @stored.size] == old @stored
+  claim if (old self).lists_only_begun(transactions) and transactions.is_open(holder.tx) {
+    @lists_only_begun(transactions)
+  }
 
   writer = @writer(stamp, transactions)
   var sharers = @sharers(stamp, transactions)
@@ -177,6 +186,7 @@ pub fn Groups.adopt(edit self, source: Groups, stamp: Stamp, transactions: Trans
 
   claim depth(result) <= @stored.size
   claim @stored.size >= old @stored.size and @stored[..old @stored.size] == old @stored
+  claim if (old self).lists_only_begun(transactions) { @lists_only_begun(transactions) }
 
   holders = source.holders(stamp, transactions)
   var ids = holders.keys(), adopted: Stamp = none
@@ -189,6 +199,7 @@ pub fn Groups.adopt(edit self, source: Groups, stamp: Stamp, transactions: Trans
     }
 
     invariant depth(adopted) <= @stored.size
+    invariant if (old self).lists_only_begun(transactions) { @lists_only_begun(transactions) }
     invariant @stored.size >= old @stored.size and @stored[..old @stored.size] == old @stored
 
     // allow(slow-guard): An exclusive holder is alone in its group, so there's nothing to walk.
@@ -221,6 +232,7 @@ fn Groups.sharers(self, stamp: Stamp, transactions: Transactions) -> Stamp {
 fn Groups.store(edit self, first: Holder, rest: Stamp) -> GroupId {
   proved require is_shared(@stored, rest)
   claim result < @stored.size and @stored[result] == Group { first, rest }
+  claim every id in old @stored.size..@stored.size { @stored[id].first == first }
   claim @stored.size >= old @stored.size and @stored[..old @stored.size] == old @stored
   claim every tx: TxId {
     recorded(@stored, result, tx)
@@ -234,6 +246,16 @@ fn Groups.store(edit self, first: Holder, rest: Stamp) -> GroupId {
   @stored.push(group)
   @ids[group] = id
   id
+}
+
+pub proof fn unlisted_has_no_lock(stored: [Group], stamp: Stamp, tx: TxId) {
+  require every group in stored { group.first.tx != tx }
+  claim recorded(stored, stamp, tx) is none
+  decreases depth(stamp)
+
+  if stamp is some(id) and stored.get(id)?.rest is some(rest) and rest < id {
+    unlisted_has_no_lock(stored, rest, tx)
+  }
 }
 
 // A stamp means the same after more groups have been stored.

@@ -36,6 +36,8 @@ pub Transactions is Bytes
 
 pub fn Transactions.new() -> Transactions { Transactions {} }
 
+pub spec fn Transactions.has_begun(self, id: TxId) -> Bool { Int(id) < @begun }
+
 pub fn Transactions.is_open(self, id: TxId) -> Bool { @open.has(id) }
 
 pub fn Transactions.is_waiting(self, id: TxId) -> Bool { @open.get(id)?.wait is not none }
