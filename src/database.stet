@@ -2,6 +2,7 @@
 import bytes { Bytes }
 import ./actions { Action }
 import ./groups { Groups, Holder, Stamp }
+import ./heads { Head }
 import ./locks { Strength, upgraded }
 import ./plans { Plan, PlanNumber }
 import ./rows { CommitNumber, View }
@@ -65,9 +66,33 @@ pub spec fn Database.has_signup(self, number: PlanNumber, person: Str, view: Vie
   @plans.get(number) is some(plan) and plan.has_signup(person, view)
 }
 
-// The transaction that has a draft of this sign-up.
-pub spec fn Database.signup_writer(self, number: PlanNumber, person: Str) -> TxId? {
-  (try @plans.get(number)).signups.get(person)?.writer()
+pub spec fn Database.plan_head(self, number: PlanNumber) -> Head<Text?> {
+  plan_head_in(@plans, number)
+}
+
+pub spec fn Database.signup_head(self, number: PlanNumber, person: Text) -> Head<Bool> {
+  signup_head_in(@plans, number, person)
+}
+
+// The heads are what statements really read.
+pub proof fn heads_are_read(database: Database, number: PlanNumber, person: Text, tx: TxId) {
+  spec plan = database.plan_head(number)
+  spec signup = database.signup_head(number, person)
+  claim database.description(number, :latest) == plan.committed
+  claim database.description(number, :own(tx)) == plan.seen_by(tx)
+  claim database.has_signup(number, person, :latest) == signup.committed
+  claim database.has_signup(number, person, :own(tx)) == signup.seen_by(tx)
+}
+
+// Each transaction's notes lead to all of its drafts, and to nobody else's.
+pub spec fn Database.are_drafts_noted(self) -> Bool {
+  (every number: PlanNumber, tx: TxId {
+    if @plan_head(number).writer() == tx { @transactions.notes_plan(tx, number) }
+  })
+    and every number: PlanNumber, person: Text, tx: TxId {
+      (@signup_head(number, person).writer() == tx)
+        == @transactions.notes_signup(tx, number, person)
+    }
 }
 
 pub fn Database.stamp(self, number: PlanNumber) -> Stamp { stamp_in(@plans, number) }
@@ -99,6 +124,9 @@ pub fn Database.apply(edit self, change: Change) {
 
   // A new transaction, a new version, a wait or a cleanup makes no difference to any lock.
   claim change is :lock(_, _) | :commit(_) | :roll_back(_) or has_same_locks(old self, self)
+
+  claim if (old self).are_drafts_noted() { @are_drafts_noted() }
+  claim if (old self).are_drafts_noted() { rows_follow(old @plans, @plans, change) }
 
   @changes_since_cleanup += 1
   match change {
@@ -136,6 +164,7 @@ fn Database.begin(edit self, take transaction: Transaction) {
 fn Database.lock(edit self, number: PlanNumber, holder: Holder) {
   require @transactions.is_open(holder.tx)
   claim grants_only(old self, self, number, holder)
+  claim has_same_rows(old @plans, @plans)
 
   // allow(slow-guard): Only an exclusive lock walks the group, and deciding on it did so too.
   stamp = @groups.join(@stamp(number), holder, @transactions)
@@ -149,22 +178,57 @@ fn Database.lock(edit self, number: PlanNumber, holder: Holder) {
 
 fn Database.commit(edit self, tx: TxId) {
   claim releases_only(old self, self, tx)
+  claim if (old self).are_drafts_noted() { rows_follow(old @plans, @plans, :commit(tx)) }
 
   @last_commit += 1
-  for number, people in @transactions.end(tx).written {
+  ended = @transactions.end(tx)
+  for number, people in ended.written {
+    invariant if (old self).are_drafts_noted() {
+      every other: PlanNumber {
+        head = (old self).plan_head(other)
+        @plan_head(other) == if _rest.has(other) { head } else { head.after_commit(tx) }
+      }
+    }
+
+    invariant if (old self).are_drafts_noted() {
+      every other: PlanNumber, person: Text {
+        head = (old self).signup_head(other, person)
+        @signup_head(other, person) == if _rest.has(other) { head } else { head.after_commit(tx) }
+      }
+    }
+
     @plans[number].commit(tx, people, @last_commit)
   }
 }
 
 fn Database.roll_back(edit self, tx: TxId) {
   claim releases_only(old self, self, tx)
+  claim if (old self).are_drafts_noted() { rows_follow(old @plans, @plans, :roll_back(tx)) }
 
-  for number, people in @transactions.end(tx).written { @plans[number].roll_back(tx, people) }
+  ended = @transactions.end(tx)
+  for number, people in ended.written {
+    invariant if (old self).are_drafts_noted() {
+      every other: PlanNumber {
+        head = (old self).plan_head(other)
+        @plan_head(other) == if _rest.has(other) { head } else { head.after_rollback(tx) }
+      }
+    }
+
+    invariant if (old self).are_drafts_noted() {
+      every other: PlanNumber, person: Text {
+        head = (old self).signup_head(other, person)
+        @signup_head(other, person) == if _rest.has(other) { head } else { head.after_rollback(tx) }
+      }
+    }
+
+    @plans[number].roll_back(tx, people)
+  }
 }
 
 // Drops the versions that nobody can read, and moves the open holders to a fresh store of groups.
 fn Database.clean_up(edit self) {
   claim has_same_locks(old self, self)
+  claim has_same_rows(old @plans, @plans)
 
   @rebuild_groups()
   @prune(@transactions.oldest_snapshot() else @last_commit)
@@ -174,12 +238,14 @@ fn Database.clean_up(edit self) {
 
 fn Database.rebuild_groups(edit self) {
   claim has_same_locks(old self, self)
+  claim has_same_rows(old @plans, @plans)
 
   @groups = regroup(edit @plans, @groups, @transactions)
 }
 
 // Returns a store with just the plans' open holders, and stamps each plan with its group there.
 fn regroup(edit all: Plans, stale: Groups, open: Transactions) -> Groups {
+  claim has_same_rows(old all, all)
   claim result.lists_only_begun(open)
   claim every number: PlanNumber { result.has(stamp_in(all, number)) }
   claim every number: PlanNumber, tx: TxId {
@@ -190,6 +256,7 @@ fn regroup(edit all: Plans, stale: Groups, open: Transactions) -> Groups {
   var fresh = Groups()
   numbers = all.keys()
   for at, number in numbers {
+    invariant has_same_rows(old all, all)
     invariant fresh.lists_only_begun(open)
     invariant every other: PlanNumber {
       if numbers[..at].has(other) {
@@ -227,12 +294,66 @@ fn stamp_in(all: Plans, number: PlanNumber) -> Stamp { (try all.get(number)).sta
 
 fn Database.prune(edit self, horizon: CommitNumber) {
   claim every number: PlanNumber { @stamp(number) == (old self).stamp(number) }
+  claim has_same_rows(old @plans, @plans)
 
   for number in @plans.keys() {
+    invariant has_same_rows(old @plans, @plans)
     invariant every other: PlanNumber { @stamp(other) == (old self).stamp(other) }
 
     @plans[number].prune(horizon)
     if @plans[number].is_vacant() { @plans.swap_remove(number) }
+  }
+}
+
+spec fn plan_head_in(all: Plans, number: PlanNumber) -> Head<Text?> {
+  if all.get(number) is some(plan) { plan.head() } else { Head { committed: none, draft: none } }
+}
+
+spec fn signup_head_in(all: Plans, number: PlanNumber, person: Text) -> Head<Bool> {
+  plan = all.get(number) else return Head { committed: false, draft: none }
+  plan.signup_head(person)
+}
+
+pub spec fn has_same_rows(earlier: Plans, later: Plans) -> Bool {
+  (every number: PlanNumber { plan_head_in(later, number) == plan_head_in(earlier, number) })
+    and every number: PlanNumber, person: Text {
+      signup_head_in(later, number, person) == signup_head_in(earlier, number, person)
+    }
+}
+
+// A write makes one draft. A commit publishes all of its transaction's drafts, and a rollback drops
+// them. Nothing else happens to any row.
+pub spec fn rows_follow(earlier: Plans, later: Plans, change: Change) -> Bool {
+  (every number: PlanNumber {
+    plan_head_in(later, number) == plan_after(plan_head_in(earlier, number), number, change)
+  })
+    and every number: PlanNumber, person: Text {
+      signup_head_in(later, number, person)
+        == signup_after(signup_head_in(earlier, number, person), number, person, change)
+    }
+}
+
+spec fn plan_after(head: Head<Text?>, number: PlanNumber, change: Change) -> Head<Text?> {
+  match change {
+    :write_plan(tx, plan, description) if plan == number => head.after_write(tx, description)
+    :commit(tx) => head.after_commit(tx)
+    :roll_back(tx) => head.after_rollback(tx)
+    else => head
+  }
+}
+
+spec fn signup_after(
+  head: Head<Bool>,
+  number: PlanNumber,
+  person: Text,
+  change: Change,
+) -> Head<Bool> {
+  match change {
+    :write_signup(tx, plan, who, value) if plan == number and who == person =>
+      head.after_write(tx, value)
+    :commit(tx) => head.after_commit(tx)
+    :roll_back(tx) => head.after_rollback(tx)
+    else => head
   }
 }
 

@@ -1,7 +1,8 @@
 // All that's stored under one plan number: the plan's own row, and the rows of its sign-ups.
 import bytes { Bytes }
 import ./groups { Stamp }
-import ./rows { CommitNumber, Row, View }
+import ./heads { Head }
+import ./rows { CommitNumber, Draft, Row, View }
 import ./transactions { TxId }
 
 pub type PlanNumber = Int where it >= 0
@@ -35,6 +36,19 @@ pub fn Plan.count_signups(self, view: View) -> Int {
   @signups.count((_, signup) => signup.seen(view) == true)
 }
 
+pub spec fn Plan.head(self) -> Head<Text?> {
+  committed = @row.current.value.description
+  draft = @row.draft else return Head { committed, draft: none }
+  Head { committed, draft: Draft { value: draft.value.description, writer: draft.writer } }
+}
+
+pub spec fn Plan.signup_head(self, person: Text) -> Head<Bool> { head_in(@signups, person) }
+
+spec fn head_in(signups: Map<Text, Row<Bool>>, person: Text) -> Head<Bool> {
+  signup = signups.get(person) else return Head { committed: false, draft: none }
+  Head { committed: signup.current.value, draft: signup.draft }
+}
+
 // Stamps both versions that may yet turn out to be the newest.
 pub fn Plan.restamp(edit self, stamp: Stamp) {
   claim @stamp() == stamp
@@ -55,13 +69,34 @@ pub fn Plan.write_signup(edit self, tx: TxId, person: Str, is_signed_up: Bool) {
   @signups.get_or_insert(person, Row(false)).write(tx, is_signed_up)
 }
 
+// Whether these are just the people whose sign-ups the transaction has drafts of.
+pub spec fn Plan.are_drafts_of(self, tx: TxId, people: Set<Text>) -> Bool {
+  every person: Text { people.has(person) == (@signup_head(person).writer() == tx) }
+}
+
 // Publishes a transaction's draft of the plan, if it has one, and of these people's sign-ups.
 // The locks should make the check here needless. It's the last defense, should they fail.
 pub fn Plan.commit(edit self, tx: TxId, people: Set<Text>, commit: CommitNumber) {
   claim @stamp() == (old self).stamp()
+  claim @head() == (old self).head().after_commit(tx)
+  claim if (old self).are_drafts_of(tx, people) {
+    every person: Text {
+      @signup_head(person) == (old self).signup_head(person).after_commit(tx)
+    }
+  }
 
   will_exist = @description(:own(tx)) is not none
-  for person in people { @signups[person].publish(commit) }
+  for person in people {
+    invariant if (old self).are_drafts_of(tx, people) {
+      every other: Text {
+        head = (old self).signup_head(other)
+        head_in(@signups, other) == if _rest.has(other) { head } else { head.after_commit(tx) }
+      }
+    }
+
+    @signups[person].publish(commit)
+  }
+
   if not will_exist and @signups.any((_, signup) => signup.current.value) {
     panic("a commit would leave a sign-up without its plan")
   }
@@ -75,14 +110,32 @@ pub fn Plan.commit(edit self, tx: TxId, people: Set<Text>, commit: CommitNumber)
 // Drops the drafts that `commit` would have published.
 pub fn Plan.roll_back(edit self, tx: TxId, people: Set<Text>) {
   claim @stamp() == (old self).stamp()
+  claim @head() == (old self).head().after_rollback(tx)
+  claim if (old self).are_drafts_of(tx, people) {
+    every person: Text {
+      @signup_head(person) == (old self).signup_head(person).after_rollback(tx)
+    }
+  }
 
-  for person in people { @signups[person].draft = none }
+  for person in people {
+    invariant if (old self).are_drafts_of(tx, people) {
+      every other: Text {
+        head = (old self).signup_head(other)
+        head_in(@signups, other) == if _rest.has(other) { head } else { head.after_rollback(tx) }
+      }
+    }
+
+    @signups[person].draft = none
+  }
+
   if @row.writer() == tx { @row.draft = none }
 }
 
 // Drops the versions that nobody who reads at `horizon` or later can see.
 pub fn Plan.prune(edit self, horizon: CommitNumber) {
   claim @stamp() == (old self).stamp()
+  claim @head() == (old self).head()
+  claim every person: Text { @signup_head(person) == (old self).signup_head(person) }
 
   @row.prune(horizon)
   for _, edit signup in @signups { signup.prune(horizon) }

@@ -17,7 +17,7 @@ pub spec fn blocks(database: Database, other: TxId, action: Action) -> Bool {
       database.lock_of(from, other) is not none or database.lock_of(to, other) == :exclusive
     :sign_up(person, number) | :cancel(person, number) => {
       database.lock_of(number, other) == :exclusive
-        or database.signup_writer(number, person) == other
+        or database.signup_head(number, person).writer() == other
     }
   }
 }

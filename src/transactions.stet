@@ -54,6 +54,14 @@ pub fn Transactions.oldest_snapshot(self) -> CommitNumber? {
     .min()
 }
 
+pub spec fn Transactions.notes_plan(self, id: TxId, number: PlanNumber) -> Bool {
+  @open.get(id) is some(open) and open.written.has(number)
+}
+
+pub spec fn Transactions.notes_signup(self, id: TxId, number: PlanNumber, person: Text) -> Bool {
+  @open.get(id) is some(open) and open.written.get(number) is some(people) and people.has(person)
+}
+
 // Notes that a transaction has a draft of a plan, or of a person's sign-up for it.
 pub fn Transactions.note_draft(edit self, id: TxId, number: PlanNumber, person: Str?) {
   edit people = @open[id].written.get_or_insert(number, Set())
