@@ -63,7 +63,7 @@ pub spec fn Database.has_plan(self, number: PlanNumber, view: View) -> Bool {
 }
 
 pub spec fn Database.has_signup(self, number: PlanNumber, person: Str, view: View) -> Bool {
-  @plans.get(number) is some(plan) and plan.has_signup(person, view)
+  has_signup_in(@plans, number, person, view)
 }
 
 pub spec fn Database.plan_head(self, number: PlanNumber) -> Head<Text?> {
@@ -127,6 +127,8 @@ pub fn Database.apply(edit self, change: Change) {
 
   claim if (old self).are_drafts_noted() { @are_drafts_noted() }
   claim if (old self).are_drafts_noted() { rows_follow(old @plans, @plans, change) }
+
+  claim if change is :clean_up { keeps_snapshots(old self, self) }
 
   @changes_since_cleanup += 1
   match change {
@@ -229,6 +231,7 @@ fn Database.roll_back(edit self, tx: TxId) {
 fn Database.clean_up(edit self) {
   claim has_same_locks(old self, self)
   claim has_same_rows(old @plans, @plans)
+  claim keeps_snapshots(old self, self)
 
   @rebuild_groups()
   @prune(@transactions.oldest_snapshot() else @last_commit)
@@ -239,6 +242,7 @@ fn Database.clean_up(edit self) {
 fn Database.rebuild_groups(edit self) {
   claim has_same_locks(old self, self)
   claim has_same_rows(old @plans, @plans)
+  claim every commit: CommitNumber { looks_the_same(old @plans, @plans, :as_of(commit)) }
 
   @groups = regroup(edit @plans, @groups, @transactions)
 }
@@ -246,6 +250,7 @@ fn Database.rebuild_groups(edit self) {
 // Returns a store with just the plans' open holders, and stamps each plan with its group there.
 fn regroup(edit all: Plans, stale: Groups, open: Transactions) -> Groups {
   claim has_same_rows(old all, all)
+  claim every commit: CommitNumber { looks_the_same(old all, all, :as_of(commit)) }
   claim result.lists_only_begun(open)
   claim every number: PlanNumber { result.has(stamp_in(all, number)) }
   claim every number: PlanNumber, tx: TxId {
@@ -257,6 +262,7 @@ fn regroup(edit all: Plans, stale: Groups, open: Transactions) -> Groups {
   numbers = all.keys()
   for at, number in numbers {
     invariant has_same_rows(old all, all)
+    invariant every commit: CommitNumber { looks_the_same(old all, all, :as_of(commit)) }
     invariant fresh.lists_only_begun(open)
     invariant every other: PlanNumber {
       if numbers[..at].has(other) {
@@ -295,8 +301,15 @@ fn stamp_in(all: Plans, number: PlanNumber) -> Stamp { (try all.get(number)).sta
 fn Database.prune(edit self, horizon: CommitNumber) {
   claim every number: PlanNumber { @stamp(number) == (old self).stamp(number) }
   claim has_same_rows(old @plans, @plans)
+  claim every commit: CommitNumber {
+    if commit >= horizon { looks_the_same(old @plans, @plans, :as_of(commit)) }
+  }
 
   for number in @plans.keys() {
+    invariant every commit: CommitNumber {
+      if commit >= horizon { looks_the_same(old @plans, @plans, :as_of(commit)) }
+    }
+
     invariant has_same_rows(old @plans, @plans)
     invariant every other: PlanNumber { @stamp(other) == (old self).stamp(other) }
 
@@ -355,6 +368,26 @@ spec fn signup_after(
     :roll_back(tx) => head.after_rollback(tx)
     else => head
   }
+}
+
+// Each open reader sees what it did.
+spec fn keeps_snapshots(earlier: Database, later: Database) -> Bool {
+  every _, open in earlier.transactions.open {
+    if open.mode is :reader(commit) { looks_the_same(earlier.plans, later.plans, :as_of(commit)) }
+  }
+}
+
+spec fn looks_the_same(earlier: Plans, later: Plans, view: View) -> Bool {
+  (every number: PlanNumber {
+    later.get(number)?.description(view) == earlier.get(number)?.description(view)
+  })
+    and every number: PlanNumber, person: Text {
+      has_signup_in(later, number, person, view) == has_signup_in(earlier, number, person, view)
+    }
+}
+
+spec fn has_signup_in(all: Plans, number: PlanNumber, person: Str, view: View) -> Bool {
+  all.get(number) is some(plan) and plan.has_signup(person, view)
 }
 
 pub spec fn has_same_locks(earlier: Database, later: Database) -> Bool {

@@ -136,6 +136,17 @@ pub fn Plan.prune(edit self, horizon: CommitNumber) {
   claim @stamp() == (old self).stamp()
   claim @head() == (old self).head()
   claim every person: Text { @signup_head(person) == (old self).signup_head(person) }
+  claim every commit: CommitNumber {
+    if commit >= horizon {
+      @description(:as_of(commit)) == (old self).description(:as_of(commit))
+    }
+  }
+
+  claim every commit: CommitNumber, person: Text {
+    if commit >= horizon {
+      @has_signup(person, :as_of(commit)) == (old self).has_signup(person, :as_of(commit))
+    }
+  }
 
   @row.prune(horizon)
   for _, edit signup in @signups { signup.prune(horizon) }

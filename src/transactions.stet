@@ -49,6 +49,10 @@ pub fn Transactions.named(self, name: Str) -> TxId? { @by_name.get(name) }
 pub fn Transactions.get(self, id: TxId) -> read Transaction { @open[id] }
 
 pub fn Transactions.oldest_snapshot(self) -> CommitNumber? {
+  claim every _, open in @open {
+    if open.mode is :reader(commit) { result is some(oldest) and oldest <= commit }
+  }
+
   @open
     .filter_map((_, open) => if open.mode is :reader(commit) { some(commit) } else { none })
     .min()
