@@ -6,6 +6,7 @@ import ./heads { Head }
 import ./locks { Strength, upgraded }
 import ./plans { Plan, PlanNumber }
 import ./rows { CommitNumber, View }
+import ./soundness { is_sound }
 import ./transactions { Mode, Transaction, Transactions, TxId }
 
 const min_changes_between_cleanups = 10_000
@@ -41,6 +42,8 @@ pub Database is Bytes { is_saved = true }
 pub Change is Bytes { is_saved = true }
 
 pub fn Database.new() -> Database {
+  claim is_sound(result)
+
   Database { plans: Map(), groups: Groups(), transactions: Transactions(), last_commit: 0 }
 }
 
@@ -119,16 +122,11 @@ pub fn Database.is_cleanup_due(self) -> Bool {
 }
 
 pub fn Database.apply(edit self, change: Change) {
-  claim if change is :commit(tx) | :roll_back(tx) { releases_only(old self, self, tx) }
-  claim if change is :lock(number, holder) { grants_only(old self, self, number, holder) }
-
-  // A new transaction, a new version, a wait or a cleanup makes no difference to any lock.
-  claim change is :lock(_, _) | :commit(_) | :roll_back(_) or has_same_locks(old self, self)
-
+  claim locks_follow(old self, self, change)
   claim if (old self).are_drafts_noted() { @are_drafts_noted() }
   claim if (old self).are_drafts_noted() { rows_follow(old @plans, @plans, change) }
-
   claim if change is :clean_up { keeps_snapshots(old self, self) }
+  claim before plans.stop_for_orphan() { not is_sound(old self) }
 
   @changes_since_cleanup += 1
   match change {
@@ -181,6 +179,7 @@ fn Database.lock(edit self, number: PlanNumber, holder: Holder) {
 fn Database.commit(edit self, tx: TxId) {
   claim releases_only(old self, self, tx)
   claim if (old self).are_drafts_noted() { rows_follow(old @plans, @plans, :commit(tx)) }
+  claim before plans.stop_for_orphan() { not is_sound(old self) }
 
   @last_commit += 1
   ended = @transactions.end(tx)
@@ -388,6 +387,15 @@ spec fn looks_the_same(earlier: Plans, later: Plans, view: View) -> Bool {
 
 spec fn has_signup_in(all: Plans, number: PlanNumber, person: Str, view: View) -> Bool {
   all.get(number) is some(plan) and plan.has_signup(person, view)
+}
+
+pub spec fn locks_follow(earlier: Database, later: Database, change: Change) -> Bool {
+  match change {
+    :lock(number, holder) => grants_only(earlier, later, number, holder)
+    :commit(tx) | :roll_back(tx) => releases_only(earlier, later, tx)
+    // A new transaction, a new version, a wait or a cleanup makes no difference to any lock.
+    else => has_same_locks(earlier, later)
+  }
 }
 
 pub spec fn has_same_locks(earlier: Database, later: Database) -> Bool {

@@ -5,6 +5,7 @@ import ./actions { Action, Refusal, Request }
 import ./database { Change, Database }
 import ./deadlocks
 import ./decisions { Blocker }
+import ./soundness { is_sound, permits }
 import ./transactions { Mode, TxId }
 
 pub type Outcome =
@@ -163,7 +164,13 @@ fn Engine.refuse(edit self, tx: TxId, take refusal: Refusal) -> Outcome {
 }
 
 fn Engine.apply(edit self, take change: Change) {
+  claim if is_sound(old @database) and permits(old @database, change) { is_sound(@database) }
+
   @database.apply(change)
+  prove if is_sound(old @database) and permits(old @database, change) { is_sound(@database) } by {
+    soundness.stays_sound(old @database, @database, change)
+  }
+
   @unsaved.push(change)
 }
 

@@ -75,13 +75,20 @@ pub spec fn Plan.are_drafts_of(self, tx: TxId, people: Set<Text>) -> Bool {
 }
 
 // Publishes a transaction's draft of the plan, if it has one, and of these people's sign-ups.
-// The locks should make the check here needless. It's the last defense, should they fail.
+// The check here never fails in a sound database. It's for a file that the engine didn't write.
 pub fn Plan.commit(edit self, tx: TxId, people: Set<Text>, commit: CommitNumber) {
   claim @stamp() == (old self).stamp()
   claim @head() == (old self).head().after_commit(tx)
   claim if (old self).are_drafts_of(tx, people) {
     every person: Text {
       @signup_head(person) == (old self).signup_head(person).after_commit(tx)
+    }
+  }
+
+  claim before stop_for_orphan() {
+    if (old self).are_drafts_of(tx, people) {
+      (old self).head().seen_by(tx) is none
+        and any person: Text { (old self).signup_head(person).seen_by(tx) }
     }
   }
 
@@ -97,15 +104,15 @@ pub fn Plan.commit(edit self, tx: TxId, people: Set<Text>, commit: CommitNumber)
     @signups[person].publish(commit)
   }
 
-  if not will_exist and @signups.any((_, signup) => signup.current.value) {
-    panic("a commit would leave a sign-up without its plan")
-  }
+  if not will_exist and @signups.any((_, signup) => signup.current.value) { stop_for_orphan() }
 
   if @row.writer() == tx {
     @row.current.value.stamp = none  // The locks move on to the new version.
     @row.publish(commit)
   }
 }
+
+fn stop_for_orphan() -> never { panic("a commit would leave a sign-up without its plan") }
 
 // Drops the drafts that `commit` would have published.
 pub fn Plan.roll_back(edit self, tx: TxId, people: Set<Text>) {
