@@ -7,6 +7,7 @@ import ./groups { Holder }
 import ./locks { Strength }
 import ./plans { PlanNumber }
 import ./rules
+import ./soundness { is_sound, permits_all }
 import ./transactions { TxId }
 
 pub type Obstacle =
@@ -27,6 +28,8 @@ pub fn decide(database: Database, tx: TxId, action: Action) -> Decision {
   claim if result is :proceed(changes) {
     rules.is_valid(database, :own(tx), action) and rules.carries_out(database, tx, action, changes)
   }
+
+  claim if is_sound(database) and result is :proceed(changes) { permits_all(database, tx, changes) }
 
   // An edit of a plan that exists goes ahead, however many sign-ups hold the plan.
   claim if action is :describe(number, _) and only_sharers_besides(database, number, tx) {
@@ -89,6 +92,12 @@ pub fn blockers(database: Database, tx: TxId, action: Action) -> List<Blocker> {
   claim if result.is_empty() { not rules.is_blocked(database, tx, action) }
   claim every blocker in result {
     blocker.tx != tx and rules.blocks(database, blocker.tx, action)
+  }
+
+  claim every other: TxId {
+    if is_sound(database) and other != tx and rules.blocks(database, other, action) {
+      result.any(blocker => blocker.tx == other)
+    }
   }
 
   match action {

@@ -2,10 +2,11 @@
 // aside, and runs when its last blocker ends. Nothing here uses a port: the caller saves the
 // changes.
 import ./actions { Action, Refusal, Request }
-import ./database { Change, Database }
+import ./database { Change, Database, locks_follow, rows_follow }
 import ./deadlocks
 import ./decisions { Blocker }
-import ./soundness { is_sound, permits }
+import ./plans
+import ./soundness { is_sound, permits, permits_all, permits_rest }
 import ./transactions { Mode, TxId }
 
 pub type Outcome =
@@ -22,6 +23,13 @@ pub data Event { name: Text, request: Request, outcome: Outcome, has_waited: Boo
 data Waiter { tx: TxId, known_blockers: List<TxId> = [] }
 
 pub type Engine { pub readonly database: Database, queue: List<Waiter>, unsaved: List<Change> }
+  // The engine keeps its database sound, so no commit ever has to stop for a missing plan.
+  claim every method except [apply] {
+    if is_sound(old @database) { is_sound(@database) }
+  }
+  claim every method except [take_changes] {
+    before plans.stop_for_orphan() { not is_sound(old @database) }
+  }
 
 pub fn Engine.new(take database: Database) -> Engine {
   queue = database.transactions.waiting().map(tx => Waiter { tx })
@@ -53,7 +61,12 @@ pub fn Engine.run_single(edit self, action: Action) -> Event {
 // Rolls back every open transaction, and returns how many there were. No waiting action runs.
 pub fn Engine.abandon(edit self) -> Int {
   open = @database.transactions.open.keys()
-  for tx in open { @apply(:roll_back(tx)) }
+  for tx in open {
+    invariant if is_sound(old @database) { is_sound(@database) }
+
+    @apply(:roll_back(tx))
+  }
+
   @queue.clear()
   open.size
 }
@@ -118,6 +131,8 @@ fn Engine.wait(edit self, tx: TxId, action: Action, blockers: [TxId]) -> Outcome
 fn Engine.wake_waiters(edit self) -> List<Event> {
   var events = List<Event>(), queue = replace(edit @queue, [])
   for edit waiter in queue {
+    invariant if is_sound(old @database) { is_sound(@database) }
+
     while waiter.known_blockers.last() is some(tx) and not @database.transactions.is_open(tx) {
       _ = waiter.known_blockers.pop()
     }
@@ -152,7 +167,20 @@ fn Engine.retry(edit self, edit waiter: Waiter) -> Event? {
 }
 
 fn Engine.proceed(edit self, tx: TxId, take changes: List<Change>) -> Outcome {
-  for change in take changes { @apply(change) }
+  proved require if is_sound(@database) { permits_all(@database, tx, changes) }
+
+  for at, change in take changes {
+    invariant if is_sound(old @database) {
+      is_sound(@database) and permits_rest(@database, old changes, at)
+    }
+
+    spec earlier = @database
+    @apply(change)
+    proof if is_sound(old @database) {
+      soundness.rest_stays_permitted(earlier, @database, tx, old changes, at)
+    }
+  }
+
   if @database.transactions.get(tx).mode is :single { @apply(:commit(tx)) }
   :done
 }
@@ -164,6 +192,8 @@ fn Engine.refuse(edit self, tx: TxId, take refusal: Refusal) -> Outcome {
 }
 
 fn Engine.apply(edit self, take change: Change) {
+  claim locks_follow(old @database, @database, change)
+  claim if is_sound(old @database) { rows_follow(old @database.plans, @database.plans, change) }
   claim if is_sound(old @database) and permits(old @database, change) { is_sound(@database) }
 
   @database.apply(change)

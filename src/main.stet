@@ -5,6 +5,7 @@
 import cli
 import io
 import system
+import ./database { Database }
 import ./engine { Engine }
 import ./script
 import ./session { Session }
@@ -20,6 +21,9 @@ data Options {
 }
 
 Options is cli.Cli { folder as "FOLDER", script as "SCRIPT" }
+
+// Only the engine makes changes, so its claims cover them all. Recovery repeats the saved ones.
+claim never uses Database.apply except [Engine.apply, storage.recover]
 
 // Each case holds the message for the user.
 type Failure = bad_script(Text) | storage_failed(Text) | output_lost(Text)

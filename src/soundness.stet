@@ -90,3 +90,49 @@ pub proof fn stays_sound(earlier: Database, later: Database, change: Change) {
   claim are_plan_drafts_locked(later)
   claim are_signups_protected(later)
 }
+
+// Whether these are one transaction's locks and writes, in pairs that are each about another plan.
+// So each write has its lock, and no pair can spoil what was checked for a later one.
+pub spec fn are_paired(tx: TxId, changes: [Change]) -> Bool {
+  (changes.size == 2 or changes.size == 4)
+    and is_pair(tx, changes[0], changes[1])
+    and (changes.size == 2
+      or is_pair(tx, changes[2], changes[3]) and plan_of(changes[0]) != plan_of(changes[2]))
+}
+
+spec fn is_pair(tx: TxId, first: Change, second: Change) -> Bool {
+  first is :lock(locked, holder)
+    and second is :write_plan(writer, number, _) | :write_signup(writer, number, _, _)
+    and holder.tx == tx
+    and writer == tx
+    and number == locked
+    and is_enough(holder.strength, second)
+}
+
+spec fn plan_of(change: Change) -> PlanNumber? {
+  if change is :lock(number, _) { number } else { none }
+}
+
+// Whether a transaction can make these changes one after another, and each will be permitted.
+pub spec fn permits_all(database: Database, tx: TxId, changes: [Change]) -> Bool {
+  are_paired(tx, changes) and permits_rest(database, changes, 0)
+}
+
+// The same, once the changes before `at` have been made.
+pub spec fn permits_rest(database: Database, changes: [Change], at: Int) -> Bool {
+  (changes.get(at) is none or has_lock_for(database, changes[at]))
+    and every later, change in changes { later < at or is_harmless(database, change) }
+}
+
+pub proof fn rest_stays_permitted(
+  earlier: Database,
+  later: Database,
+  tx: TxId,
+  changes: [Change],
+  at: Size,
+) {
+  require are_paired(tx, changes) and at < changes.size and permits_rest(earlier, changes, at)
+  require locks_follow(earlier, later, changes[at])
+  require rows_follow(earlier.plans, later.plans, changes[at])
+  claim permits_rest(later, changes, at + 1)
+}
