@@ -6,7 +6,7 @@ import ./heads { Head }
 import ./locks { Strength, upgraded }
 import ./plans { Plan, PlanNumber }
 import ./rows { CommitNumber, View }
-import ./soundness { is_sound }
+import ./soundness { is_settled, is_sound }
 import ./transactions { Mode, Transaction, Transactions, TxId }
 
 const min_changes_between_cleanups = 10_000
@@ -42,7 +42,7 @@ pub Database is Bytes { is_saved = true }
 pub Change is Bytes { is_saved = true }
 
 pub fn Database.new() -> Database {
-  claim is_sound(result)
+  claim is_settled(result)
 
   Database { plans: Map(), groups: Groups(), transactions: Transactions(), last_commit: 0 }
 }
@@ -123,6 +123,7 @@ pub fn Database.is_cleanup_due(self) -> Bool {
 
 pub fn Database.apply(edit self, change: Change) {
   claim locks_follow(old self, self, change)
+  claim transactions_follow(old @transactions, @transactions, change)
   claim if (old self).are_drafts_noted() { @are_drafts_noted() }
   claim if (old self).are_drafts_noted() { rows_follow(old @plans, @plans, change) }
   claim if change is :clean_up { keeps_snapshots(old self, self) }
@@ -387,6 +388,23 @@ spec fn looks_the_same(earlier: Plans, later: Plans, view: View) -> Bool {
 
 spec fn has_signup_in(all: Plans, number: PlanNumber, person: Str, view: View) -> Bool {
   all.get(number) is some(plan) and plan.has_signup(person, view)
+}
+
+pub spec fn transactions_follow(
+  earlier: Transactions,
+  later: Transactions,
+  change: Change,
+) -> Bool {
+  every tx: TxId {
+    (mode, waits) = (later.mode_of(tx), later.is_waiting(tx))
+    match change {
+      :begin(_, wanted) if tx == earlier.next_id() => mode == wanted and not waits
+      :commit(ended) | :roll_back(ended) if tx == ended => mode is none
+      :start_wait(waiter, _) if tx == waiter => mode == earlier.mode_of(tx) and waits
+      :end_wait(waiter) if tx == waiter => mode == earlier.mode_of(tx) and not waits
+      else => mode == earlier.mode_of(tx) and waits == earlier.is_waiting(tx)
+    }
+  }
 }
 
 pub spec fn locks_follow(earlier: Database, later: Database, change: Change) -> Bool {

@@ -2,11 +2,16 @@
 // aside, and runs when its last blocker ends. Nothing here uses a port: the caller saves the
 // changes.
 import ./actions { Action, Refusal, Request }
-import ./database { Change, Database, locks_follow, rows_follow }
+import ./database {
+  Change, Database, has_same_locks, locks_follow, rows_follow, transactions_follow,
+}
 import ./deadlocks
 import ./decisions { Blocker }
-import ./plans
-import ./soundness { is_sound, permits, permits_all, permits_rest }
+import ./plans { PlanNumber }
+import ./rules {
+  changes_nothing, keeps_other_locks, leaves_others_alone, loses_no_lock, only_wakes,
+}
+import ./soundness { is_settled, is_sound, permits, permits_all, permits_rest }
 import ./transactions { Mode, TxId }
 
 pub type Outcome =
@@ -23,12 +28,13 @@ pub data Event { name: Text, request: Request, outcome: Outcome, has_waited: Boo
 data Waiter { tx: TxId, known_blockers: List<TxId> = [] }
 
 pub type Engine { pub readonly database: Database, queue: List<Waiter>, unsaved: List<Change> }
-  // The engine keeps its database sound, so no commit ever has to stop for a missing plan.
+  // An empty database is settled, and the engine keeps it so. Its other claims rely on that.
   claim every method except [apply] {
-    if is_sound(old @database) { is_sound(@database) }
+    if is_settled(old @database) { is_settled(@database) }
   }
-  claim every method except [take_changes] {
-    before plans.stop_for_orphan() { not is_sound(old @database) }
+  // The locks are enough: no commit ever has to stop for a sign-up whose plan is missing.
+  claim every method except [apply, take_changes] {
+    before plans.stop_for_orphan() { not is_settled(old @database) }
   }
 
 pub fn Engine.new(take database: Database) -> Engine {
@@ -41,6 +47,28 @@ pub fn Engine.new(take database: Database) -> Engine {
 pub fn Engine.take_changes(edit self) -> List<Change> { replace(edit @unsaved, []) }
 
 pub fn Engine.run(edit self, name: Str, request: Request) -> List<Event> {
+  spec actor = (old @database).transactions.named(name)
+  claim result.size >= 1 and result[0].name == name and result[0].request == request
+
+  // A statement that's refused or has to wait takes no lock and writes nothing.
+  claim if is_settled(old @database) and result[0].outcome is :refused(_) | :waits(_) {
+    changes_nothing(old @database, @database)
+  }
+
+  // No statement takes away another transaction's lock, and nor do the waiters that it wakes.
+  claim if is_settled(old @database) { keeps_other_locks(old @database, @database, actor) }
+
+  // An open transaction can always roll back, and then holds nothing.
+  claim if is_settled(old @database) and request is :roll_back and actor is some(tx) {
+    result[0].outcome is :done
+      and every number: PlanNumber { @database.lock_of(number, tx) is none }
+  }
+
+  // Until it ends, a transaction keeps its own locks too.
+  claim if is_settled(old @database) and actor is some(tx) and request is not :commit | :roll_back {
+    result[0].outcome is :deadlock(_) or loses_no_lock(old @database, @database, tx)
+  }
+
   outcome = @perform(name, request) catch refusal { :refused(refusal) }
   has_ended = outcome is :deadlock(_) or (request is :commit | :roll_back and outcome is :done)
   var events: List<Event> = [Event { name, request, outcome }]
@@ -51,6 +79,11 @@ pub fn Engine.run(edit self, name: Str, request: Request) -> List<Event> {
 
 // Runs an action in a transaction of its own, which commits as soon as the action is done.
 pub fn Engine.run_single(edit self, action: Action) -> Event {
+  claim if is_settled(old @database) { has_same_locks(old @database, @database) }
+  claim if is_settled(old @database) and result.outcome is not :done {
+    changes_nothing(old @database, @database)
+  }
+
   name = "@{Int(@database.transactions.next_id())}"
   tx = @begin(name, :single)
   outcome = @start(tx, action)
@@ -62,7 +95,7 @@ pub fn Engine.run_single(edit self, action: Action) -> Event {
 pub fn Engine.abandon(edit self) -> Int {
   open = @database.transactions.open.keys()
   for tx in open {
-    invariant if is_sound(old @database) { is_sound(@database) }
+    invariant if is_settled(old @database) { is_settled(@database) }
 
     @apply(:roll_back(tx))
   }
@@ -74,11 +107,21 @@ pub fn Engine.abandon(edit self) -> Int {
 pub fn Engine.clean_up(edit self) { @apply(:clean_up) }
 
 fn Engine.clean_up_if_due(edit self) {
+  claim if is_settled(old @database) { changes_nothing(old @database, @database) }
+  claim leaves_others_alone(old @database, @database, none)
+
   if @database.is_cleanup_due() { @clean_up() }
 }
 
 // Fails with a Refusal if the transaction is in no state to make the request.
 fn Engine.perform(edit self, name: Str, request: Request) -> Outcome {
+  spec actor = (old @database).transactions.named(name)
+  claim if fails { identical(self, old self) }
+  claim if is_settled(old @database) { leaves_others_alone(old @database, @database, actor) }
+  claim if is_settled(old @database) and succeeds and result is :refused(_) | :waits(_) {
+    changes_nothing(old @database, @database)
+  }
+
   match request {
     :begin | :begin_reader => {
       if @database.transactions.named(name) is not none { fail Refusal.already_open }
@@ -103,12 +146,31 @@ fn Engine.running(self, name: Str) -> TxId {
 }
 
 fn Engine.begin(edit self, name: Str, mode: Mode) -> ignorable TxId {
+  claim if is_settled(old @database) { changes_nothing(old @database, @database) }
+  claim leaves_others_alone(old @database, @database, none)
+  claim not (old @database).transactions.is_open(result)
+  claim @database.transactions.mode_of(result) == mode
+
   tx = @database.transactions.next_id()
   @apply(:begin(name, mode))
   tx
 }
 
 fn Engine.start(edit self, tx: TxId, action: Action) -> Outcome {
+  claim if is_settled(old @database) { leaves_others_alone(old @database, @database, tx) }
+  claim if is_settled(old @database) and result is not :deadlock(_) {
+    loses_no_lock(old @database, @database, tx)
+  }
+
+  claim if is_settled(old @database) and result is :refused(_) | :waits(_) {
+    changes_nothing(old @database, @database)
+  }
+
+  claim if is_settled(old @database) and (old @database).transactions.mode_of(tx) is some(:single) {
+    has_same_locks(old @database, @database)
+      and (result is :done or changes_nothing(old @database, @database))
+  }
+
   match take decisions.decide(@database, tx, action) {
     :proceed(changes) => @proceed(tx, changes)
     :refuse(refusal) => @refuse(tx, refusal)
@@ -129,9 +191,13 @@ fn Engine.wait(edit self, tx: TxId, action: Action, blockers: [TxId]) -> Outcome
 
 // One pass is enough. A waiting action holds nothing, so running it can't let another one go on.
 fn Engine.wake_waiters(edit self) -> List<Event> {
+  claim if is_settled(old @database) { only_wakes(old @database, @database) }
+
   var events = List<Event>(), queue = replace(edit @queue, [])
   for edit waiter in queue {
-    invariant if is_sound(old @database) { is_sound(@database) }
+    invariant if is_settled(old @database) {
+      is_settled(@database) and only_wakes(old @database, @database)
+    }
 
     while waiter.known_blockers.last() is some(tx) and not @database.transactions.is_open(tx) {
       _ = waiter.known_blockers.pop()
@@ -149,6 +215,8 @@ fn Engine.wake_waiters(edit self) -> List<Event> {
 
 // Returns none if the action still has to wait, or if its transaction has been rolled back.
 fn Engine.retry(edit self, edit waiter: Waiter) -> Event? {
+  claim if is_settled(old @database) { only_wakes(old @database, @database) }
+
   tx = waiter.tx
   action = copy (try @database.transactions.open.get(tx)?.wait).action
   decision = decisions.decide(@database, tx, action)
@@ -168,15 +236,28 @@ fn Engine.retry(edit self, edit waiter: Waiter) -> Event? {
 
 fn Engine.proceed(edit self, tx: TxId, take changes: List<Change>) -> Outcome {
   proved require if is_sound(@database) { permits_all(@database, tx, changes) }
+  claim if is_settled(old @database) { leaves_others_alone(old @database, @database, tx) }
+  claim if is_settled(old @database) { loses_no_lock(old @database, @database, tx) }
+  claim if is_settled(old @database) and (old @database).transactions.mode_of(tx) is some(:single) {
+    not @database.transactions.is_open(tx)
+  }
 
   for at, change in take changes {
-    invariant if is_sound(old @database) {
+    invariant if is_settled(old @database) {
+      leaves_others_alone(old @database, @database, tx)
+        and loses_no_lock(old @database, @database, tx)
+        and every other: TxId {
+          @database.transactions.mode_of(other) == (old @database).transactions.mode_of(other)
+        }
+    }
+
+    invariant if is_settled(old @database) {
       is_sound(@database) and permits_rest(@database, old changes, at)
     }
 
     spec earlier = @database
     @apply(change)
-    proof if is_sound(old @database) {
+    proof if is_settled(old @database) {
       soundness.rest_stays_permitted(earlier, @database, tx, old changes, at)
     }
   }
@@ -187,11 +268,15 @@ fn Engine.proceed(edit self, tx: TxId, take changes: List<Change>) -> Outcome {
 
 // An explicit transaction goes on as if it hadn't asked.
 fn Engine.refuse(edit self, tx: TxId, take refusal: Refusal) -> Outcome {
+  claim if is_settled(old @database) { changes_nothing(old @database, @database) }
+
   if @database.transactions.get(tx).mode is :single { @apply(:roll_back(tx)) }
   :refused(refusal)
 }
 
 fn Engine.apply(edit self, take change: Change) {
+  claim before plans.stop_for_orphan() { not is_sound(old @database) }
+  claim transactions_follow(old @database.transactions, @database.transactions, change)
   claim locks_follow(old @database, @database, change)
   claim if is_sound(old @database) { rows_follow(old @database.plans, @database.plans, change) }
   claim if is_sound(old @database) and permits(old @database, change) { is_sound(@database) }

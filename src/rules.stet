@@ -1,8 +1,9 @@
 // The rules for one action, stated for the claims on decisions and on the engine. They're written
 // apart from src/decisions.stet and the table of conflicts, so that one slip can't change both.
 import ./actions { Action, Refusal }
-import ./database { Change, Database }
+import ./database { Change, Database, has_same_locks, has_same_rows }
 import ./groups { Holder }
+import ./locks { Strength }
 import ./plans { PlanNumber }
 import ./rows { View }
 import ./transactions { TxId }
@@ -78,5 +79,52 @@ pub spec fn carries_out(database: Database, tx: TxId, action: Action, changes: [
       Change.lock(number, Holder { tx, strength: :key_share }),
       :write_signup(tx, number, person, action is :sign_up(_, _)),
     ]
+  }
+}
+
+// No lock was taken or released, and no row was written.
+pub spec fn changes_nothing(earlier: Database, later: Database) -> Bool {
+  has_same_locks(earlier, later) and has_same_rows(earlier.plans, later.plans)
+}
+
+// Everyone but `actor` has exactly the locks that they had, and still waits if they did.
+pub spec fn leaves_others_alone(earlier: Database, later: Database, actor: TxId?) -> Bool {
+  (every number: PlanNumber, tx: TxId {
+    tx == actor or later.lock_of(number, tx) == earlier.lock_of(number, tx)
+  })
+    and every tx: TxId {
+      tx == actor or later.transactions.is_waiting(tx) == earlier.transactions.is_waiting(tx)
+    }
+}
+
+// Everyone but `actor` has exactly the locks that they had, or more if their wait has ended.
+pub spec fn keeps_other_locks(earlier: Database, later: Database, actor: TxId?) -> Bool {
+  every number: PlanNumber, tx: TxId {
+    had = earlier.lock_of(number, tx)
+    has = later.lock_of(number, tx)
+    was_woken = earlier.transactions.is_waiting(tx) and not later.transactions.is_waiting(tx)
+    tx == actor or has == had or was_woken and rank(has) > rank(had)
+  }
+}
+
+pub spec fn rank(lock: Strength?) -> Int {
+  match lock {
+    none => 0
+    some(:key_share) => 1
+    some(:no_key_update) => 2
+    some(:exclusive) => 3
+  }
+}
+
+pub spec fn loses_no_lock(earlier: Database, later: Database, tx: TxId) -> Bool {
+  every number: PlanNumber {
+    rank(later.lock_of(number, tx)) >= rank(earlier.lock_of(number, tx))
+  }
+}
+
+// Some waiters have gone on, and nothing else has happened to any lock or wait.
+pub spec fn only_wakes(earlier: Database, later: Database) -> Bool {
+  keeps_other_locks(earlier, later, none) and every tx: TxId {
+    if later.transactions.is_waiting(tx) { earlier.transactions.is_waiting(tx) }
   }
 }

@@ -12,6 +12,13 @@ pub spec fn is_sound(database: Database) -> Bool {
     and are_signups_protected(database)
 }
 
+// What holds between statements. A single action commits as soon as it has taken its locks.
+pub spec fn is_settled(database: Database) -> Bool {
+  is_sound(database) and every number: PlanNumber, tx: TxId {
+    if database.transactions.mode_of(tx) is some(:single) { database.lock_of(number, tx) is none }
+  }
+}
+
 spec fn are_holders_compatible(database: Database) -> Bool {
   every number: PlanNumber, tx: TxId {
     if database.lock_of(number, tx) is some(held) { is_free(database, number, tx, held) }

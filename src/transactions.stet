@@ -42,6 +42,9 @@ pub fn Transactions.is_open(self, id: TxId) -> Bool { @open.has(id) }
 
 pub fn Transactions.is_waiting(self, id: TxId) -> Bool { @open.get(id)?.wait is not none }
 
+// This is none for a transaction that isn't open.
+pub spec fn Transactions.mode_of(self, id: TxId) -> Mode? { @open.get(id)?.mode }
+
 pub fn Transactions.next_id(self) -> TxId { TxId(@begun) }
 
 pub fn Transactions.named(self, name: Str) -> TxId? { @by_name.get(name) }
