@@ -69,6 +69,13 @@ pub fn Engine.run(edit self, name: Str, request: Request) -> List<Event> {
     result[0].outcome is :deadlock(_) or loses_no_lock(old @database, @database, tx)
   }
 
+  claim if is_settled(old @database)
+      and request is :act(action)
+      and actor is some(tx)
+      and can_act(old @database, tx) {
+    follows_rules(old @database, @database, tx, action, result[0].outcome)
+  }
+
   outcome = @perform(name, request) catch refusal { :refused(refusal) }
   has_ended = outcome is :deadlock(_) or (request is :commit | :roll_back and outcome is :done)
   var events: List<Event> = [Event { name, request, outcome }]
@@ -82,6 +89,15 @@ pub fn Engine.run_single(edit self, action: Action) -> Event {
   claim if is_settled(old @database) { has_same_locks(old @database, @database) }
   claim if is_settled(old @database) and result.outcome is not :done {
     changes_nothing(old @database, @database)
+  }
+
+  spec id = (old @database).transactions.next_id()
+  claim if is_settled(old @database) {
+    follows_rules(old @database, @database, id, action, result.outcome)
+  }
+
+  claim if is_settled(old @database) {
+    @database.transactions.is_open(id) == (result.outcome is :waits(_))
   }
 
   name = "@{Int(@database.transactions.next_id())}"
@@ -109,6 +125,7 @@ pub fn Engine.clean_up(edit self) { @apply(:clean_up) }
 fn Engine.clean_up_if_due(edit self) {
   claim if is_settled(old @database) { changes_nothing(old @database, @database) }
   claim leaves_others_alone(old @database, @database, none)
+  claim identical(@database.transactions, old @database.transactions)
 
   if @database.is_cleanup_due() { @clean_up() }
 }
@@ -120,6 +137,13 @@ fn Engine.perform(edit self, name: Str, request: Request) -> Outcome {
   claim if is_settled(old @database) { leaves_others_alone(old @database, @database, actor) }
   claim if is_settled(old @database) and succeeds and result is :refused(_) | :waits(_) {
     changes_nothing(old @database, @database)
+  }
+
+  claim if is_settled(old @database)
+      and request is :act(action)
+      and actor is some(tx)
+      and can_act(old @database, tx) {
+    succeeds and follows_rules(old @database, @database, tx, action, result)
   }
 
   match request {
@@ -148,7 +172,8 @@ fn Engine.running(self, name: Str) -> TxId {
 fn Engine.begin(edit self, name: Str, mode: Mode) -> ignorable TxId {
   claim if is_settled(old @database) { changes_nothing(old @database, @database) }
   claim leaves_others_alone(old @database, @database, none)
-  claim not (old @database).transactions.is_open(result)
+  claim result == (old @database).transactions.next_id()
+  claim identical(@database.plans, old @database.plans)
   claim @database.transactions.mode_of(result) == mode
 
   tx = @database.transactions.next_id()
@@ -157,6 +182,7 @@ fn Engine.begin(edit self, name: Str, mode: Mode) -> ignorable TxId {
 }
 
 fn Engine.start(edit self, tx: TxId, action: Action) -> Outcome {
+  claim if is_settled(old @database) { follows_rules(old @database, @database, tx, action, result) }
   claim if is_settled(old @database) { leaves_others_alone(old @database, @database, tx) }
   claim if is_settled(old @database) and result is not :deadlock(_) {
     loses_no_lock(old @database, @database, tx)
@@ -169,6 +195,7 @@ fn Engine.start(edit self, tx: TxId, action: Action) -> Outcome {
   claim if is_settled(old @database) and (old @database).transactions.mode_of(tx) is some(:single) {
     has_same_locks(old @database, @database)
       and (result is :done or changes_nothing(old @database, @database))
+      and @database.transactions.is_open(tx) == (result is :waits(_))
   }
 
   match take decisions.decide(@database, tx, action) {
@@ -216,6 +243,10 @@ fn Engine.wake_waiters(edit self) -> List<Event> {
 // Returns none if the action still has to wait, or if its transaction has been rolled back.
 fn Engine.retry(edit self, edit waiter: Waiter) -> Event? {
   claim if is_settled(old @database) { only_wakes(old @database, @database) }
+  claim if is_settled(old @database) and result is some(event) {
+    event.request is :act(action)
+      and follows_rules(old @database, @database, waiter.tx, action, event.outcome)
+  }
 
   tx = waiter.tx
   action = copy (try @database.transactions.open.get(tx)?.wait).action
@@ -242,7 +273,15 @@ fn Engine.proceed(edit self, tx: TxId, take changes: List<Change>) -> Outcome {
     not @database.transactions.is_open(tx)
   }
 
+  claim if is_settled(old @database) {
+    every change in old changes { rules.shows(@database, change) }
+  }
+
   for at, change in take changes {
+    invariant if is_settled(old @database) {
+      every made in 0..at { rules.shows(@database, (old changes)[made]) }
+    }
+
     invariant if is_settled(old @database) {
       leaves_others_alone(old @database, @database, tx)
         and loses_no_lock(old @database, @database, tx)
@@ -291,6 +330,27 @@ fn Engine.apply(edit self, take change: Change) {
 
 fn Engine.names_of(self, ids: [TxId]) -> List<Text> {
   ids.map(tx => copy @database.transactions.get(tx).name)
+}
+
+spec fn can_act(database: Database, tx: TxId) -> Bool {
+  database.transactions.mode_of(tx) is some(:explicit) and not database.transactions.is_waiting(tx)
+}
+
+// An action is held up just when it's blocked. Otherwise it's done if it's valid, or else refused.
+spec fn follows_rules(
+  earlier: Database,
+  later: Database,
+  tx: TxId,
+  action: Action,
+  outcome: Outcome,
+) -> Bool {
+  is_blocked = rules.is_blocked(earlier, tx, action)
+  is_valid = rules.is_valid(earlier, :own(tx), action)
+  match outcome {
+    :waits(_) | :deadlock(_) => is_blocked
+    :refused(_) => not is_blocked and not is_valid
+    :done => not is_blocked and is_valid and rules.took_effect(earlier, later, tx, action)
+  }
 }
 
 // Each blocker once, the oldest first.

@@ -82,6 +82,28 @@ pub spec fn carries_out(database: Database, tx: TxId, action: Action, changes: [
   }
 }
 
+// The transaction sees what its action asked for. Once it has committed, everyone does.
+pub spec fn took_effect(earlier: Database, later: Database, tx: TxId, action: Action) -> Bool {
+  match action {
+    :create(number, text) | :describe(number, text) => later.plan_head(number).seen_by(tx) == text
+    :delete(number) => later.plan_head(number).seen_by(tx) is none
+    :renumber(from, to) => later.plan_head(from).seen_by(tx) is none
+      and later.plan_head(to).seen_by(tx) == earlier.plan_head(from).seen_by(tx)
+    :sign_up(person, number) => later.signup_head(number, person).seen_by(tx)
+    :cancel(person, number) => not later.signup_head(number, person).seen_by(tx)
+  }
+}
+
+// The writer sees what it wrote.
+pub spec fn shows(database: Database, change: Change) -> Bool {
+  match change {
+    :write_plan(tx, number, description) => database.plan_head(number).seen_by(tx) == description
+    :write_signup(tx, number, person, value) =>
+      database.signup_head(number, person).seen_by(tx) == value
+    else => true
+  }
+}
+
 // No lock was taken or released, and no row was written.
 pub spec fn changes_nothing(earlier: Database, later: Database) -> Bool {
   has_same_locks(earlier, later) and has_same_rows(earlier.plans, later.plans)
