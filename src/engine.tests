@@ -87,6 +87,20 @@ test "a circle through a holder that joined during the wait is found too" {
   expect engine.run("bob", :act(:sign_up("bob", 9)))[0].outcome == :deadlock(["staff"])
 }
 
+test "a circle of fifty is named in full, and only the one who closes it is rolled back" {
+  var engine = Engine(Database())
+  for n in 0..50 { _ = engine.open_with("t{n}", :create(n, "A plan")) }
+  for n in 0..49 {
+    expect engine.run("t{n}", :act(:sign_up("ann", n + 1)))[0].outcome == :waits(["t{n + 1}"])
+  }
+
+  events = engine.run("t49", :act(:delete(0)))
+  expect events.map(event => (event.name, event.outcome))
+    == [("t49", :deadlock(List.filled_by(49, n => "t{n}"))), ("t48", :refused(:no_plan(49)))]
+
+  expect engine.database.transactions.open.size == 49
+}
+
 test "finished holders and dead versions don't pile up behind a holder that stays" {
   var engine = with_plans()
   _ = engine.open_with("slow", :sign_up("slow", 7))

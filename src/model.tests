@@ -80,6 +80,25 @@ fn Session.blocks(self, action: Action) -> Bool {
   }
 }
 
+// Each way in which the session blocks the action, in the words of the `blockers` report.
+pub fn Session.obstacles(self, action: Action) -> List<Text> {
+  if action is :renumber(from, to) {
+    on_new: List<Text> = if from == to { [] } else { @obstacles(:create(to, "")) }
+    return @obstacles(:delete(from)) + on_new
+  }
+
+  if not @blocks(action) { return [] }
+  number = locks_for(action)[0].0
+  lock = match (@lock_on(number) else panic("a blocker holds the plan"), action) {
+    (:exclusive, _) => "exclusive lock on"
+    (_, :sign_up(person, _) | :cancel(person, _)) => "unfinished change to {person}'s sign-up for"
+    (:no_key_update, _) => "edit lock on"
+    (:key_share, _) => "key-share lock on"
+  }
+
+  ["{lock} plan {number}"]
+}
+
 pub fn Model.blockers(self, name: Str, action: Action) -> List<Text> {
   @sessions
     .filter(other => other.name != name and other.blocks(action))
@@ -93,7 +112,7 @@ pub fn Model.seen_by(self, session: Session) -> Tables {
   tables
 }
 
-fn Model.session(self, name: Str) -> edit Session? {
+pub fn Model.session(self, name: Str) -> edit Session? {
   @sessions.first_where(session => session.name == name)
 }
 
@@ -125,6 +144,11 @@ pub fn Model.run_single(edit self, action: Action) -> List<Event> {
   name = "@{@begun}"
   @begin(Session { name, is_single: true })
   @run(name, :act(action))
+}
+
+pub fn Model.abandon(edit self) -> Int {
+  @queue.clear()
+  replace(edit @sessions, []).size
 }
 
 fn Model.first_unblocked(self) -> (Text, Action)? {

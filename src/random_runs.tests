@@ -1,37 +1,44 @@
-// Runs the engine and the model side by side on random scripts. There are only a few plans, people
-// and transactions, so that they often get in each other's way.
+// Runs the engine and the model side by side on random scripts.
 import bytes
 import random
 import ./actions { Action, Request }
 import ./database { Database }
 import ./engine { Engine, Event }
 import ./model { Model, Tables }
+import ./reports
 import ./rows { View }
+import ./script { Report, request_text }
 
-const plan_count = 3
-const people: List<Text> = ["ann", "bob", "cy"]
+// In a cramped world everyone is in each other's way. A crowded one has long groups and queues, and
+// a wide one has many plans that share groups, and long circles of waits. `actions` is how many
+// of those are asked for, on average, for each commit.
+table World | plans: Int | people: Int | transactions: Int | actions: Int {
+  cramped   | 3          | 3           | 6                 | 7
+  crowded   | 2          | 40          | 40                | 7
+  wide      | 12         | 4           | 16                | 30
+}
 
-fn random_action(edit rng: random.Rng) -> Action {
-  number = rng.below(plan_count)
-  person = people[rng.below(people.size)]
+fn World.random_action(self, edit rng: random.Rng) -> Action {
+  number = rng.below(@plans)
+  person = "p{rng.below(@people)}"
   match rng.below(12) {
     0..=1 => :create(number, "new {rng.below(100)}")
     2..=3 => :describe(number, "edit {rng.below(100)}")
     4 => :delete(number)
-    5 => :renumber(number, rng.below(plan_count))
+    5 => :renumber(number, rng.below(@plans))
     6..=8 => :sign_up(person, number)
     else => :cancel(person, number)
   }
 }
 
-fn random_request(edit rng: random.Rng, is_open: Bool) -> Request {
+fn World.random_request(self, edit rng: random.Rng, is_open: Bool) -> Request {
   roll = rng.below(20)
   if roll == 0 { return :begin_reader }
   if roll == 1 or (not is_open and roll < 17) { return :begin }
-  match rng.below(9) {
+  match rng.below(2 + @actions) {
     0 => :commit
     1 => :roll_back
-    else => :act(random_action(edit rng))
+    else => :act(@random_action(edit rng))
   }
 }
 
@@ -47,19 +54,38 @@ fn tables_in(database: Database, view: View) -> Tables {
   tables
 }
 
-fn expect_same_state(database: Database, model: Model) {
+fn expect_same_state(database: Database, model: Model, world: World) {
   committed = tables_in(database, :latest)
   expect committed.signups.all(signup => committed.plans.has(signup.1))
   expect committed == model.committed
   expect database.transactions.open.size == model.sessions.size
+  holders = List.filled_by(world.plans, number => database.holders(number))
   for session in model.sessions {
     tx = database.transactions.named(session.name) else panic("{session.name} isn't open")
     expect tables_in(database, database.view(tx)) == model.seen_by(session)
     expect database.transactions.get(tx).wait?.action == session.waiting_for
-    for number in 0..plan_count {
-      expect database.holders(number).get(tx) == session.lock_on(number)
+    for number, held in holders { expect held.get(tx) == session.lock_on(number) }
+  }
+}
+
+// Returns a report's lines after its summary, without the spaces that line up the columns.
+fn report_lines(database: Database, report: Report) -> List<Text> {
+  reports.text(database, report, :latest).lines()[1..].map(line => line.words().list().join(" "))
+}
+
+fn expect_same_blockers(database: Database, model: Model) {
+  var lines = List<Text>()
+  for name in model.queue {
+    action = model.session(name)?.waiting_for else panic("it's in the queue")
+    lines.push("{name}: {request_text(:act(action))} is blocked by")
+    for other in model.sessions {
+      if other.name != name {
+        lines += other.obstacles(action).map(why => "{other.name} {why}")
+      }
     }
   }
+
+  expect report_lines(database, :blockers) == lines
 }
 
 // The model doesn't choose among circles, so this checks the one that the engine named.
@@ -75,9 +101,15 @@ fn without_circle(take event: Event, model: Model) -> Event {
 }
 
 // Takes one random step in both, and returns what happened.
-fn step(edit engine: Engine, edit model: Model, edit rng: random.Rng) -> List<Event> {
+fn step(edit engine: Engine, edit model: Model, edit rng: random.Rng, world: World) -> List<Event> {
+  // This is rarer in a larger world, which takes longer to fill up again.
+  if rng.below(20 * world.transactions) == 0 {
+    expect engine.abandon() == model.abandon()
+    return []
+  }
+
   if rng.below(6) == 0 {
-    action = random_action(edit rng)
+    action = world.random_action(edit rng)
     events: List<Event> = [engine.run_single(action)]
     expect events == model.run_single(action)
     return events
@@ -87,22 +119,24 @@ fn step(edit engine: Engine, edit model: Model, edit rng: random.Rng) -> List<Ev
   name = if rng.below(20) == 0 and rng.choice(model.queue) is some(waiter) {
     copy waiter
   } else {
-    "t{rng.below(6)}"
+    "t{rng.below(world.transactions)}"
   }
 
-  request = random_request(edit rng, model.sessions.any(session => session.name == name))
-  events = engine.run(name, request).map(event => without_circle(event, model))
-  expect events == model.run(name, request)
+  request = world.random_request(edit rng, model.sessions.any(session => session.name == name))
+  events = engine.run(name, request)
+  plain_events = events.map(event => without_circle(event, model))
+  expect plain_events == model.run(name, request)
   events
 }
 
-fn random_run(seed: u64, steps: Int) -> List<Event> {
+fn random_run(world: World, seed: u64, steps: Int) -> List<Event> {
   var rng = random.new(seed), engine = Engine(Database()), model = Model {}
   var replayed = Database(), events = List<Event>()
   for _ in 0..steps {
-    events += step(edit engine, edit model, edit rng)
+    events += step(edit engine, edit model, edit rng, world)
     if rng.below(10) == 0 { engine.clean_up() }
-    expect_same_state(engine.database, model)
+    expect_same_state(engine.database, model, world)
+    expect_same_blockers(engine.database, model)
 
     // The changes alone rebuild the database, and an engine can go on from a checkpoint of that.
     for change in engine.take_changes() { replayed.apply(change) }
@@ -121,10 +155,15 @@ fn random_run(seed: u64, steps: Int) -> List<Event> {
   events
 }
 
-test "the engine agrees with the model" (seed: u64) { _ = random_run(seed, 150) }
+test "the engine agrees with the model" (seed: u64) { _ = random_run(:cramped, seed, 150) }
+
+test "it agrees in larger worlds" (seed: u64) {
+  set_time_limit(120s)
+  _ = random_run(each(World.crowded, World.wide), seed, 300)
+}
 
 test "a long run agrees too, and has every kind of outcome" {
-  events = random_run(1, 10_000)
+  events = random_run(:cramped, 1, 10_000)
   expect events.any(event => event.outcome is :deadlock(_))
   expect events.any(event => event.has_waited and event.outcome is :refused(:has_signups(_, _)))
   expect events.any(event => event.has_waited and event.outcome is :refused(:no_plan(_)))
@@ -132,4 +171,14 @@ test "a long run agrees too, and has every kind of outcome" {
     event => event.has_waited and event.outcome is :done and event.request is :act(:delete(_))
   )
   expect events.any(event => event.outcome is :waits(blockers) and blockers.size > 2)
+}
+
+test "a long run in a crowd agrees, with many holders on a plan" {
+  events = random_run(:crowded, 1, 3000)
+  expect events.any(event => event.outcome is :waits(blockers) and blockers.size > 10)
+}
+
+test "a long run on many plans agrees, with circles of four or more" {
+  events = random_run(:wide, 1, 5000)
+  expect events.any(event => event.outcome is :deadlock(others) and others.size >= 3)
 }
