@@ -8,15 +8,22 @@ fn with_tool(scene: fn()) { scenarios.run(main, autostart: false, scene) }
 
 fn run_script(script: Str) -> CommandResult { run_command("db", input: script) }
 
-// Runs the statements in a transcript, and expects the transcript as the output. Lines about
-// actions that had waited aren't statements, and a single action's name is left off.
-fn expect_transcript(transcript: Str, exit_code: Int = 0) {
-  statements = transcript.lines()
+// Lines about actions that had waited aren't statements, and a single action's name is left off.
+fn script_of(transcript: Str) -> Text {
+  transcript.lines()
     .filter(line => line.contains(" -> ") and not line.contains("after waiting"))
     .map(line => line.cut_text(" -> ").0)
-    .map(line => if line.starts_with("@") { line.cut(' ').1 else "" } else { line })
+    .map(line => if line.starts_with("@") and not line.ends_with("rollback") {
+      line.cut(' ').1 else ""
+    } else {
+      line
+    })
+    .join("\n")
+}
 
-  expect run_script(statements.join("\n")) == CommandResult { exit_code, stdout: "{transcript}\n" }
+// Runs the statements in a transcript, and expects the transcript as the output.
+fn expect_transcript(transcript: Str, exit_code: Int = 0) {
+  expect run_script(script_of(transcript)) == CommandResult { exit_code, stdout: "{transcript}\n" }
 }
 
 test "sign-ups let an edit through and hold up a delete, from one run to the next" with scenarios {
@@ -254,6 +261,52 @@ test "whatever fails, a sign-up that was reported still holds its plan" with sce
     blockers = run_script("blockers").stdout
     expect blockers.contains("ann ") and blockers.contains("bob ")
     expect blockers.contains("cy ") or not result.stdout.contains("signup")
+  })
+}
+
+// This follows `enrollment`.
+const wind_down = """
+  staff: renumber 7 8 -> waits for ann, bob
+  ann: rollback -> ok
+  bob: rollback -> ok
+  staff: renumber 7 8 -> after waiting, ok
+  cy: begin -> ok
+  cy: signup cy 8 -> waits for staff
+  @4: rollback -> ok
+  staff: commit -> ok
+  cy: signup cy 8 -> after waiting, ok
+  @6: cancel cy 8 -> waits for cy
+  cy: signup di 8 -> ok
+  cy: commit -> ok
+  @6: cancel cy 8 -> after waiting, ok
+  plans -> 1 plan
+    8  1 sign-up  Dental
+  """
+
+test "after a kill and a power cut at any line, a script goes on where it was" with scenarios {
+  lines = wind_down.lines()
+  cut = each(
+    List
+      .filled_by(lines.size, at => at)
+      .filter(at => at > 0 and not script_of(lines[at]).is_empty())
+  )
+  reported = lines[..cut].join("\n")
+  with_enrollment(() => {
+    process = start_command("db")
+    process.type_text("{script_of(reported)}\n")
+    expect becomes_true(1s, () => process.stdout() == "{reported}\n")
+    process.signal(:kill)
+    _ = process.wait_for_exit(1s)
+    power_loss()
+    expect_transcript(lines[cut..].join("\n"))
+  })
+}
+
+test "whatever fails, a renumber and the waiters after it happen together or not at all"
+    with scenarios {
+  with_enrollment(() => {
+    write_file("wind_down", "{script_of(wind_down)}\n")
+    check_all_or_nothing("db wind_down", reads: ["db show"])
   })
 }
 
