@@ -317,6 +317,7 @@ fn Engine.apply(edit self, take change: Change) {
   claim before plans.stop_for_orphan() { not is_sound(old @database) }
   claim transactions_follow(old @database.transactions, @database.transactions, change)
   claim locks_follow(old @database, @database, change)
+  claim @unsaved == old @unsaved + [old change]
   claim if is_sound(old @database) { rows_follow(old @database.plans, @database.plans, change) }
   claim if is_sound(old @database) and permits(old @database, change) { is_sound(@database) }
 

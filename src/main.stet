@@ -25,6 +25,9 @@ Options is cli.Cli { folder as "FOLDER", script as "SCRIPT" }
 // Only the engine makes changes, so its claims cover them all. Recovery repeats the saved ones.
 claim never uses Database.apply except [Engine.apply, storage.recover]
 
+// Results are printed only by end_batch, which saves them first.
+claim never uses Stdout except [end_batch, cli.read, cli.report]
+
 // Each case holds the message for the user.
 type Failure = bad_script(Text) | storage_failed(Text) | output_lost(Text)
 
@@ -66,6 +69,9 @@ fn run(options: Options) -> Bool {
 
 fn end_batch(edit store: Storage, edit session: Session) {
   claim before io.write_stdout(_) { Storage.append returned _ }
+  claim before Storage.append(_, changes) {
+    last Engine.take_changes returned taken and changes == taken
+  }
 
   store.append(session.engine.take_changes()) catch e { fail Failure.storage_failed("{e}") }
   io.write_stdout(session.output) catch e { fail Failure.output_lost("{e}") }

@@ -58,6 +58,10 @@ fn recover(file: [u8]) -> (Database, Position?) {
 // Makes these changes durable, all of them or none.
 pub fn Storage.append(edit self, changes: List<Change>) {
   claim if succeeds and not changes.is_empty() { io.File.sync returned _ }
+  claim before io.File.sync { io.File.write_at returned _ }
+  claim if succeeds {
+    after io.File.write_at returned _ { io.File.sync returned _ }
+  }
 
   if changes.is_empty() { return }
   frame = file_format.frame(bytes.encode(changes), @end)
