@@ -273,6 +273,11 @@ fn Engine.proceed(edit self, tx: TxId, take changes: List<Change>) -> Outcome {
     not @database.transactions.is_open(tx)
   }
 
+  claim if is_settled(old @database)
+      and (old @database).transactions.mode_of(tx) is some(:explicit) {
+    @database.transactions.is_open(tx)
+  }
+
   claim if is_settled(old @database) {
     every change in old changes { rules.shows(@database, change) }
   }
@@ -350,7 +355,11 @@ spec fn follows_rules(
   match outcome {
     :waits(_) | :deadlock(_) => is_blocked
     :refused(_) => not is_blocked and not is_valid
-    :done => not is_blocked and is_valid and rules.took_effect(earlier, later, tx, action)
+    :done => not is_blocked
+      and is_valid
+      and rules.took_effect(earlier, later, tx, action)
+      and (earlier.transactions.mode_of(tx) is not some(:explicit)
+        or later.transactions.is_open(tx))
   }
 }
 

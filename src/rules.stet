@@ -83,20 +83,27 @@ pub spec fn carries_out(database: Database, tx: TxId, action: Action, changes: [
 }
 
 // The transaction sees what its action asked for. Once it has committed, everyone does.
+// Until then, a sign-up holds its plan.
 pub spec fn took_effect(earlier: Database, later: Database, tx: TxId, action: Action) -> Bool {
   match action {
     :create(number, text) | :describe(number, text) => later.plan_head(number).seen_by(tx) == text
     :delete(number) => later.plan_head(number).seen_by(tx) is none
     :renumber(from, to) => later.plan_head(from).seen_by(tx) is none
       and later.plan_head(to).seen_by(tx) == earlier.plan_head(from).seen_by(tx)
-    :sign_up(person, number) => later.signup_head(number, person).seen_by(tx)
+    :sign_up(person, number) =>
+      later.signup_head(number, person).seen_by(tx) and holds_while_open(later, number, tx)
     :cancel(person, number) => not later.signup_head(number, person).seen_by(tx)
   }
 }
 
-// The writer sees what it wrote.
+spec fn holds_while_open(database: Database, number: PlanNumber, tx: TxId) -> Bool {
+  not database.transactions.is_open(tx) or database.lock_of(number, tx) is not none
+}
+
+// A transaction holds what it locked, and sees what it wrote.
 pub spec fn shows(database: Database, change: Change) -> Bool {
   match change {
+    :lock(number, holder) => holds_while_open(database, number, holder.tx)
     :write_plan(tx, number, description) => database.plan_head(number).seen_by(tx) == description
     :write_signup(tx, number, person, value) =>
       database.signup_head(number, person).seen_by(tx) == value
