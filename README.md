@@ -64,24 +64,40 @@ The whole database is kept in memory, and in one file: a checkpoint and then a l
 and 370 MB.
 
 ## How sure this is
-**Proved,** for calls that return:
-- Committing or rolling back one transaction releases its locks, and leaves every other holder's
-  lock on every plan exactly as it was. Writing a new version or cleaning up changes no lock.
-- Taking a lock on a plan leaves that plan's other holders as they were.
-- A sign-up goes ahead only if its plan exists and nobody else holds it exclusively. It then takes
-  a key-share lock and no other.
-- An edit of a plan that exists goes ahead if all the other holders are key-share.
-- A delete or a renumber is told to wait if anyone else holds the plan, and never goes ahead while
-  it sees a sign-up. A plan with no other holders and no sign-ups can always be deleted.
+**Proved,** for any database that the engine can reach from an empty one:
+- No committed sign-up refers to a missing plan. The locks alone see to that, so no commit ever has
+  to be stopped for it. Two transactions never hold conflicting locks.
+- A change is held up just when another transaction is in its way. So sign-ups never hold up an
+  edit, and always hold up a delete or a renumber of their plan.
+- Otherwise a valid change is done, and its transaction sees the result. An invalid one, such as a
+  renumber onto a number that's taken, is refused. The same goes for a waiter that's tried again.
+- The decision to go ahead lists exactly the lock in the table above, and the change's own writes.
+  That the engine adds nothing to that list is only tested.
+- A sign-up holds its plan, and a transaction keeps its locks until it ends.
+- A statement that's refused or has to wait takes no lock, and writes no plan or sign-up.
+- A rollback releases its own locks, and leaves every other holder's lock on every plan exactly as
+  it was, except that a waiter which it wakes may gain some. No other statement takes away another
+  transaction's lock either, apart from `abandon`.
+- A cleanup changes no lock, and no plan or sign-up that anyone sees, even a read-only transaction.
+- The list behind `blockers` has everyone who blocks a change, and nobody else.
+- A batch that has changes is printed only after a write to the log has been synced. What that write
+  holds is only tested.
 
-The last three are about the decision on one change. Carrying that out is only tested.
+**Where the proofs stop.** They're about the engine, from a parsed statement to its outcome. They
+don't show that a database read from its file is the one that was saved, and its locks and drafts
+are then taken on trust. They cover calls that return, and the only panic that they rule out in the
+engine is the stopped commit. src/rules.stet and src/soundness.stet have the exact terms.
 
-**Checked on every commit,** and when a database is read: no committed sign-up refers to a missing
-plan. A commit that would break this stops the program before it's saved. That the locks keep this
-from ever happening is tested.
+**Checked at run time,** in case a file isn't what the engine wrote. A checkpoint is refused if it has
+a committed sign-up without its plan, a stamp without its group, or a holder that never began. A
+commit that would leave a sign-up without its plan stops the program before it's saved.
 
 **Only tested:**
-- Waking waiters, deadlocks, what each transaction sees, and which versions a cleanup keeps. These
-  are compared with a plain model on random scripts.
-- Recovery, with a simulated kill, power cut or disk failure at each file operation, and real kills.
-- Reusing groups, reading scripts, and the reports.
+- That waiters are woken, and in order; deadlocks; `abandon`; finding a transaction by its name; that
+  a `commit` or an unnamed change keeps its writes and a `rollback` drops them; what a read-only
+  transaction sees; that a cleanup frees space; and the text of `blockers`. These are compared with
+  a plain model on random scripts, with up to 12 plans or 40 named transactions.
+- That the file brings back the same database, and recovery: with a simulated kill, power cut or disk
+  failure at each file operation, and with real kills among sign-ups, commits, rollbacks, renumbers
+  and woken waiters.
+- Reusing groups, runs that overlap, reading scripts, and the other reports.

@@ -38,6 +38,8 @@ pub type Engine { pub readonly database: Database, queue: List<Waiter>, unsaved:
   }
 
 pub fn Engine.new(take database: Database) -> Engine {
+  claim identical(result.database, old database)
+
   queue = database.transactions.waiting().map(tx => Waiter { tx })
   Engine { database, queue, unsaved: [] }
 }
