@@ -153,6 +153,14 @@ test "a transaction sees its own changes, and a reader sees its snapshot" with s
   )
 }
 
+test "a tab in a description is listed as a tab" with scenarios {
+  with_tool(() => expect_transcript("""
+    @0: create 7 Dental\tPlus -> ok
+    plans -> 1 plan
+      7  0 sign-ups  Dental\tPlus
+    """))
+}
+
 test "a wait names five blockers, and counts the rest" with scenarios {
   signups = List.filled_by(7, n => "t{n}: begin\nt{n}: signup p{n} 7\n").join("")
   with_tool(() => {
