@@ -121,9 +121,24 @@ fn obstacle_text(blocker: Blocker) -> Text {
   }
 }
 
+// This lines up the columns itself, since unicode.format_table would replace a description's tabs.
 fn section(summary: Str, lines: [List<Text>], indent: Str = "  ") -> Text {
-  var out = "{summary}\n"
-  for line in unicode.format_table(lines, []).lines() { out.add("{indent}{line}\n") }
+  var widths = List<Int>(), out = "{summary}\n"
+  for line in lines {
+    widths.grow_to(line.size, 0)
+    for column, cell in line {
+      widths[column] = max(widths[column], unicode.display_width(cell))
+    }
+  }
+
+  for line in lines {
+    out.add(indent)
+    for column, cell in line {
+      is_last = column == line.size - 1
+      out.add(if is_last { "{cell}\n" } else { unicode.pad_end(cell, widths[column] + 2) })
+    }
+  }
+
   out
 }
 
