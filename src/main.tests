@@ -195,6 +195,24 @@ test "a line is answered as it arrives, and its lock outlasts a kill" with scena
   })
 }
 
+test "an edit doesn't wait for a run that's in the middle of a sign-up" with scenarios {
+  with_tool(() => {
+    enrolling = start_command("db")
+    enrolling.type_text("create 7 Dentl\nann: begin\nann: signup ann 7\n")
+    expect becomes_true(1s, () => enrolling.stdout().ends_with("ann: signup ann 7 -> ok\n"))
+
+    staff = start_command("db")
+    staff.type_text("describe 7 Dental\n")
+    staff.close_input()
+    expect staff.wait_for_exit(1s) == 0 and staff.stdout() == "@2: describe 7 Dental -> ok\n"
+
+    enrolling.type_text("ann: commit\n")
+    enrolling.close_input()
+    expect enrolling.wait_for_exit(1s) == 0
+    expect_transcript("plans -> 1 plan\n  7  1 sign-up  Dental")
+  })
+}
+
 test "a damaged or foreign file is refused" with scenarios {
   with_tool(() => {
     _ = run_script("create 7 Dental")
