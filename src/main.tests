@@ -1,7 +1,8 @@
 // These tests run the real main on a simulated machine.
+import random
 import server/scenarios {
-  CommandResult, becomes_true, check_all_or_nothing, check_concurrent, power_loss, read_file_bytes,
-  run_command, start_command, write_file,
+  CommandResult, HostProcess, becomes_true, check_all_or_nothing, check_concurrent, power_loss,
+  read_file_bytes, run_command, start_command, write_file,
 }
 
 fn with_tool(scene: fn()) { scenarios.run(main, autostart: false, scene) }
@@ -339,4 +340,81 @@ test "whatever fails, a renumber and the waiters after it happen together or not
 test "two runs at once act as if one ran after the other" with scenarios {
   (first, second) = (each(Work.all), each(Work.all))
   with_enrollment(() => check_concurrent("db {first.name}", "db {second.name}", reads: ["db show"]))
+}
+
+// Like expect_transcript, for a run whose input stays open.
+fn send(process: HostProcess, transcript: Str) {
+  expected = "{process.stdout()}{transcript}\n"
+  process.type_text("{script_of(transcript)}\n")
+  expect becomes_true(1s, () => process.stdout() == expected)
+}
+
+test "runs that stay open can share a script in any way, even if some are killed" (seed: u64)
+    with scenarios {
+  var rng = random.new(seed), statements = List<Text>()
+  for line in wind_down.lines() {
+    if script_of(line).is_empty() {
+      statements[statements.size - 1].add("\n{line}")
+    } else {
+      statements.push(line)
+    }
+  }
+
+  with_enrollment(() => {
+    var runs = List.filled_by(3, _ => start_command("db"))
+    for statement in statements {
+      send(runs[rng.below(3)], statement)
+      if rng.below(4) == 0 {
+        victim = rng.below(3)
+        runs[victim].signal(:kill)
+        runs[victim] = start_command("db")
+      }
+    }
+
+    for process in runs { process.close_input() }
+    for process in runs { expect process.wait_for_exit(1s) == 0 }
+    power_loss()
+    expect_transcript("signups 8 -> 1 sign-up\n  di\ntransactions -> 0 open transactions")
+  })
+}
+
+test "a steady trickle of sign-ups doesn't keep an edit out" with scenarios {
+  with_enrollment(() => {
+    (enrolling, staff) = (start_command("db"), start_command("db"))
+    for n in 0..50 {
+      enrolling.type_text("t{n}: begin\nt{n}: signup p{n} 7\n")
+      if n == 10 { staff.type_text("staff: describe 7 Teeth\n") }
+      scenarios.wait(20ms)
+    }
+
+    expect staff.stdout() == "staff: describe 7 Teeth -> ok\n"
+  })
+}
+
+test "whatever fails, runs that work at the same time lose nothing that they reported"
+    with scenarios {
+  with_enrollment(() => {
+    runs = simulate(() => {
+      started = List.filled_by(3, _ => start_command("db"))
+      for round in 0..2 {
+        scenarios.wait(200ms)
+        for n, process in started { process.type_text("signup p{n}-{round} 7\n") }
+      }
+
+      for process in started { process.close_input() }
+      for process in started { expect process.wait_for_exit(10m) is not none }
+      started
+    })
+
+    power_loss()
+    saved = run_script("signups 7")
+    expect saved.exit_code == 0
+    for n, process in runs {
+      for round in 0..2 {
+        was_reported = process.stdout().contains("signup p{n}-{round} 7 -> ok")
+        expect was_reported or process.exit_code() != 0
+        expect saved.stdout.contains("p{n}-{round}") or not was_reported
+      }
+    }
+  })
 }
