@@ -33,8 +33,12 @@
   A line that can't be parsed stops the script, and the lines before it stand.
 - After a kill or exit code 3, some lines past the last one reported may have been saved too, always
   in order. `transactions` shows what's open.
-- Runs on the same folder take turns, and a run waits for as long as another has the folder.
+- Runs on the same folder take turns, and a run waits for as long as another is working. Once a run
+  has waited 0.1 s in all, for its input or for its output to be read, it lets others in whenever it
+  waits. Their statements then come between its lines. All runs share the transactions' names, and
+  `after waiting` is printed by the run that ended the last blocker.
 - A damaged file is refused and left as it is. But until a killed run has been recovered, damage to
   its last batch looks like a torn write, and that batch is dropped.
-- Recovery rewrites the file, so the first run after a kill needs room for a copy, even to read.
+- A run rewrites the file if the last to change it was killed or is still open. So it then needs room
+  for a copy, even to read.
 - Group ids change at a cleanup.

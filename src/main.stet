@@ -1,7 +1,7 @@
 // holdplan FOLDER [SCRIPT]
 //
 // Runs the script in batches. A batch is the lines that have arrived so far: it's saved with one
-// sync, and only then is its output printed.
+// sync, and only then is its output printed. Other runs may have a turn between batches.
 import cli
 import io
 import system
@@ -9,7 +9,7 @@ import ./database { Database }
 import ./engine { Engine }
 import ./script
 import ./session { Session }
-import ./storage { BadFile, Storage }
+import ./storage { Storage }
 
 // A batch ends early once it has this much output, to keep that from filling the memory.
 const max_batch_output = 1 << 20
@@ -35,16 +35,13 @@ type Failure = bad_script(Text) | storage_failed(Text) | output_lost(Text)
 fn run(options: Options) -> Bool {
   var input = io.reader_or_stdin(options.script?.path()) catch e { fail Failure.bad_script("{e}") }
   (opened, database) = storage.open(options.folder.path()) catch e {
-    fail Failure.storage_failed(match e {
-      io.Error(error) => "{error}"
-      BadFile(reason) => reason.message()
-    })
+    fail Failure.storage_failed("{e}")
   }
 
   var store = opened, session = Session { engine: Engine(database) }
   var line_number = 0, problem: Text? = none
   loop {
-    line = input.read_line() catch e {
+    line = next_line(edit store, edit input) catch e {
       problem = "{e}"
       break
     }
@@ -55,16 +52,38 @@ fn run(options: Options) -> Bool {
       break
     }
 
-    if statement is some(parsed) { session.run(parsed) }
+    if statement is some(parsed) {
+      resume(edit store, edit session) catch e { fail Failure.storage_failed("{e}") }
+      session.run(parsed)
+    }
+
     if not input.buffered().has('\n') or session.output.size >= max_batch_output {
       end_batch(edit store, edit session)
     }
   }
 
   end_batch(edit store, edit session)
-  close(edit store, session)
+  close(edit store, edit session)
   if problem is some(message) { fail Failure.bad_script(message) }
   session.has_refusals
+}
+
+// This only waits between batches, when there's nothing left to save.
+fn next_line(edit store: Storage, edit input: io.Reader) -> List<u8>? {
+  if input.buffered().has('\n') {
+    input.read_line()
+  } else {
+    store.while_idle(() => input.read_line())
+  }
+}
+
+fn resume(edit store: Storage, edit session: Session) {
+  if store.resume() is some(database) { session.engine = Engine(database) }
+}
+
+fn checkpoint(edit store: Storage, edit session: Session) {
+  resume(edit store, edit session)
+  if store.has_log() { store.checkpoint(session.engine.database) }
 }
 
 fn end_batch(edit store: Storage, edit session: Session) {
@@ -74,18 +93,21 @@ fn end_batch(edit store: Storage, edit session: Session) {
   }
 
   store.append(session.engine.take_changes()) catch e { fail Failure.storage_failed("{e}") }
-  io.write_stdout(session.output) catch e { fail Failure.output_lost("{e}") }
+  store.while_idle(() => io.write_stdout(session.output)) catch e {
+    fail Failure.output_lost("{e}")
+  }
+
   session.output.clear()
   if store.is_checkpoint_due() {
-    store.checkpoint(session.engine.database) catch e { fail Failure.storage_failed("{e}") }
+    checkpoint(edit store, edit session) catch e { fail Failure.storage_failed("{e}") }
   }
 }
 
 // Leaves a file with no log, in which damage can't be mistaken for a torn write. All of the work is
 // in the log already, so a failure here doesn't fail the run.
-fn close(edit store: Storage, session: Session) {
+fn close(edit store: Storage, edit session: Session) {
   if not store.has_log() { return }
-  store.checkpoint(session.engine.database) catch e {
+  checkpoint(edit store, edit session) catch e {
     Log.line("holdplan: everything is saved, but the last checkpoint failed: {e}")
   }
 }

@@ -1,46 +1,96 @@
 // Keeps a database in a folder, and recovers it after a kill or a power cut.
 //
+// Runs take turns with the folder. One that has to wait for something else lets go of it, and reads
+// the file again afterward if another has changed it.
+//
 // After any failure here, stop using the Storage. The next `open` finds out what was saved.
 import bytes
 import io
+import tasks
 import ./database { Change, Database }
 import ./file_format { Position }
 
 const min_log_bytes = 1 << 20
 
+// A run keeps its turn through this much waiting in all, so that a pipe's brief pauses don't let
+// another run in among its lines.
+const max_idle_time = 100ms
+
 pub unique type Storage {
-  path: Path,
-  _lock: io.Lock,
+  folder: Path,
+  lock: io.Lock?,  // This is none between turns.
+  idle_time: Duration,
   file: io.File,
+  as_left: io.Stat,  // the file, as this run last read or wrote it
   log_start: Size,
   end: Position,
 }
 
 pub type BadFile = damage(file_format.Damage) | unknown_contents
 
-pub fn BadFile.message(self) -> Text {
-  match self {
-    :damage(:not_a_database) => "the folder's file \"database\" isn't one of holdplan's"
-    :damage(:bad_frame(offset)) => "the database is damaged at byte {offset}"
-    :unknown_contents => "the database has contents that this version can't read"
+pub BadFile is Shown {
+  fn text(self) -> Text {
+    match self {
+      :damage(:not_a_database) => "the folder's file \"database\" isn't one of holdplan's"
+      :damage(:bad_frame(offset)) => "the database is damaged at byte {offset}"
+      :unknown_contents => "the database has contents that this version can't read"
+    }
   }
 }
 
-// Waits for any other run that has the folder open. Makes an empty database if there's none.
+// Waits for a turn. Makes an empty database if there's none.
 pub fn open(folder: Path) -> (Storage, Database) {
   io.make_folders(folder)
   lock = io.lock("{folder}/")
-  path: Path = "{folder}/database"
-  if not io.exists(path) { _ = save_checkpoint(path, Database()) }
+  if not io.exists(file_in(folder)) { _ = save_checkpoint(file_in(folder), Database()) }
+  load(folder, lock)
+}
 
+fn file_in(folder: Path) -> Path { "{folder}/database" }
+
+fn load(folder: Path, take lock: io.Lock, idle_time: Duration = 0s) -> (Storage, Database) {
+  path = file_in(folder)
   (database, clean_end) = recover(io.read(path))
 
-  // A log is only left behind by a run that didn't finish. Its end may be torn, or may never have
-  // been synced, so nothing is built on it.
+  // A log is only left behind by a run that hasn't finished. If that was killed, its end may be
+  // torn or may never have been synced, so nothing is built on it.
   end = clean_end else save_checkpoint(path, database)
   file = io.open_to_write(path)
-  (Storage { path, _lock: lock, file, log_start: end.offset, end }, database)
+  as_left = file.stat()
+  (Storage { folder, lock, idle_time, file, as_left, log_start: end.offset, end }, database)
 }
+
+// Runs `wait`, and ends this run's turn if that takes too long. Call `resume` before any more work.
+pub fn Storage.while_idle<R, E>(edit self, wait: fn() -> R fails E) -> R {
+  start = Clock.monotonic()
+  result = tasks.cancel_when_with(edit self, wait, (edit storage) => {
+    if tasks.sleep(max(max_idle_time - storage.idle_time, 0s)) is :woke {
+      storage.lock = none
+      _ = tasks.sleep(forever)  // Returning would cancel the wait.
+    }
+  })
+
+  @idle_time += Clock.monotonic() - start
+  result
+}
+
+// Waits for a turn, unless this run has one. Returns the database, if it has changed meanwhile.
+pub fn Storage.resume(edit self) -> Database? {
+  if @lock is not none { return none }
+  lock = io.lock("{@folder}/")
+  if @is_as_left() {
+    @lock = lock
+    return none
+  }
+
+  (loaded, database) = load(@folder, lock, @idle_time)
+  self = loaded
+  database
+}
+
+// Another run either adds to the file or replaces it. The new one can't have this one's identity,
+// since this one is still open.
+fn Storage.is_as_left(self) -> Bool { io.stat(file_in(@folder)) == @as_left }
 
 // Also returns where the file ends, if that's right after its checkpoint.
 fn recover(file: [u8]) -> (Database, Position?) {
@@ -57,6 +107,7 @@ fn recover(file: [u8]) -> (Database, Position?) {
 
 // Makes these changes durable, all of them or none.
 pub fn Storage.append(edit self, changes: List<Change>) {
+  require changes.is_empty() or @lock is not none
   claim if succeeds and not changes.is_empty() { io.File.sync returned _ }
   claim before io.File.sync { io.File.write_at returned _ }
   claim if succeeds {
@@ -68,6 +119,7 @@ pub fn Storage.append(edit self, changes: List<Change>) {
   @file.write_at(@end.offset, frame)
   @file.sync()
   @end.offset += frame.size
+  @as_left = @file.stat()
 }
 
 pub fn Storage.has_log(self) -> Bool { @end.offset > @log_start }
@@ -79,9 +131,12 @@ pub fn Storage.is_checkpoint_due(self) -> Bool {
 
 // Replaces the checkpoint and the log with this database, which has to be what they add up to.
 pub fn Storage.checkpoint(edit self, database: Database) {
-  @end = save_checkpoint(@path, database)
+  require @lock is not none
+
+  @end = save_checkpoint(file_in(@folder), database)
   @log_start = @end.offset
-  @file = io.open_to_write(@path)
+  @file = io.open_to_write(file_in(@folder))
+  @as_left = @file.stat()
 }
 
 fn save_checkpoint(path: Path, database: Database) -> Position {
