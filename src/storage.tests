@@ -74,3 +74,12 @@ test "a checkpoint is due once the log has reached a megabyte" {
   storage.append([:begin("a".repeat(1 << 20), :explicit)])
   expect storage.is_checkpoint_due()
 }
+
+test "a run whose folder was moved away doesn't overwrite the database that took its place" {
+  (opened, database) = open("db")
+  var storage = opened, states = List<Database>(), saved = 0
+  io.rename("db", "archive")
+  enroll(edit states, edit saved)
+  expect storage.checkpoint(database) fails io.Error { reason: :changed, .. }
+  expect reopened() == states[2]
+}
