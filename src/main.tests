@@ -418,3 +418,35 @@ test "whatever fails, runs that work at the same time lose nothing that they rep
     }
   })
 }
+
+// Starts a run that has saved plan 8, and returns it with a copy of the file from before that.
+fn start_with_backup() -> (HostProcess, List<u8>) {
+  expect_transcript("@0: create 7 Dental -> ok")
+  backup = read_file_bytes("db/database") else panic("it was just saved")
+  process = start_command("db")
+  send(process, "@1: create 8 Vision -> ok")
+  (process, backup)
+}
+
+test "a run goes on from a backup that's restored between its turns" with scenarios {
+  with_tool(() => {
+    (process, backup) = start_with_backup()
+    scenarios.wait(1s)
+    write_file("db/database", backup)
+    send(process, "@1: create 9 Legal -> ok")
+    process.close_input()
+    expect process.wait_for_exit(1s) == 0
+    expect_transcript("plans -> 2 plans\n  7  0 sign-ups  Dental\n  9  0 sign-ups  Legal")
+  })
+}
+
+test "a run that finds its file gone at the end doesn't say that all is saved" with scenarios {
+  with_tool(() => {
+    (process, _) = start_with_backup()
+    scenarios.wait(1s)
+    scenarios.remove_file("db/database")
+    process.close_input()
+    expect process.wait_for_exit(1s) == 3
+    expect process.stderr() == "holdplan: \"db/database\": no such file or folder\n"
+  })
+}

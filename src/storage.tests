@@ -83,3 +83,48 @@ test "a run whose folder was moved away doesn't overwrite the database that took
   expect storage.checkpoint(database) fails io.Error { reason: :changed, .. }
   expect reopened() == states[2]
 }
+
+// What a person or a backup program might do to the folder, with no regard for its lock.
+type Meddling = move_folder | swap_folder | replace | overwrite | cut | extend | remove
+
+fn meddle(how: Meddling, backup: [u8]) {
+  if how is :move_folder | :swap_folder { io.rename("db", "archive") }
+  match how {
+    :move_folder => {}
+    :swap_folder | :replace => {
+      io.make_folders("db")
+      io.save("db/database", backup)
+    }
+    :overwrite => io.open_to_write("db/database").write_at(0, backup)
+    :cut => io.open_to_write("db/database").resize(backup.size - 1)
+    :extend => io.open_to_write("db/database").write_at(backup.size, "more")
+    :remove => io.remove("db/database")
+  }
+}
+
+fn with_plan(description: Str) -> Database {
+  var engine = Engine(Database())
+  _ = engine.run_single(:create(7, description))
+  engine.database
+}
+
+test "whatever is done to the file during a run's turn, the run stops and writes nothing more" {
+  (opened, _) = open("db")
+  var storage = opened
+
+  // The two files have the same size.
+  storage.checkpoint(with_plan("Vision"))
+  backup = io.read("db/database")
+  storage.checkpoint(with_plan("Dental"))
+
+  Fs.time += 1_000_000_000
+  meddle(each(Meddling.all), backup)
+  files = copy Fs.files
+  if each(true, false) {
+    expect storage.append([:begin("ann", :explicit)]) fails io.Error { reason: :changed, .. }
+  } else {
+    expect storage.checkpoint(with_plan("Dental")) fails io.Error { reason: :changed, .. }
+  }
+
+  expect Fs.files == files
+}
