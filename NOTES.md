@@ -39,6 +39,9 @@
   `after waiting` is printed by the run that ended the last blocker.
 - A damaged file is refused and left as it is. But until a killed run has been recovered, damage to
   its last batch looks like a torn write, and that batch is dropped.
+- If the file is moved or changed from outside during a run's turn, the run stops with exit code 3.
+  If it's replaced between turns, the run goes on from the new one. But a change that lands just as
+  the run writes can be overwritten, so restore a backup only when no run is working.
 - A run rewrites the file if the last to change it was killed or is still open. So it then needs room
   for a copy, even to read.
 - Group ids change at a cleanup.

@@ -9,7 +9,7 @@ import ./database { Database }
 import ./engine { Engine }
 import ./script
 import ./session { Session }
-import ./storage { Storage }
+import ./storage { BadFile, Storage }
 
 // A batch ends early once it has this much output, to keep that from filling the memory.
 const max_batch_output = 1 << 20
@@ -104,10 +104,14 @@ fn end_batch(edit store: Storage, edit session: Session) {
 }
 
 // Leaves a file with no log, in which damage can't be mistaken for a torn write. All of the work is
-// in the log already, so a failure here doesn't fail the run.
+// in the log already, so a failure here doesn't fail the run, unless it shows that the log is gone.
 fn close(edit store: Storage, edit session: Session) {
   if not store.has_log() { return }
   checkpoint(edit store, edit session) catch e {
+    if e is BadFile(_) | io.Error { reason: :changed | :missing, .. } {
+      fail Failure.storage_failed("{e}")
+    }
+
     Log.line("holdplan: everything is saved, but the last checkpoint failed: {e}")
   }
 }

@@ -1,5 +1,6 @@
 // These tests run the real main on a simulated machine.
 import random
+import sim
 import server/scenarios {
   CommandResult, HostProcess, becomes_true, check_all_or_nothing, check_concurrent, power_loss,
   read_file_bytes, run_command, start_command, write_file,
@@ -448,5 +449,29 @@ test "a run that finds its file gone at the end doesn't say that all is saved" w
     process.close_input()
     expect process.wait_for_exit(1s) == 3
     expect process.stderr() == "holdplan: \"db/database\": no such file or folder\n"
+  })
+}
+
+test "a backup that's restored at any point of a run isn't mixed with the file it replaces"
+    with scenarios {
+  operation = each(1..=40)
+  with_tool(() => {
+    _ = run_script("create 1 Restored")
+    backup = read_file_bytes("db/database") else panic("it was just saved")
+    _ = run_script("delete 1\ncreate 2 Newer")
+    (result, restore) = sim.pause_at_file_operation(
+      operation,
+      1m,
+      () => run_script("create 3 Added\n"),
+      _ => write_file("db/database", backup),
+    )
+
+    if operation == 40 { expect restore is none }  // So no operation was left out.
+    plans = run_script("plans").stdout
+    kept = ["Restored", "Newer", "Added"].filter(text => plans.contains(text)).join(" ")
+
+    // Either the run noticed, or the restore came before it, after it or just as it wrote.
+    expect (result.exit_code, kept) is (3, "Restored")
+      | (0, "Restored Added" | "Restored" | "Newer Added")
   })
 }

@@ -42,7 +42,8 @@ pub BadFile is Shown {
 pub fn open(folder: Path) -> (Storage, Database) {
   io.make_folders(folder)
   lock = io.lock("{folder}/")
-  if not io.exists(file_in(folder)) { _ = save_checkpoint(file_in(folder), Database()) }
+  path = file_in(folder)
+  if not io.exists(path) { io.save(path, file_with(Database()).0) }
   load(folder, lock)
 }
 
@@ -50,14 +51,15 @@ fn file_in(folder: Path) -> Path { "{folder}/database" }
 
 fn load(folder: Path, take lock: io.Lock, idle_time: Duration = 0s) -> (Storage, Database) {
   path = file_in(folder)
-  (database, clean_end) = recover(io.read(path))
+  as_left = io.stat(path) else fail io.error(path, :missing)
+  (database, end, is_clean) = recover(io.read(path))
+  file = io.open_to_write(path)
+  var storage = Storage { folder, lock, idle_time, file, as_left, log_start: end.offset, end }
 
   // A log is only left behind by a run that hasn't finished. If that was killed, its end may be
   // torn or may never have been synced, so nothing is built on it.
-  end = clean_end else save_checkpoint(path, database)
-  file = io.open_to_write(path)
-  as_left = file.stat()
-  (Storage { folder, lock, idle_time, file, as_left, log_start: end.offset, end }, database)
+  if not is_clean { storage.checkpoint(database) }
+  (storage, database)
 }
 
 // Runs `wait`, and ends this run's turn if that takes too long. Call `resume` before any more work.
@@ -92,8 +94,14 @@ pub fn Storage.resume(edit self) -> Database? {
 // since this one is still open.
 fn Storage.is_as_left(self) -> Bool { io.stat(file_in(@folder)) == @as_left }
 
-// Also returns where the file ends, if that's right after its checkpoint.
-fn recover(file: [u8]) -> (Database, Position?) {
+// The lock doesn't stop anyone from moving the folder or restoring a backup. The file that's there
+// then isn't this run's to write.
+fn Storage.check_file(self) {
+  if not @is_as_left() { fail @file.error(:changed) }
+}
+
+// Also returns where the log ends, and whether the file has nothing after its checkpoint.
+fn recover(file: [u8]) -> (Database, Position, Bool) {
   contents = file_format.read(file) catch damage { fail BadFile.damage(damage) }
   var database = bytes.try_decode<Database>(contents.checkpoint) else fail BadFile.unknown_contents
   for batch in contents.batches {
@@ -102,7 +110,7 @@ fn recover(file: [u8]) -> (Database, Position?) {
   }
 
   is_clean = contents.batches.is_empty() and contents.end.offset == file.size
-  (database, if is_clean { some(contents.end) } else { none })
+  (database, contents.end, is_clean)
 }
 
 // Makes these changes durable, all of them or none.
@@ -116,6 +124,7 @@ pub fn Storage.append(edit self, changes: List<Change>) {
 
   if changes.is_empty() { return }
   frame = file_format.frame(bytes.encode(changes), @end)
+  @check_file()
   @file.write_at(@end.offset, frame)
   @file.sync()
   @end.offset += frame.size
@@ -133,14 +142,15 @@ pub fn Storage.is_checkpoint_due(self) -> Bool {
 pub fn Storage.checkpoint(edit self, database: Database) {
   require @lock is not none
 
-  @end = save_checkpoint(file_in(@folder), database)
+  (contents, end) = file_with(database)
+  @check_file()  // Encoding takes a while, so this comes after it.
+  io.save(file_in(@folder), contents)
+  @end = end
   @log_start = @end.offset
   @file = io.open_to_write(file_in(@folder))
   @as_left = @file.stat()
 }
 
-fn save_checkpoint(path: Path, database: Database) -> Position {
-  (file, end) = file_format.new_file(bytes.encode(database))
-  io.save(path, file)
-  end
+fn file_with(database: Database) -> (List<u8>, Position) {
+  file_format.new_file(bytes.encode(database))
 }
