@@ -1,15 +1,66 @@
 #!/bin/sh
-# Has 100,000 sign-ups wait in the built program, $PROGRAM, while as many others go ahead. That takes
-# about a second, but minutes if each statement looks at the whole crowd.
+# Sends each kind of traffic past a crowd of holders and a crowd of waiters, in the built program,
+# $PROGRAM. A run takes a second or two, but minutes if each statement looks at a whole crowd.
 set -eu
-ulimit -t 30
+ulimit -t 30  # seconds of CPU time for each run
+crowd=100000
 
-awk 'BEGIN {
-  print "create 1 Dental\ncreate 2 Vision\nstaff: begin\nstaff: renumber 1 10"
-  for (n = 0; n < 100000; n++) {
-    print "w" n ": begin\nw" n ": signup w" n " 10"
-    print "t" n ": begin\nt" n ": signup t" n " 2\nt" n ": commit"
-  }
-  print "staff: commit"
-}' | "$PROGRAM" db > out
-[ "$(grep -c 'after waiting, ok$' out)" = 100000 ]
+# Prints the other arguments as lines, $1 times. {N} counts up, {M} is one more, and {R} counts down.
+repeat() {
+  count=$1
+  shift
+  printf '%s\n' "$@" | awk -v count="$count" '{
+    size[NR] = split($0, parts, /[{}]/)
+    for (at in parts) part[NR, at] = parts[at]
+  } END {
+    for (n = 0; n < count; n++) {
+      value["N"] = n; value["M"] = n + 1; value["R"] = count - 1 - n
+      for (line = 1; line <= NR; line++) {
+        text = ""
+        for (at = 1; at <= size[line]; at += 2) text = text part[line, at] value[part[line, at + 1]]
+        print text
+      }
+    }
+  }'
+}
+
+# The h's hold plan 2. Staff wait for them, and the w's wait for staff. Plan 3 is free.
+{
+  printf '%s\n' 'create 1 Dental' 'create 2 Vision' 'create 3 Legal'
+  repeat $crowd 'h{N}: begin' 'h{N}: signup h{N} 2'
+  printf '%s\n' 'staff: begin' 'staff: renumber 1 10' 'staff: renumber 2 20'
+  repeat $crowd 'w{N}: begin' 'w{N}: signup w{N} 10'
+} > script
+"$PROGRAM" crowded script > out || { echo 'the crowds took too long to gather'; exit 1; }
+
+# Runs standard input on a copy of that database. $2 lines of the output have to end with $3.
+check() {
+  rm -rf db
+  cp -r crowded db
+  "$PROGRAM" db > out || [ $? = 1 ] || { echo "$1: it took too long, or failed"; exit 1; }
+  [ "$(grep -c -- "$3\$" out)" = "$2" ] || { echo "$1: wrong output: $(tail -n 3 out)"; exit 1; }
+}
+
+repeat $crowd 't{N}: begin' 't{N}: signup t{N} 3' 't{N}: commit' \
+  | check 'sign-ups for another plan' $crowd 'commit -> ok'
+
+repeat $crowd 't{N}: begin' 't{N}: signup t{N} 3' 't{N}: signup t{N} 10' \
+  | check 'holders that start to wait' $crowd 'waits for staff'
+
+repeat $crowd 'w{N}: rollback' | check 'waiters that give up' $crowd 'rollback -> ok'
+
+repeat $crowd 'h{R}: rollback' | check 'holders that leave, newest first' 1 'after waiting, ok'
+
+repeat $crowd 'h{N}: signup h{N} 10' | check 'deadlocks' $crowd 'staff, who waits for it'
+
+{ repeat $crowd 'cancel h{N} 2'; repeat $crowd 'h{N}: commit'; } \
+  | check 'a waiter for each holder' $crowd '2 -> after waiting, ok'
+
+{ repeat $crowd 'describe 1 Teeth'; echo 'staff: rollback'; } \
+  | check 'waiters that all go on at once' $crowd 'Teeth -> after waiting, ok'
+
+# Each one overlaps the next, so the group is long though it has just one or two open holders.
+{
+  printf '%s\n' 't0: begin' 't0: signup t0 3' 'delete 3'
+  repeat $((3 * crowd)) 't{M}: begin' 't{M}: signup t{M} 3' 't{N}: commit'
+} | check 'sign-ups that pass a waiting delete' $((3 * crowd)) 'commit -> ok'
