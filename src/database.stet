@@ -75,6 +75,10 @@ pub fn Database.holders(self, number: PlanNumber) -> Map<TxId, Strength> {
   @groups.holders(@stamp(number), @transactions)
 }
 
+pub fn Database.writer(self, number: PlanNumber) -> Holder? {
+  @groups.writer(@stamp(number), @transactions)
+}
+
 pub fn Database.count_versions(self) -> Int {
   var count = 0
   for _, plan in @plans { count += plan.count_versions() }

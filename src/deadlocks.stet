@@ -3,39 +3,36 @@
 // A circle can only close when one of its members begins to wait, since a transaction takes no
 // locks while it's waiting. So looking at that moment finds every one.
 import ./database { Database }
-import ./decisions
 import ./transactions { TxId }
+import ./waiters { Waiters }
 
 // If waiting for `blockers` would put `tx` in a circle, returns the others in a shortest one. Each
 // waits for the next, and the last waits for `tx`.
-pub fn circle(database: Database, tx: TxId, blockers: [TxId]) -> List<TxId>? {
-  // A breadth-first search over the transactions that wait. The map's order serves as its queue.
-  var reached_from = Map<TxId, TxId>(), next = 0
-  for blocker in blockers {
-    if database.transactions.is_waiting(blocker) { reached_from[blocker] = tx }
-  }
+pub fn circle(database: Database, waiters: Waiters, tx: TxId, blockers: [TxId]) -> List<TxId>? {
+  goals = Set.of(blockers.filter(blocker => database.transactions.is_waiting(blocker)))
+  if goals.is_empty() { return none }
 
-  while next < reached_from.size {
-    waiter = copy reached_from.key_at(next)
+  // A breadth-first search of those who wait for `tx`. Going the other way would visit all of a
+  // plan's holders whenever it met a delete. The map's order serves as the queue.
+  var waits_for = Map.of_pairs([(tx, tx)]), next = 0
+  while next < waits_for.size {
+    blocker = copy waits_for.key_at(next)
     next += 1
-    wait = database.transactions.get(waiter).wait else panic("only waiters are queued")
-    for blocker in decisions.blockers(database, waiter, wait.action) {
-      if blocker.tx == tx { return path_to(waiter, tx, reached_from) }
-      if database.transactions.is_waiting(blocker.tx) and not reached_from.has(blocker.tx) {
-        reached_from[blocker.tx] = waiter
-      }
+    for waiter in waiters.blocked_by(database, blocker) {
+      if not waits_for.has(waiter) { waits_for[waiter] = blocker }
+      if goals.has(waiter) { return path(waiter, tx, waits_for) }
     }
   }
 
   none
 }
 
-fn path_to(end: TxId, start: TxId, reached_from: Map<TxId, TxId>) -> List<TxId> {
-  var path = List<TxId>(), at = end
-  while at != start {
-    path.push(at)
-    at = reached_from[at]
+fn path(start: TxId, end: TxId, waits_for: Map<TxId, TxId>) -> List<TxId> {
+  var members = List<TxId>(), at = start
+  while at != end {
+    members.push(at)
+    at = waits_for[at]
   }
 
-  path.reversed()
+  members
 }

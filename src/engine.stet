@@ -13,6 +13,7 @@ import ./rules {
 }
 import ./soundness { is_settled, is_sound, permits, permits_all, permits_rest }
 import ./transactions { Mode, TxId }
+import ./waiters { Waiters }
 
 pub type Outcome =
   | done
@@ -23,11 +24,7 @@ pub type Outcome =
 // One request can cause several events, since ending a transaction lets others go on.
 pub data Event { name: Text, request: Request, outcome: Outcome, has_waited: Bool = false }
 
-// A blocker stays one until it ends, so there's no need to try again while any of these is open.
-// Without this, each of a plan's holders would walk the whole group as it ended.
-data Waiter { tx: TxId, known_blockers: List<TxId> = [] }
-
-pub type Engine { pub readonly database: Database, queue: List<Waiter>, unsaved: List<Change> }
+pub type Engine { pub readonly database: Database, waiters: Waiters, unsaved: List<Change> }
   // An empty database is settled, and the engine keeps it so. Its other claims rely on that.
   claim every method except [apply] {
     if is_settled(old @database) { is_settled(@database) }
@@ -40,8 +37,8 @@ pub type Engine { pub readonly database: Database, queue: List<Waiter>, unsaved:
 pub fn Engine.new(take database: Database) -> Engine {
   claim identical(result.database, old database)
 
-  queue = database.transactions.waiting().map(tx => Waiter { tx })
-  Engine { database, queue, unsaved: [] }
+  waiters = Waiters(database)
+  Engine { database, waiters, unsaved: [] }
 }
 
 // Returns the changes since the last call. Applying them to the database of that time gives this
@@ -118,7 +115,6 @@ pub fn Engine.abandon(edit self) -> Int {
     @apply(:roll_back(tx))
   }
 
-  @queue.clear()
   open.size
 }
 
@@ -208,13 +204,13 @@ fn Engine.start(edit self, tx: TxId, action: Action) -> Outcome {
 }
 
 fn Engine.wait(edit self, tx: TxId, action: Action, blockers: [TxId]) -> Outcome {
-  if deadlocks.circle(@database, tx, blockers) is some(others) {
+  if deadlocks.circle(@database, @waiters, tx, blockers) is some(others) {
     @apply(:roll_back(tx))
     return :deadlock(@names_of(others))
   }
 
   @apply(:start_wait(tx, action))
-  @queue.push(Waiter { tx, known_blockers: copy blockers })
+  @waiters.note_blockers(tx, blockers)
   :waits(@names_of(blockers))
 }
 
@@ -222,43 +218,34 @@ fn Engine.wait(edit self, tx: TxId, action: Action, blockers: [TxId]) -> Outcome
 fn Engine.wake_waiters(edit self) -> List<Event> {
   claim if is_settled(old @database) { only_wakes(old @database, @database) }
 
-  var events = List<Event>(), queue = replace(edit @queue, [])
-  for edit waiter in queue {
+  var events = List<Event>()
+  for tx in @waiters.take_ready(@database) {
     invariant if is_settled(old @database) {
       is_settled(@database) and only_wakes(old @database, @database)
     }
 
-    while waiter.known_blockers.last() is some(tx) and not @database.transactions.is_open(tx) {
-      _ = waiter.known_blockers.pop()
-    }
-
-    if waiter.known_blockers.is_empty() and @retry(edit waiter) is some(event) {
-      events.push(event)
-    }
+    if @retry(tx) is some(event) { events.push(event) }
   }
 
-  queue.retain(waiter => @database.transactions.is_waiting(waiter.tx))
-  @queue = queue
   events
 }
 
-// Returns none if the action still has to wait, or if its transaction has been rolled back.
-fn Engine.retry(edit self, edit waiter: Waiter) -> Event? {
+// Returns none if the action still has to wait.
+fn Engine.retry(edit self, tx: TxId) -> Event? {
   claim if is_settled(old @database) { only_wakes(old @database, @database) }
   claim if is_settled(old @database) and result is some(event) {
     event.request is :act(action)
-      and follows_rules(old @database, @database, waiter.tx, action, event.outcome)
+      and follows_rules(old @database, @database, tx, action, event.outcome)
   }
 
-  tx = waiter.tx
-  action = copy (try @database.transactions.open.get(tx)?.wait).action
+  action = copy (@database.transactions.get(tx).wait else panic("only a waiter is retried")).action
   decision = decisions.decide(@database, tx, action)
   name = copy @database.transactions.get(tx).name
   outcome = match take decision {
     :proceed(changes) => @proceed(tx, changes)
     :refuse(refusal) => @refuse(tx, refusal)
     :wait(blockers) => {
-      waiter.known_blockers = ids_of(blockers)
+      @waiters.note_blockers(tx, ids_of(blockers))
       return none
     }
   }
@@ -328,6 +315,7 @@ fn Engine.apply(edit self, take change: Change) {
   claim if is_sound(old @database) { rows_follow(old @database.plans, @database.plans, change) }
   claim if is_sound(old @database) and permits(old @database, change) { is_sound(@database) }
 
+  @waiters.follow(@database, change)
   @database.apply(change)
   prove if is_sound(old @database) and permits(old @database, change) { is_sound(@database) } by {
     soundness.stays_sound(old @database, @database, change)

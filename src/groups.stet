@@ -125,7 +125,7 @@ pub fn Groups.blockers(
 }
 
 // Returns the holder whose lock is stronger than key-share.
-fn Groups.writer(self, stamp: Stamp, transactions: Transactions) -> Holder? {
+pub fn Groups.writer(self, stamp: Stamp, transactions: Transactions) -> Holder? {
   claim if result is some(writer) {
     writer.strength != :key_share and @lock_of(stamp, writer.tx, transactions) == writer.strength
   }

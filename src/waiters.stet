@@ -1,0 +1,125 @@
+// An index of the waiting transactions by what they need. It finds those that one transaction holds
+// up, without going through the other waiters or a plan's holders. It isn't saved.
+import ./actions { Action }
+import ./database { Change, Database }
+import ./locks { Strength, conflicts }
+import ./plans { PlanNumber }
+import ./transactions { TxId }
+
+type Need = lock(PlanNumber, Strength) | signup(PlanNumber, person: Text)
+
+pub type Waiters {
+  by_need: Map<Need, Set<TxId>> = Map(),
+
+  // A blocker stays one until it ends, so there's no need to try again while a waiter has any here.
+  // Without this, each of a plan's holders would walk the whole group as it ended.
+  known_blockers: Map<TxId, Set<TxId>> = Map(),
+  ready: Set<TxId> = Set(),  // They have no known blockers left.
+}
+
+pub fn Waiters.new(database: Database) -> Waiters {
+  var waiters = Waiters {}
+  for tx, transaction in database.transactions.open {
+    if transaction.wait is some(wait) { waiters.add(tx, wait.action) }
+  }
+
+  waiters
+}
+
+// What decisions.blockers looks at for this action.
+fn needs(action: Action) -> List<Need> {
+  match action {
+    :create(number, _) => [:lock(number, :key_share)]
+    :describe(number, _) => [:lock(number, :no_key_update)]
+    :delete(number) => [:lock(number, :exclusive)]
+    :renumber(from, to) => [:lock(from, :exclusive), :lock(to, :key_share)]
+    :sign_up(person, number) | :cancel(person, number) => [
+      :lock(number, :key_share),
+      :signup(number, person),
+    ]
+  }
+}
+
+// Returns the others who are waiting for this transaction, the oldest first.
+pub fn Waiters.blocked_by(self, database: Database, tx: TxId) -> List<TxId> {
+  var found = List<TxId>()
+  if @by_need.is_empty() { return found }
+
+  // A transaction holds just the plans that it has written to.
+  for number, people in database.transactions.get(tx).written {
+    writer = database.writer(number)
+    held = if writer is some(holder) and holder.tx == tx { holder.strength } else { :key_share }
+    for wanted in Strength.all {
+      if conflicts(held, wanted) { found += @needing(:lock(number, wanted)) }
+    }
+
+    for person in people { found += @needing(:signup(number, person)) }
+  }
+
+  found.retain(other => other != tx)
+  found.sort_by_int(other => Int(other))
+  found.dedup()
+  found
+}
+
+// Keeps up with a change that's about to be applied to the database.
+pub fn Waiters.follow(edit self, database: Database, change: Change) {
+  match change {
+    :start_wait(tx, action) => @add(tx, action)
+    :end_wait(tx) => @remove(database, tx)
+    :lock(number, holder) => if can_block(database, holder.tx) {
+      // A new holder passes a waiting delete or renumber, which then waits for it too.
+      for waiter in @needing(:lock(number, :exclusive)) {
+        if waiter != holder.tx { @known_blockers[waiter].add(holder.tx) }
+      }
+    }
+    :commit(tx) | :roll_back(tx) => {
+      @remove(database, tx)
+      if can_block(database, tx) { @release(database, tx) }
+    }
+    :begin(_, _) | :write_plan(_, _, _) | :write_signup(_, _, _, _) | :clean_up => {}
+  }
+}
+
+pub fn Waiters.note_blockers(edit self, tx: TxId, blockers: [TxId]) {
+  @known_blockers[tx] = Set.of(blockers)
+}
+
+// Returns the waiters that may be able to go on, in the order that they came.
+pub fn Waiters.take_ready(edit self, database: Database) -> List<TxId> {
+  replace(edit @ready, Set()).keys().sorted_by(tx => {
+    (database.transactions.get(tx).wait else panic("only a waiter is ready")).ticket
+  })
+}
+
+// A single action has ended before anyone can wait for its locks.
+fn can_block(database: Database, tx: TxId) -> Bool {
+  database.transactions.get(tx).mode is :explicit
+}
+
+fn Waiters.needing(self, need: Need) -> List<TxId> {
+  if @by_need.get(need) is some(waiters) { waiters.keys() } else { [] }
+}
+
+fn Waiters.add(edit self, tx: TxId, action: Action) {
+  for need in needs(action) { @by_need.get_or_insert(need, Set()).add(tx) }
+  @known_blockers[tx] = Set()
+}
+
+fn Waiters.remove(edit self, database: Database, tx: TxId) {
+  wait = database.transactions.get(tx).wait else return
+  for need in needs(wait.action) {
+    @by_need[need].swap_remove(tx)
+    if @by_need[need].is_empty() { @by_need.swap_remove(need) }
+  }
+
+  @known_blockers.swap_remove(tx)
+  @ready.swap_remove(tx)
+}
+
+fn Waiters.release(edit self, database: Database, tx: TxId) {
+  for waiter in @blocked_by(database, tx) {
+    @known_blockers[waiter].swap_remove(tx)
+    if @known_blockers[waiter].is_empty() { @ready.add(waiter) }
+  }
+}
