@@ -43,7 +43,11 @@ pub fn Engine.new(take database: Database) -> Engine {
 
 // Returns the changes since the last call. Applying them to the database of that time gives this
 // one.
-pub fn Engine.take_changes(edit self) -> List<Change> { replace(edit @unsaved, []) }
+pub fn Engine.take_changes(edit self) -> List<Change> {
+  claim result == old @unsaved and @unsaved.is_empty()
+
+  replace(edit @unsaved, [])
+}
 
 pub fn Engine.run(edit self, name: Str, request: Request) -> List<Event> {
   spec actor = (old @database).transactions.named(name)
@@ -236,6 +240,11 @@ fn Engine.retry(edit self, tx: TxId) -> Event? {
   claim if is_settled(old @database) and result is some(event) {
     event.request is :act(action)
       and follows_rules(old @database, @database, tx, action, event.outcome)
+  }
+
+  claim if result is none {
+    (old @database).transactions.open.get(tx)?.wait is some(wait)
+      and rules.is_blocked(old @database, tx, wait.action)
   }
 
   action = copy (@database.transactions.get(tx).wait else panic("only a waiter is retried")).action
