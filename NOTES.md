@@ -7,6 +7,19 @@
 - **Should a new plan number carry over to committed sign-ups?** The spec says that a sign-up keeps
   its plan from being renumbered, so here it doesn't. Once its wait is over, a delete or a renumber
   is refused if the plan has any sign-ups.
+- **Should a waiting delete or renumber stop new sign-ups?** Here it doesn't, so sign-ups that overlap
+  can keep it waiting for good. The alternative is to queue them behind it.
+- **May an edit wait for a colleague who is waiting for sign-ups?** Here it does, if the colleague has
+  edited the plan and then asked to delete or renumber it in the same transaction. The alternative is
+  to refuse that delete or renumber.
+- **Should a run keep the folder while it waits for its input or output?** Here it doesn't, so that an
+  edit in one terminal never waits for a sign-up in another. The price is that two runs' lines may
+  interleave, so scripts that run together need different names for their transactions.
+- **Should a log that has lost its end be refused?** Here it can't be told from a torn write. If a
+  killed or open run's file is cut short, as by a bad copy, the batches past the cut are dropped with
+  no warning, though they were reported. Noticing that would take a second sync for each batch.
+- **Should a script's last line need its newline?** Here it doesn't. So if a pipe's writer dies in the
+  middle of `delete 71`, plan 7 is deleted. The alternative is to refuse such a line.
 
 ## Rules that must always hold
 1. No committed sign-up refers to a missing plan.
@@ -37,11 +50,13 @@
   has waited 0.1 s in all, for its input or for its output to be read, it lets others in whenever it
   waits. Their statements then come between its lines. All runs share the transactions' names, and
   `after waiting` is printed by the run that ended the last blocker.
-- A damaged file is refused and left as it is. But until a killed run has been recovered, damage to
-  its last batch looks like a torn write, and that batch is dropped.
+- A damaged file is refused and left as it is. But while a run is open, or a killed one hasn't
+  been recovered, damage that reaches the last batch may look like a torn write. The damaged batches
+  are then dropped.
 - If the file is moved or changed from outside during a run's turn, the run stops with exit code 3.
   If it's replaced between turns, the run goes on from the new one. But a change that lands just as
   the run writes can be overwritten, so restore a backup only when no run is working.
 - A run rewrites the file if the last to change it was killed or is still open. So it then needs room
   for a copy, even to read.
+- An open read-only transaction keeps every version since it began, even those that it can't see.
 - Group ids change at a cleanup.

@@ -58,11 +58,13 @@ Each plan row is stamped with the id of a stored holder group (src/groups.stet),
 carries the stamp (src/plans.stet). A group is one holder plus a reference to the group of the rest,
 so adding a holder stores one or two entries, and a group that exists already is reused. Ending a
 transaction changes no group, since a holder counts only while it's open. A cleanup copies the open
-holders to fresh groups, and plans with the same holders then share one.
+holders to fresh groups, and plans with the same holders then share one. Waiting changes are indexed
+by what they need (src/waiters.stet), so a transaction that ends visits only those that it blocked.
 
 The whole database is kept in memory, and in one file: a checkpoint and then a log
 (src/storage.stet). 5,000 sign-ups on each of three plans take about 0.02 s, and 200,000 take 1.2 s
-and 370 MB.
+and 370 MB. A queue of open transactions that all edit one plan is slower, since each commit tries
+the rest again: 5,000 take 4 s. When two open runs alternate, each reads and rewrites the whole file.
 
 ## How sure this is
 **Proved,** for any database that the engine can reach from an empty one:
@@ -81,8 +83,8 @@ and 370 MB.
   transaction's lock either, apart from `abandon`.
 - A cleanup changes no lock, and no plan or sign-up that anyone sees, even a read-only transaction.
 - The list behind `blockers` has everyone who blocks a change, and nobody else.
-- A batch that has changes is printed only after a write to the log has been synced. What that write
-  holds is only tested.
+- A batch is printed only after the engine's list of unsaved changes has gone to the log, in a write
+  that's synced. That the list is complete, and what the write holds, are only tested.
 
 **Where the proofs stop.** They're about the engine, from a parsed statement to its outcome. They
 don't show that a database read from its file is the one that was saved, and its locks and drafts
@@ -91,7 +93,8 @@ engine is the stopped commit. src/rules.stet and src/soundness.stet have the exa
 
 **Checked at run time,** in case a file isn't what the engine wrote. A checkpoint is refused if it has
 a committed sign-up without its plan, a stamp without its group, or a holder that never began. A
-commit that would leave a sign-up without its plan stops the program before it's saved.
+commit that would leave a sign-up without its plan stops the program before it's saved. Before each
+write, a run checks that the file is as it left it.
 
 **Only tested:**
 - That waiters are woken, and in order; deadlocks; `abandon`; finding a transaction by its name; that
@@ -101,4 +104,6 @@ commit that would leave a sign-up without its plan stops the program before it's
 - That the file brings back the same database, and recovery: with a simulated kill, power cut or disk
   failure at each file operation, and with real kills among sign-ups, commits, rollbacks, renumbers
   and woken waiters.
-- Reusing groups, runs that overlap, reading scripts, and the other reports.
+- That runs which share a folder lose nothing, and that one which is waiting lets the others in.
+- That 100,000 holders and as many waiters don't slow other statements down.
+- Reusing groups, reading scripts, and the other reports.
