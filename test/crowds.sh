@@ -5,7 +5,7 @@ set -eu
 ulimit -t 30  # seconds of CPU time for each run
 crowd=100000
 
-# Prints the other arguments as lines, $1 times. {N} counts up, {M} is one more, and {R} counts down.
+# Prints the other arguments as lines, $1 times. {N} counts up, {M} is N + 1, and {R} counts down.
 repeat() {
   count=$1
   shift
