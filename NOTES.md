@@ -1,20 +1,6 @@
 # Notes
 
 ## Open questions
-- **Should a kill end the transactions that were open?** The spec calls the holder groups durable,
-  so here it doesn't. An unfinished sign-up keeps its lock through a kill, and from one run to the
-  next, until someone commits it or rolls it back.
-- **Should a new plan number carry over to committed sign-ups?** The spec says that a sign-up keeps
-  its plan from being renumbered, so here it doesn't. Once its wait is over, a delete or a renumber
-  is refused if the plan has any sign-ups.
-- **Should a waiting delete or renumber stop new sign-ups?** Here it doesn't, so sign-ups that overlap
-  can keep it waiting for good. The alternative is to queue them behind it.
-- **May an edit wait for a colleague who is waiting for sign-ups?** Here it does, if the colleague has
-  edited the plan and then asked to delete or renumber it in the same transaction. The alternative is
-  to refuse that delete or renumber.
-- **Should a run keep the folder while it waits for its input or output?** Here it doesn't, so that an
-  edit in one terminal never waits for a sign-up in another. The price is that two runs' lines may
-  interleave, so scripts that run together need different names for their transactions.
 - **Should a log that has lost its end be refused?** Here it can't be told from a torn write. If a
   killed or open run's file is cut short, as by a bad copy, the batches past the cut are dropped with
   no warning, though they were reported. Noticing that would take a second sync for each batch.
@@ -30,9 +16,13 @@
 6. A change waits only while someone blocks it, I can see exactly who, and a deadlock never lasts.
 
 ## Other rules
-- Only locks that are held block a change. So new sign-ups pass a waiting delete, which then waits
-  for them too, however long that takes. Waiters that can go on do so in the order that they came.
-- An edit does wait for another transaction's unfinished edit, create, delete or renumber of the plan.
+- Open transactions outlast a kill. Each keeps its locks until someone commits it or rolls it back.
+- Once its wait is over, a delete or a renumber is refused if the plan has any sign-ups.
+- Only locks that are held block a change. So new sign-ups pass a waiting delete or renumber, which
+  then waits for them too, however long that takes. Waiters that can go on do so in the order that
+  they came.
+- An edit does wait for another transaction's unfinished edit, create, delete or renumber of the plan,
+  whatever that transaction is waiting for, even sign-ups.
 - A change to a person's sign-up waits for another transaction's unfinished change to the same one.
 - A person can sign up for several plans, but for each only once.
 - A refused statement changes nothing and takes no lock. Its transaction and the script go on.

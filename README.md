@@ -48,7 +48,9 @@ own, such as `@4`, which commits as soon as the change is done.
 Key-share conflicts only with exclusive, and edit with edit and exclusive. A change that's blocked
 doesn't stop the script: it runs when its last blocker ends. Open transactions, with their locks and
 waits, last from one run to the next and through a kill. A line is on disk before its result is printed.
-Several runs can be open on one folder, in different terminals or in one pipeline.
+Several runs can be open on one folder, in different terminals or in one pipeline. A run that waits
+for its input or output lets the others in, so scripts that run together need different names for
+their transactions.
 
 The exit code is 0, or 1 if a statement was refused or deadlocked, 2 for a bad command line or
 script, and 3 if the database or the output failed.
