@@ -8,7 +8,8 @@ import server/scenarios {
 
 fn with_tool(scene: fn()) { scenarios.run(main, autostart: false, scene) }
 
-fn run_script(script: Str) -> CommandResult { run_command("db", input: script) }
+// Adds the last line's newline.
+fn run_script(script: Str) -> CommandResult { run_command("db", input: "{script}\n") }
 
 // Lines about actions that had waited aren't statements, and a single action's name is left off.
 fn script_of(transcript: Str) -> Text {
@@ -462,7 +463,7 @@ test "a backup that's restored at any point of a run isn't mixed with the file i
     (result, restore) = sim.pause_at_file_operation(
       operation,
       1m,
-      () => run_script("create 3 Added\n"),
+      () => run_script("create 3 Added"),
       _ => write_file("db/database", backup),
     )
 
