@@ -187,6 +187,28 @@ test "a bad line stops the script, and the lines before it stand" with scenarios
   })
 }
 
+fn no_newline_message(line_number: Int) -> Text {
+  "holdplan: line {line_number}: the line has no newline, so it may have been cut short\n"
+}
+
+test "a feeder that dies in the middle of \"delete 71\" deletes nothing" with scenarios {
+  with_tool(() => {
+    expect run_command("db", input: "create 7 Dental\ncreate 71 Vision\ndelete 7")
+      == CommandResult {
+        exit_code: 2,
+        stdout: "@0: create 7 Dental -> ok\n@1: create 71 Vision -> ok\n",
+        stderr: no_newline_message(3),
+      }
+
+    expect_transcript("""
+      @2: signup ann 71 -> ok
+      plans -> 2 plans
+        7   0 sign-ups  Dental
+        71  1 sign-up   Vision
+      """)
+  })
+}
+
 test "a line is answered as it arrives, and its lock outlasts a kill" with scenarios {
   with_tool(() => {
     process = start_command("db")
