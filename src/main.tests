@@ -209,6 +209,105 @@ test "a feeder that dies in the middle of \"delete 71\" deletes nothing" with sc
   })
 }
 
+// Part of one of these may be another statement, a mistake, or half of a character.
+const fed_lines: List<Text> = [
+  "\u{feff}create 7 Zähne\n",
+  "create 71 Eyes\r\n",
+  " \t\r\n",
+  "a: begin\n",
+  "a: signup a 71\n",
+  "  # für a\n",
+  "delete 71\n",
+  " signups 71\n",
+  "a: rollback\r\n",
+  "renumber 7 80\n",
+  "delete 7\n",
+  "plans\n",
+]
+
+test "wherever piped input is cut, just the whole lines before the cut are run" with scenarios {
+  index = each(0..fed_lines.size)
+  whole_lines = fed_lines[..index].join("")
+  rest = fed_lines[index].bytes[..each(1..fed_lines[index].size)]
+  with_tool(() => {
+    uncut = run_command("twin", input: whole_lines)
+    expect uncut.stderr == ""
+    expected = if rest.trim() is [] | ['#', ..] {
+      uncut
+    } else {
+      CommandResult { exit_code: 2, stdout: uncut.stdout, stderr: no_newline_message(index + 1) }
+    }
+
+    expect run_command("db", input: concat([whole_lines, rest])) == expected
+    expect read_file_bytes("db/database") == read_file_bytes("twin/database")
+  })
+}
+
+test "a rollback that's cut short leaves its transaction open, and its waiter waiting"
+    with scenarios {
+  input = "create 7 Dental\r\nann: begin\r\nann: signup ann 7\r\ndelete 7\r\nann: rollback\r"
+  reported = """
+    @0: create 7 Dental -> ok
+    ann: begin -> ok
+    ann: signup ann 7 -> ok
+    @2: delete 7 -> waits for ann
+    """
+
+  with_tool(() => {
+    expect run_command("db", input)
+      == CommandResult { exit_code: 2, stdout: "{reported}\n", stderr: no_newline_message(5) }
+
+    expect_transcript("""
+      blockers -> 1 waiting change
+        @2: delete 7 is blocked by
+          ann  key-share lock on plan 7
+      ann: rollback -> ok
+      @2: delete 7 -> after waiting, ok
+      """)
+  })
+}
+
+test "a missing newline is the only complaint about its line, and a comment needs none"
+    with scenarios {
+  with_tool(() => {
+    expect run_command("mistake", input: "signup ann 7\nsign") == CommandResult {
+      exit_code: 2,
+      stdout: "@0: signup ann 7 -> refused: there's no plan 7\n",
+      stderr: no_newline_message(2),
+    }
+
+    expect run_command("report", input: "plans")
+      == CommandResult { exit_code: 2, stderr: no_newline_message(1) }
+
+    expect run_command("comment", input: "create 7 Dental\n  # that's al")
+      == CommandResult { stdout: "@0: create 7 Dental -> ok\n" }
+  })
+}
+
+test "an ordinary file that's named as the script needs no last newline" with scenarios {
+  with_tool(() => {
+    write_file("script.txt", "create 7 Dental\nsignup ann 7")
+    expect run_command("db script.txt")
+      == CommandResult { stdout: "@0: create 7 Dental -> ok\n@1: signup ann 7 -> ok\n" }
+  })
+}
+
+test "a line that comes in pieces is run at its newline, and keeps nobody out until then"
+    with scenarios {
+  with_tool(() => {
+    process = start_command("db")
+    for piece in ["dele", "te 7", "1", "\r"] {
+      process.type_text(piece)
+      scenarios.wait(10ms)
+    }
+
+    expect_transcript("@0: create 71 Vision -> ok")
+    expect process.stdout() == ""
+    process.type_text("\n")
+    expect becomes_true(1s, () => process.stdout() == "@1: delete 71 -> ok\n")
+  })
+}
+
 test "a line is answered as it arrives, and its lock outlasts a kill" with scenarios {
   with_tool(() => {
     process = start_command("db")

@@ -25,6 +25,25 @@ expect_text out 'delete 7 -> waits for ann'
 echo 'ann: commit' | expect_exit 1 "$PROGRAM" db
 expect_text out 'delete 7 -> after waiting, refused: plan 7 has 1 sign-up'
 
+# A last line needs its newline, except in an ordinary file that's named as the script.
+expect_cut_short() {
+  expect_exit 2 "$PROGRAM" db "$@"
+  expect_text err 'holdplan: line 2: the line has no newline'
+}
+
+printf 'plans\ncreate 8 Vision' > unfinished
+cat unfinished | expect_cut_short
+cat unfinished | expect_cut_short /dev/stdin
+expect_cut_short < unfinished
+mkfifo pipe
+timeout 20 cp unfinished pipe &
+expect_cut_short pipe
+wait
+
+ln -s unfinished link
+expect_exit 0 "$PROGRAM" db link
+expect_text out 'create 8 Vision -> ok'
+
 expect_exit 2 "$PROGRAM" db missing
 expect_text err 'no such file or folder'
 
