@@ -4,8 +4,6 @@
 - **Should a log that has lost its end be refused?** Here it can't be told from a torn write. If a
   killed or open run's file is cut short, as by a bad copy, the batches past the cut are dropped with
   no warning, though they were reported. Noticing that would take a second sync for each batch.
-- **Should a script's last line need its newline?** Here it doesn't. So if a pipe's writer dies in the
-  middle of `delete 71`, plan 7 is deleted. The alternative is to refuse such a line.
 
 ## Rules that must always hold
 1. No committed sign-up refers to a missing plan.
@@ -14,6 +12,8 @@
 4. What the command has reported is never lost, and a kill never leaves half of a statement.
 5. Cleaning up never takes away a lock, or a version that someone can still read.
 6. A change waits only while someone blocks it, I can see exactly who, and a deadlock never lasts.
+7. Wherever piped input is cut, the database ends up just as if it had been given only the whole
+   lines before the cut.
 
 ## Other rules
 - Open transactions outlast a kill. Each keeps its locks until someone commits it or rolls it back.
@@ -33,7 +33,8 @@
 - A plan's number is a whole number from 0 to 2^63 - 1. A person or a transaction's name is one word,
   compared exactly, and a new transaction's can't start with `@`. A description is the rest of the line.
 - A script is UTF-8, with no control characters but tabs, and no marks that change text direction.
-  A line that can't be parsed stops the script, and the lines before it stand.
+  A line that can't be parsed stops the script, and the lines before it stand. If a line lacks a
+  newline that it needs, that's the only complaint about it.
 - After a kill or exit code 3, some lines past the last one reported may have been saved too, always
   in order. `transactions` shows what's open.
 - Runs on the same folder take turns, and a run waits for as long as another is working. Once a run

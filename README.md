@@ -52,6 +52,11 @@ Several runs can be open on one folder, in different terminals or in one pipelin
 for its input or output lets the others in, so scripts that run together need different names for
 their transactions.
 
+A line is run only once its newline has arrived, and a carriage return alone isn't one. If the input
+ends inside a statement, that line isn't run, the lines before it stand, and the exit code is 2. This
+goes for all standard input, even `< file`, and for a script that's a pipe. Only an ordinary file
+that's named as the script needs no last newline.
+
 The exit code is 0, or 1 if a statement was refused or deadlocked, 2 for a bad command line or
 script, and 3 if the database or the output failed.
 
@@ -106,6 +111,7 @@ write, a run checks that the file is as it left it.
 - That the file brings back the same database, and recovery: with a simulated kill, power cut or disk
   failure at each file operation, and with real kills among sign-ups, commits, rollbacks, renumbers
   and woken waiters.
+- That a line which was cut short isn't run, with a cut at every byte of a script.
 - That runs which share a folder lose nothing, and that one which is waiting lets the others in.
 - That 100,000 holders and as many waiters don't slow other statements down.
 - Reusing groups, reading scripts, and the other reports.

@@ -38,16 +38,19 @@ fn run(options: Options) -> Bool {
     fail Failure.storage_failed("{e}")
   }
 
+  // Editors often leave a file's last newline out. Anywhere else, the writer may have died.
+  needs_newline = options.script is none or input.size() is none
   var store = opened, session = Session { engine: Engine(database) }
   var line_number = 0, problem: Text? = none
   loop {
-    line = next_line(edit store, edit input) catch e {
+    (line, has_newline) = next_line(edit store, edit input) catch e {
       problem = "{e}"
       break
     }
 
     line_number += 1
-    statement = script.parse(line else break) catch e {
+    is_unfinished = needs_newline and not has_newline
+    statement = script.parse(line else break, is_unfinished) catch e {
       problem = "line {line_number}: {e.message}"
       break
     }
@@ -68,13 +71,25 @@ fn run(options: Options) -> Bool {
   session.has_refusals
 }
 
-// This only waits between batches, when there's nothing left to save.
-fn next_line(edit store: Storage, edit input: io.Reader) -> List<u8>? {
-  if input.buffered().has('\n') {
-    input.read_line()
-  } else {
-    store.while_idle(() => input.read_line())
+// Also returns whether the line had a newline. This only waits between batches, when there's
+// nothing left to save.
+fn next_line(edit store: Storage, edit input: io.Reader) -> (List<u8>?, Bool) {
+  if input.buffered().has('\n') { return (input.read_line(), true) }
+  store.while_idle(() => {
+    has_newline = wait_for_newline(edit input)
+    (input.read_line(), has_newline)
+  })
+}
+
+// Returns false if the input ends first.
+fn wait_for_newline(edit input: io.Reader) -> Bool {
+  var searched = 0
+  while not input.buffered()[searched..].has('\n') {
+    searched = input.buffered().size
+    if input.fill(searched + 1) == searched { return false }
   }
+
+  true
 }
 
 fn resume(edit store: Storage, edit session: Session) {

@@ -232,7 +232,7 @@ test "wherever piped input is cut, just the whole lines before the cut are run" 
   with_tool(() => {
     uncut = run_command("twin", input: whole_lines)
     expect uncut.stderr == ""
-    expected = if rest.trim() is [] | ['#', ..] {
+    expected = if (rest.strip_prefix("\u{feff}") else rest).trim() is [] | ['#', ..] {
       uncut
     } else {
       CommandResult { exit_code: 2, stdout: uncut.stdout, stderr: no_newline_message(index + 1) }

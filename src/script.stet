@@ -43,8 +43,12 @@ table Verb     | operands: Str {
 const blank = ascii_set(" \t")
 
 // Returns none for a blank line or a comment, and fails with a SyntaxError.
-pub fn parse(line: [u8]) -> Statement? {
+pub fn parse(line: [u8], is_unfinished: Bool = false) -> Statement? {
   if line.trim().is_empty() or line.trim().starts_with("#") { return none }
+  if is_unfinished {
+    fail syntax_error("the line has no newline, so it may have been cut short")
+  }
+
   text = line.trim().utf8() else fail syntax_error("the line isn't UTF-8")
   if text.char_list().any(c => c != '\t' and c.is_unsafe_to_print()) {
     fail syntax_error("the line has a control character")
