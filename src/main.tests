@@ -11,6 +11,15 @@ fn with_tool(scene: fn()) { scenarios.run(main, autostart: false, scene) }
 // Adds the last line's newline.
 fn run_script(script: Str) -> CommandResult { run_command("db", input: "{script}\n") }
 
+fn saved_file() -> List<u8> {
+  read_file_bytes("db/database") else panic("it was just saved")
+}
+
+fn kill(process: HostProcess) {
+  process.signal(:kill)
+  _ = process.wait_for_exit(1s)
+}
+
 // Lines about actions that had waited aren't statements, and a single action's name is left off.
 fn script_of(transcript: Str) -> Text {
   transcript.lines()
@@ -313,8 +322,7 @@ test "a line is answered as it arrives, and its lock outlasts a kill" with scena
     process = start_command("db")
     process.type_text("create 7 Dental\nann: begin\nann: signup ann 7\ndele")
     expect becomes_true(1s, () => process.stdout().ends_with("ann: signup ann 7 -> ok\n"))
-    process.signal(:kill)
-    _ = process.wait_for_exit(1s)
+    kill(process)
     expect_transcript("@2: delete 7 -> waits for ann")
   })
 }
@@ -340,7 +348,7 @@ test "an edit doesn't wait for a run that's in the middle of a sign-up" with sce
 test "a damaged or foreign file is refused" with scenarios {
   with_tool(() => {
     _ = run_script("create 7 Dental")
-    file = read_file_bytes("db/database") else panic("it was just saved")
+    file = saved_file()
     write_file("db/database", file[..file.size - 1])
     expect run_script("delete 7")
       == CommandResult { exit_code: 3, stderr: "holdplan: the database is damaged at byte 11\n" }
@@ -445,8 +453,7 @@ test "after a kill and a power cut at any line, a script goes on where it was" w
     process = start_command("db")
     process.type_text("{script_of(reported)}\n")
     expect becomes_true(1s, () => process.stdout() == "{reported}\n")
-    process.signal(:kill)
-    _ = process.wait_for_exit(1s)
+    kill(process)
     power_loss()
     expect_transcript(lines[cut..].join("\n"))
   })
@@ -545,7 +552,7 @@ test "whatever fails, runs that work at the same time lose nothing that they rep
 // Starts a run that has saved plan 8, and returns it with a copy of the file from before that.
 fn start_with_backup() -> (HostProcess, List<u8>) {
   expect_transcript("@0: create 7 Dental -> ok")
-  backup = read_file_bytes("db/database") else panic("it was just saved")
+  backup = saved_file()
   process = start_command("db")
   send(process, "@1: create 8 Vision -> ok")
   (process, backup)
@@ -579,7 +586,7 @@ test "a backup that's restored at any point of a run isn't mixed with the file i
   operation = each(1..=40)
   with_tool(() => {
     _ = run_script("create 1 Restored")
-    backup = read_file_bytes("db/database") else panic("it was just saved")
+    backup = saved_file()
     _ = run_script("delete 1\ncreate 2 Newer")
     (result, restore) = sim.pause_at_file_operation(
       operation,
@@ -595,5 +602,38 @@ test "a backup that's restored at any point of a run isn't mixed with the file i
     // Either the run noticed, or the restore came before it, after it or just as it wrote.
     expect (result.exit_code, kept) is (3, "Restored")
       | (0, "Restored Added" | "Restored" | "Newer Added")
+  })
+}
+
+// Starts a run that has logged this many sign-ups for plan 7, one to a batch. Also returns its
+// file, and the size that the file had before the first sign-up and after each.
+fn start_with_log(signups: Int) -> (HostProcess, List<u8>, List<Int>) {
+  expect_transcript("@0: create 7 Dental -> ok")
+  process = start_command("db")
+  var sizes: List<Int> = [saved_file().size]
+  for n in 1..=signups {
+    send(process, "@{n}: signup p{n} 7 -> ok")
+    sizes.push(saved_file().size)
+  }
+
+  (process, saved_file(), sizes)
+}
+
+fn plans_with(signups: Int) -> Text {
+  "plans -> 1 plan\n  7  {signups.with_noun("sign-up", "sign-ups")}  Dental\n"
+}
+
+fn dropped_message(from: Int, to: Int) -> Text {
+  "holdplan: recovery dropped an unfinished or damaged end of the log, "
+    + "from byte {from} to byte {to}\n"
+}
+
+test "a run says that it dropped the end of a file that was cut in half" with scenarios {
+  with_tool(() => {
+    (process, file, sizes) = start_with_log(20)
+    kill(process)
+    write_file("db/database", file[..file.size / 2])
+    expect run_script("plans")
+      == CommandResult { stdout: plans_with(9), stderr: dropped_message(sizes[9], file.size / 2) }
   })
 }
