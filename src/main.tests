@@ -637,3 +637,73 @@ test "a run says that it dropped the end of a file that was cut in half" with sc
       == CommandResult { stdout: plans_with(9), stderr: dropped_message(sizes[9], file.size / 2) }
   })
 }
+
+// When a run finds what has become of its file.
+type Discovery = at_start | at_later_turn | at_close
+
+// Puts this file in the place of the open run's. Its first `kept` bytes are sound, and have this
+// many sign-ups.
+fn expect_recovery(process: HostProcess, when: Discovery, file: [u8], kept: Int, signups: Int) {
+  if when is :at_start { kill(process) } else { scenarios.wait(1s) }
+  write_file("db/database", file)
+  finder = if when is :at_start { start_command("db") } else { process }
+  if when is not :at_close { send(finder, plans_with(signups).trim()) }
+  finder.close_input()
+  expect finder.wait_for_exit(1s) == 0
+  expect finder.stderr() == if kept == file.size { "" } else { dropped_message(kept, file.size) }
+  expect run_script("plans") == CommandResult { stdout: plans_with(signups) }
+}
+
+test "wherever a log is cut, a run says once what it dropped, unless that's nothing"
+    with scenarios {
+  with_tool(() => {
+    (process, file, sizes) = start_with_log(3)
+    cut = each(sizes[0]..=file.size)
+    signups = sizes[1..].count(size => size <= cut)
+    expect_recovery(process, each(Discovery.all), file[..cut], sizes[signups], signups)
+  })
+}
+
+test "a run says that it dropped a damaged last batch, or junk after the log" with scenarios {
+  when = each(Discovery.all)
+  with_tool(() => {
+    (process, file, sizes) = start_with_log(2)
+    if each(true, false) {
+      var damaged = copy file
+      damaged[each(sizes[1]..file.size)] ^= 1
+      expect_recovery(process, when, damaged, sizes[1], 1)
+    } else {
+      expect_recovery(process, when, file + List.filled(5000, u8(0)), file.size, 2)
+    }
+  })
+}
+
+// Returns the torn file, and what recovery has to say of it.
+fn tear_log() -> (List<u8>, Text) {
+  (process, file, sizes) = start_with_log(2)
+  kill(process)
+  write_file("db/database", file[..file.size - 1])
+  (saved_file(), dropped_message(sizes[1], file.size - 1))
+}
+
+test "whatever fails, recovery leaves the file as it is unless it has said what it drops"
+    with scenarios {
+  with_tool(() => {
+    (torn, message) = tear_log()
+    result = simulate(() => run_script("plans"))
+    expect saved_file() == torn or result.stderr.starts_with(message)
+  })
+}
+
+test "a recovery that has no room for its copy doesn't say that it dropped anything"
+    with scenarios {
+  with_tool(() => {
+    (torn, message) = tear_log()
+    room = scenarios.main_host().edit_disk(disk => replace(edit disk.free_bytes, 0))
+    result = run_script("plans")
+    expect result.exit_code == 3 and not result.stderr.contains("dropped") and saved_file() == torn
+
+    scenarios.main_host().edit_disk(disk => { disk.free_bytes = room })
+    expect run_script("plans") == CommandResult { stdout: plans_with(1), stderr: message }
+  })
+}

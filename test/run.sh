@@ -44,6 +44,13 @@ ln -s unfinished link
 expect_exit 0 "$PROGRAM" db link
 expect_text out 'create 8 Vision -> ok'
 
+# A run that can't say what it drops leaves that to the next.
+size=$(($(wc -c < db/database)))
+printf torn >> db/database
+expect_exit 3 sh -c '"$0" db < /dev/null 2> /dev/full' "$PROGRAM"
+expect_exit 0 "$PROGRAM" db < /dev/null
+expect_text err "end of the log, from byte $size to byte $((size + 4))"
+
 expect_exit 2 "$PROGRAM" db missing
 expect_text err 'no such file or folder'
 
