@@ -1,10 +1,5 @@
 # Notes
 
-## Open questions
-- **Should a log that has lost its end be refused?** Here it can't be told from a torn write. If a
-  killed or open run's file is cut short, as by a bad copy, the batches past the cut are dropped with
-  no warning, though they were reported. Noticing that would take a second sync for each batch.
-
 ## Rules that must always hold
 1. No committed sign-up refers to a missing plan.
 2. Editing a plan's description never waits for sign-ups. Deleting or renumbering the plan does.
@@ -14,6 +9,7 @@
 6. A change waits only while someone blocks it, I can see exactly who, and a deadlock never lasts.
 7. Wherever piped input is cut, the database ends up just as if it had been given only the whole
    lines before the cut.
+8. Recovery never throws away part of the file without saying so.
 
 ## Other rules
 - Open transactions outlast a kill. Each keeps its locks until someone commits it or rolls it back.
@@ -43,7 +39,10 @@
   `after waiting` is printed by the run that ended the last blocker.
 - A damaged file is refused and left as it is. But while a run is open, or a killed one hasn't
   been recovered, damage that reaches the last batch may look like a torn write. The damaged batches
-  are then dropped.
+  are then dropped, even if they were reported.
+- Recovery says what it drops just before it replaces the file, so after a kill or a failure in
+  between, the next run says it again. It keeps its turn while it writes that line. If the write
+  fails, so does the recovery, and the file is left as it is.
 - If the file is moved or changed from outside during a run's turn, the run stops with exit code 3.
   If it's replaced between turns, the run goes on from the new one. But a change that lands just as
   the run writes can be overwritten, so restore a backup only when no run is working.

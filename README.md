@@ -60,6 +60,17 @@ that's named as the script needs no last newline.
 The exit code is 0, or 1 if a statement was refused or deadlocked, 2 for a bad command line or
 script, and 3 if the database or the output failed.
 
+## Recovery
+A killed or open run's file ends in a log, with a batch of changes for each write. If the log's end is
+torn, cut short or damaged, a run keeps the whole batches before it, and says so on standard error:
+
+    holdplan: recovery dropped an unfinished or damaged end of the log, from byte 576 to byte 585
+
+Those are the size of the part that's kept, and the size that the file had. Standard output and the
+exit code don't change. A torn write was never reported, but a bad copy looks the same, and may have
+lost lines that were. **A cut that falls exactly between two batches goes unnoticed,** and so does one
+just before the first.
+
 ## How it works
 Each plan row is stamped with the id of a stored holder group (src/groups.stet), and a new version
 carries the stamp (src/plans.stet). A group is one holder plus a reference to the group of the rest,
@@ -111,6 +122,8 @@ write, a run checks that the file is as it left it.
 - That the file brings back the same database, and recovery: with a simulated kill, power cut or disk
   failure at each file operation, and with real kills among sign-ups, commits, rollbacks, renumbers
   and woken waiters.
+- That recovery says what it drops, with a cut at every byte of a log, and with those same simulated
+  failures during recovery.
 - That a line which was cut short isn't run, with a cut at every byte of a script.
 - That runs which share a folder lose nothing, and that one which is waiting lets the others in.
 - That 100,000 holders and as many waiters don't slow other statements down.

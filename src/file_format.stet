@@ -36,7 +36,7 @@ pub fn frame(payload: [u8], at: Position) -> List<u8> {
 }
 
 // Fails with Damage. Only the last batch may be torn, since each is synced before the next is
-// written. That one was never reported, so it's left out.
+// written. That one is left out, and `end` is then short of the file's size.
 pub fn read(file: [u8]) -> Contents {
   if not file.starts_with(signature) { fail Damage.not_a_database }
   checkpoint = payload_at(file, Position { offset: signature.size, seed: 0 })

@@ -5,8 +5,10 @@
 //
 // After any failure here, stop using the Storage. The next `open` finds out what was saved.
 import bytes
+import file_changes
 import io
 import tasks
+import unix { Stderr }
 import ./database { Change, Database }
 import ./file_format { Position }
 
@@ -144,11 +146,29 @@ pub fn Storage.checkpoint(edit self, database: Database) {
 
   (contents, end) = file_with(database)
   @check_file()  // Encoding takes a while, so this comes after it.
-  io.save(file_in(@folder), contents)
+  file_changes.save_by_writer(file_in(@folder), out => {
+    out.add(contents)
+
+    // Whatever follows the log is about to be dropped. If that were said after the save, a kill
+    // could leave it unsaid. If it were said before the sync, a full disk could make it false.
+    if @as_left.size > @end.offset {
+      out.sync()
+      report_dropped(@end.offset, @as_left.size)
+    }
+  })
+
   @end = end
   @log_start = @end.offset
   @file = io.open_to_write(file_in(@folder))
   @as_left = @file.stat()
+}
+
+// Unlike Log.line, this fails if the line can't be written.
+fn report_dropped(from: Int, to: Int) {
+  message = "holdplan: recovery dropped an unfinished or damaged end of the log"
+  if Stderr.write("{message}, from byte {from} to byte {to}\n") is :failed(reason) {
+    fail io.Error { path: "standard error", reason }
+  }
 }
 
 fn file_with(database: Database) -> (List<u8>, Position) {
