@@ -345,6 +345,43 @@ test "an edit doesn't wait for a run that's in the middle of a sign-up" with sce
   })
 }
 
+// A run left this when it was killed, before plans could be closed. Its checkpoint and its log each
+// have versions, drafts and waits.
+const old_database: [u8] = embed "../test/old_database.bin"
+
+test "a folder that an older program wrote opens as it was, with every plan open" with scenarios {
+  with_tool(() => {
+    write_file("db/database", old_database)
+    expect_transcript("""
+      plans -> 3 plans
+        7  1 sign-up   Dental
+        8  0 sign-ups  Vision
+        9  0 sign-ups  Legal
+      audit: plans -> 3 plans
+        6  0 sign-ups  Gone
+        7  1 sign-up   Dentl
+        8  0 sign-ups  Vision
+      inspect 8 -> 2 versions
+        commit 2        group 1  Vision
+        draft by staff  group 1  Eyes
+        and 1 holder
+        staff  edit
+      di: commit -> ok
+      staff: commit -> ok
+      @9: describe 8 Sight -> after waiting, ok
+      ann: cancel bob 7 -> ok
+      ann: cancel ann 7 -> ok
+      ann: commit -> ok
+      @14: delete 7 -> after waiting, ok
+      @15: signup ann 8 -> ok
+      @16: signup ann 9 -> ok
+      plans -> 2 plans
+        8  1 sign-up  Sight
+        9  1 sign-up  Lawyers
+      """)
+  })
+}
+
 test "a damaged or foreign file is refused" with scenarios {
   with_tool(() => {
     _ = run_script("create 7 Dental")
