@@ -6,7 +6,7 @@ import ./actions { Action }
 import ./groups { Groups, Holder, Stamp }
 import ./heads { Head }
 import ./locks { Strength, upgraded }
-import ./plans { Plan, PlanNumber }
+import ./plans { Details, Plan, PlanNumber }
 import ./rows { CommitNumber, View }
 import ./soundness { is_settled, is_sound }
 import ./transactions { Mode, Transaction, Transactions, TxId }
@@ -32,7 +32,7 @@ pub type Database {
 pub type Change =
   | begin(name: Text, mode: Mode)
   | lock(number: PlanNumber, holder: Holder)
-  | write_plan(tx: TxId, number: PlanNumber, description: Text?)
+  | write_plan(tx: TxId, number: PlanNumber, details: Details?)
   | write_signup(tx: TxId, number: PlanNumber, person: Text, is_signed_up: Bool)
   | start_wait(tx: TxId, action: Action)
   | end_wait(TxId)
@@ -55,8 +55,8 @@ pub fn Database.view(self, tx: TxId?) -> View {
   if @transactions.get(id).mode is :reader(commit) { :as_of(commit) } else { :own(id) }
 }
 
-pub fn Database.description(self, number: PlanNumber, view: View) -> Str? {
-  (try @plans.get(number)).description(view)
+pub fn Database.details(self, number: PlanNumber, view: View) -> read Details? {
+  (try @plans.get(number)).details(view)
 }
 
 pub fn Database.count_signups(self, number: PlanNumber, view: View) -> Int {
@@ -102,8 +102,8 @@ pub fn Database.apply(edit self, change: Change) {
   match change {
     :begin(name, mode) => @begin(Transaction { name, mode })
     :lock(number, holder) => @lock(number, holder)
-    :write_plan(tx, number, description) => {
-      @plans[number].write(tx, description)
+    :write_plan(tx, number, details) => {
+      @plans[number].write(tx, details)
       @transactions.note_draft(tx, number, none)
     }
     :write_signup(tx, number, person, is_signed_up) => {

@@ -12,7 +12,7 @@ fn Database.share(edit self, name: Str, number: PlanNumber) -> TxId {
 fn Database.describe(edit self, number: PlanNumber, description: Str) -> TxId {
   tx = @open("staff")
   @apply(:lock(number, Holder { tx, strength: :no_key_update }))
-  @apply(:write_plan(tx, number, description))
+  @apply(:write_plan(tx, number, Details { description }))
   tx
 }
 
@@ -55,8 +55,8 @@ test "a reader keeps seeing the version that it began with" {
   database.apply(:commit(database.describe(7, "Dental")))
   reader = database.open("report", :reader(database.last_commit))
   database.apply(:commit(database.describe(7, "Dental Plus")))
-  expect database.description(7, database.view(reader)) == "Dental"
-  expect database.description(7, database.view(none)) == "Dental Plus"
+  expect database.details(7, database.view(reader))?.description == "Dental"
+  expect database.details(7, database.view(none))?.description == "Dental Plus"
 }
 
 test "a cleanup keeps what an open reader sees, and drops it afterward" {
@@ -65,7 +65,8 @@ test "a cleanup keeps what an open reader sees, and drops it afterward" {
   reader = database.open("report", :reader(database.last_commit))
   database.apply(:commit(database.describe(7, "three")))
   database.apply(:clean_up)
-  expect database.count_versions() == 2 and database.description(7, database.view(reader)) == "two"
+  expect database.count_versions() == 2
+    and database.details(7, database.view(reader))?.description == "two"
 
   database.apply(:commit(reader))
   database.apply(:clean_up)

@@ -2,14 +2,14 @@
 part of database
 
 pub spec fn Database.has_plan(self, number: PlanNumber, view: View) -> Bool {
-  @description(number, view) is not none
+  @details(number, view) is not none
 }
 
 pub spec fn Database.has_signup(self, number: PlanNumber, person: Str, view: View) -> Bool {
   has_signup_in(@plans, number, person, view)
 }
 
-pub spec fn Database.plan_head(self, number: PlanNumber) -> Head<Text?> {
+pub spec fn Database.plan_head(self, number: PlanNumber) -> Head<Details?> {
   plan_head_in(@plans, number)
 }
 
@@ -21,8 +21,8 @@ pub spec fn Database.signup_head(self, number: PlanNumber, person: Text) -> Head
 pub proof fn heads_are_read(database: Database, number: PlanNumber, person: Text, tx: TxId) {
   spec plan = database.plan_head(number)
   spec signup = database.signup_head(number, person)
-  claim database.description(number, :latest) == plan.committed
-  claim database.description(number, :own(tx)) == plan.seen_by(tx)
+  claim database.details(number, :latest) == plan.committed
+  claim database.details(number, :own(tx)) == plan.seen_by(tx)
   claim database.has_signup(number, person, :latest) == signup.committed
   claim database.has_signup(number, person, :own(tx)) == signup.seen_by(tx)
 }
@@ -38,7 +38,7 @@ pub spec fn Database.are_drafts_noted(self) -> Bool {
     }
 }
 
-spec fn plan_head_in(all: Plans, number: PlanNumber) -> Head<Text?> {
+spec fn plan_head_in(all: Plans, number: PlanNumber) -> Head<Details?> {
   if all.get(number) is some(plan) { plan.head() } else { Head { committed: none, draft: none } }
 }
 
@@ -66,9 +66,9 @@ pub spec fn rows_follow(earlier: Plans, later: Plans, change: Change) -> Bool {
     }
 }
 
-spec fn plan_after(head: Head<Text?>, number: PlanNumber, change: Change) -> Head<Text?> {
+spec fn plan_after(head: Head<Details?>, number: PlanNumber, change: Change) -> Head<Details?> {
   match change {
-    :write_plan(tx, plan, description) if plan == number => head.after_write(tx, description)
+    :write_plan(tx, plan, details) if plan == number => head.after_write(tx, details)
     :commit(tx) => head.after_commit(tx)
     :roll_back(tx) => head.after_rollback(tx)
     else => head
@@ -99,7 +99,7 @@ spec fn keeps_snapshots(earlier: Database, later: Database) -> Bool {
 
 spec fn looks_the_same(earlier: Plans, later: Plans, view: View) -> Bool {
   (every number: PlanNumber {
-    later.get(number)?.description(view) == earlier.get(number)?.description(view)
+    later.get(number)?.details(view) == earlier.get(number)?.details(view)
   })
     and every number: PlanNumber, person: Text {
       has_signup_in(later, number, person, view) == has_signup_in(earlier, number, person, view)

@@ -5,7 +5,7 @@ import ./actions { Action, Refusal }
 import ./database { Change, Database }
 import ./groups { Holder }
 import ./locks { Strength }
-import ./plans { PlanNumber }
+import ./plans { Details, PlanNumber }
 import ./rules
 import ./soundness { is_sound, permits_all }
 import ./transactions { TxId }
@@ -33,7 +33,7 @@ pub fn decide(database: Database, tx: TxId, action: Action) -> Decision {
 
   // An edit of a plan that exists goes ahead, however many sign-ups hold the plan.
   claim if action is :describe(number, _) and only_sharers_besides(database, number, tx) {
-    if database.description(number, :own(tx)) is none {
+    if database.details(number, :own(tx)) is none {
       result is :refuse(_)
     } else {
       result is :proceed(_)
@@ -55,13 +55,13 @@ pub fn decide(database: Database, tx: TxId, action: Action) -> Decision {
   claim if action is :delete(number)
       and every other: TxId { other == tx or database.lock_of(number, other) is none } {
     (result is :proceed(_))
-      == (database.description(number, :own(tx)) is not none
+      == (database.details(number, :own(tx)) is not none
         and database.count_signups(number, :own(tx)) == 0)
   }
 
   // A sign-up goes ahead only for a plan that exists and isn't being removed, and then locks it.
   claim if action is :sign_up(person, number) and result is :proceed(changes) {
-    database.description(number, :own(tx)) is not none
+    database.details(number, :own(tx)) is not none
       and changes.size == 2
       and changes[0] == Change.lock(number, Holder { tx, strength: :key_share })
       and changes[1] == Change.write_signup(tx, number, person, true)
@@ -153,27 +153,27 @@ fn signup_blockers(database: Database, tx: TxId, number: PlanNumber, person: Str
 // Fails with a Refusal. Nobody blocks the action by now, so what it sees can't change under it.
 fn changes_for(database: Database, tx: TxId, action: Action) -> List<Change> {
   match action {
-    :create(number, description) => creation(database, tx, number, description)
+    :create(number, description) => creation(database, tx, number, Details { description })
     :describe(number, description) => {
-      _ = description_of(database, tx, number)
-      [lock(tx, number, :no_key_update), :write_plan(tx, number, description)]
+      details = Details { ..details_of(database, tx, number), description }
+      [lock(tx, number, :no_key_update), :write_plan(tx, number, details)]
     }
     :delete(number) => removal(database, tx, number)
     :renumber(from, to) => {
-      removal(database, tx, from) + creation(database, tx, to, description_of(database, tx, from))
+      removal(database, tx, from) + creation(database, tx, to, details_of(database, tx, from))
     }
     :sign_up(person, number) => signup_change(database, tx, number, person, true)
     :cancel(person, number) => signup_change(database, tx, number, person, false)
   }
 }
 
-fn creation(database: Database, tx: TxId, number: PlanNumber, description: Str) -> List<Change> {
-  if database.description(number, :own(tx)) is not none { fail Refusal.number_taken(number) }
-  [lock(tx, number, :exclusive), :write_plan(tx, number, description)]
+fn creation(database: Database, tx: TxId, number: PlanNumber, details: Details) -> List<Change> {
+  if database.details(number, :own(tx)) is not none { fail Refusal.number_taken(number) }
+  [lock(tx, number, :exclusive), :write_plan(tx, number, details)]
 }
 
 fn removal(database: Database, tx: TxId, number: PlanNumber) -> List<Change> {
-  _ = description_of(database, tx, number)
+  _ = details_of(database, tx, number)
   count = database.count_signups(number, :own(tx))
   if count > 0 { fail Refusal.has_signups(number, count) }
   [lock(tx, number, :exclusive), :write_plan(tx, number, none)]
@@ -187,15 +187,15 @@ fn signup_change(
   person: Str,
   is_signing_up: Bool,
 ) -> List<Change> {
-  _ = description_of(database, tx, number)
+  _ = details_of(database, tx, number)
   is_signed_up = database.plans[number].has_signup(person, :own(tx))
   if is_signing_up and is_signed_up { fail Refusal.already_signed_up(person, number) }
   if not is_signing_up and not is_signed_up { fail Refusal.not_signed_up(person, number) }
   [lock(tx, number, :key_share), :write_signup(tx, number, person, is_signing_up)]
 }
 
-fn description_of(database: Database, tx: TxId, number: PlanNumber) -> Text {
-  database.description(number, :own(tx)) else fail Refusal.no_plan(number)
+fn details_of(database: Database, tx: TxId, number: PlanNumber) -> Details {
+  database.details(number, :own(tx)) else fail Refusal.no_plan(number)
 }
 
 fn lock(tx: TxId, number: PlanNumber, strength: Strength) -> Change {

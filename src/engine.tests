@@ -53,14 +53,14 @@ test "a waiting transaction can only be rolled back" {
   expect engine.run("staff", request)[0].outcome == :refused(:still_waiting)
   expect engine.end_with("staff", :roll_back).is_empty()
   expect engine.end_with("ann", :roll_back).is_empty()
-  expect engine.database.description(7, :latest) == "A plan"
+  expect engine.database.details(7, :latest)?.description == "A plan"
 }
 
 test "abandoning everything doesn't let a waiting delete through" {
   var engine = with_plans()
   _ = engine.open_with("ann", :sign_up("ann", 7))
   _ = engine.run_single(:delete(7))
-  expect engine.abandon() == 2 and engine.database.description(7, :latest) == "A plan"
+  expect engine.abandon() == 2 and engine.database.details(7, :latest)?.description == "A plan"
 }
 
 test "the transaction that would close a circle is rolled back, and the others go on" {

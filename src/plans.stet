@@ -7,26 +7,37 @@ import ./transactions { TxId }
 
 pub type PlanNumber = Int where it >= 0
 
-// A version with no description says that the plan doesn't exist.
-pub data PlanVersion { description: Text?, stamp: Stamp }
+// A closed plan takes no new sign-ups.
+pub data Details { description: Text, is_closed: Bool = false }
+
+// Older files have just the description in this place.
+pub Details is Bytes {
+  version = 2
+  fn upgrade(take old: Text) -> Details { Details { description: old } }
+}
+
+// A version with no details says that the plan doesn't exist.
+pub data PlanVersion { details: Details?, stamp: Stamp }
+
+pub PlanVersion is Bytes { details as "description" }
 
 // A sign-up's row is keyed by the person, and says whether they're signed up.
 pub type Plan { pub readonly row: Row<PlanVersion>, pub readonly signups: Map<Text, Row<Bool>> }
   // No committed sign-up refers to a missing plan.
-  claim @row.current.value.description is not none
+  claim @row.current.value.details is not none
     or every _, signup in @signups { not signup.current.value }
   // A draft carries the stamp, so the holders keep their locks whether or not it's committed.
   claim if @row.draft is some(draft) { draft.value.stamp == @row.current.value.stamp }
 
-pub Plan is Bytes
+pub Plan is Bytes { is_saved = true }
 
 pub fn Plan.new() -> Plan {
-  Plan { row: Row(PlanVersion { description: none, stamp: none }), signups: Map() }
+  Plan { row: Row(PlanVersion { details: none, stamp: none }), signups: Map() }
 }
 
 pub fn Plan.stamp(self) -> Stamp { @row.current.value.stamp }
 
-pub fn Plan.description(self, view: View) -> Str? { try (try @row.seen(view)).description }
+pub fn Plan.details(self, view: View) -> read Details? { try (try @row.seen(view)).details }
 
 pub fn Plan.has_signup(self, person: Str, view: View) -> Bool {
   @signups.get(person) is some(signup) and signup.seen(view) == true
@@ -36,10 +47,10 @@ pub fn Plan.count_signups(self, view: View) -> Int {
   @signups.count((_, signup) => signup.seen(view) == true)
 }
 
-pub spec fn Plan.head(self) -> Head<Text?> {
-  committed = @row.current.value.description
+pub spec fn Plan.head(self) -> Head<Details?> {
+  committed = @row.current.value.details
   draft = @row.draft else return Head { committed, draft: none }
-  Head { committed, draft: Draft { value: draft.value.description, writer: draft.writer } }
+  Head { committed, draft: Draft { value: draft.value.details, writer: draft.writer } }
 }
 
 pub spec fn Plan.signup_head(self, person: Text) -> Head<Bool> { head_in(@signups, person) }
@@ -57,10 +68,10 @@ pub fn Plan.restamp(edit self, stamp: Stamp) {
   if edit @row.draft is some(draft) { draft.value.stamp = stamp }
 }
 
-pub fn Plan.write(edit self, tx: TxId, take description: Text?) {
+pub fn Plan.write(edit self, tx: TxId, take details: Details?) {
   claim @stamp() == (old self).stamp()
 
-  @row.write(tx, PlanVersion { description, stamp: @stamp() })
+  @row.write(tx, PlanVersion { details, stamp: @stamp() })
 }
 
 pub fn Plan.write_signup(edit self, tx: TxId, person: Str, is_signed_up: Bool) {
@@ -92,7 +103,7 @@ pub fn Plan.commit(edit self, tx: TxId, people: Set<Text>, commit: CommitNumber)
     }
   }
 
-  will_exist = @description(:own(tx)) is not none
+  will_exist = @details(:own(tx)) is not none
   for person in people {
     invariant if (old self).are_drafts_of(tx, people) {
       every other: Text {
@@ -145,7 +156,7 @@ pub fn Plan.prune(edit self, horizon: CommitNumber) {
   claim every person: Text { @signup_head(person) == (old self).signup_head(person) }
   claim every commit: CommitNumber {
     if commit >= horizon {
-      @description(:as_of(commit)) == (old self).description(:as_of(commit))
+      @details(:as_of(commit)) == (old self).details(:as_of(commit))
     }
   }
 
@@ -163,7 +174,7 @@ pub fn Plan.prune(edit self, horizon: CommitNumber) {
 // Whether forgetting this number would make no difference to anyone.
 pub fn Plan.is_vacant(self) -> Bool {
   @stamp() is none
-    and @row.current.value.description is none
+    and @row.current.value.details is none
     and not @row.has_other_versions()
     and @signups.is_empty()
 }

@@ -6,7 +6,7 @@ const ann = TxId(2)
 
 fn dental_plan() -> Plan {
   var plan = Plan()
-  plan.write(staff, "Dental")
+  plan.write(staff, Details { description: "Dental" })
   plan.commit(staff, Set(), 1)
   plan
 }
@@ -15,13 +15,13 @@ test "a stamp outlasts an edit, whichever came first and however the edit ends" 
   var plan = dental_plan()
   is_stamped_first = each(true, false)
   if is_stamped_first { plan.restamp(7) }
-  plan.write(staff, "Dental Plus")
+  plan.write(staff, Details { description: "Dental Plus" })
   if not is_stamped_first { plan.restamp(7) }
 
   is_committed = each(true, false)
   if is_committed { plan.commit(staff, Set(), 2) } else { plan.roll_back(staff, Set()) }
   expect plan.stamp() == 7
-  expect plan.description(:latest) == if is_committed { "Dental Plus" } else { "Dental" }
+  expect plan.details(:latest)?.description == if is_committed { "Dental Plus" } else { "Dental" }
 }
 
 test "a sign-up is private until it's committed" {

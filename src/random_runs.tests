@@ -45,7 +45,7 @@ fn World.random_request(self, edit rng: random.Rng, is_open: Bool) -> Request {
 fn tables_in(database: Database, view: View) -> Tables {
   var tables = Tables {}
   for number, plan in database.plans {
-    if plan.description(view) is some(description) { tables.plans[number] = description }
+    if plan.details(view) is some(details) { tables.plans[number] = details.description }
     for person, _ in plan.signups {
       if plan.has_signup(person, view) { tables.signups.add((person, number)) }
     }

@@ -24,7 +24,7 @@ pub fn text(database: Database, report: Report, view: View) -> Text {
 fn list_plans(database: Database, view: View) -> Text {
   var lines = List<List<Text>>()
   for number in database.plans.keys().sorted() {
-    description = database.description(number, view) else continue
+    description = database.details(number, view)?.description else continue
     lines.push(["{number}", counted(database.count_signups(number, view), "sign-up"), description])
   }
 
@@ -32,7 +32,7 @@ fn list_plans(database: Database, view: View) -> Text {
 }
 
 fn list_signups(database: Database, number: PlanNumber, view: View) -> Text {
-  if database.description(number, view) is none { return "there's no plan {number}\n" }
+  if database.details(number, view) is none { return "there's no plan {number}\n" }
   plan = database.plans[number]
   people = plan.signups.keys().filter(person => plan.has_signup(person, view)).sorted()
   section(counted(people.size, "sign-up"), people.map(person => cells([person])))
@@ -57,7 +57,7 @@ fn list_versions(database: Database, number: PlanNumber) -> Text {
 
 fn version_cells(origin: Str, version: PlanVersion) -> List<Text> {
   stamp = if version.stamp is some(id) { "group {id}" } else { "no group" }
-  [origin, stamp, version.description else "(deleted)"]
+  [origin, stamp, version.details?.description else "(deleted)"]
 }
 
 fn list_holders(database: Database, number: PlanNumber) -> Text {

@@ -4,7 +4,7 @@ import ./actions { Action, Refusal }
 import ./database { Change, Database, has_same_locks, has_same_rows }
 import ./groups { Holder }
 import ./locks { Strength }
-import ./plans { PlanNumber }
+import ./plans { Details, PlanNumber }
 import ./rows { View }
 import ./transactions { TxId }
 
@@ -61,19 +61,20 @@ pub spec fn is_true(database: Database, view: View, refusal: Refusal) -> Bool {
 pub spec fn carries_out(database: Database, tx: TxId, action: Action, changes: [Change]) -> Bool {
   exclusive = Holder { tx, strength: :exclusive }
   match action {
-    :create(number, description) => {
-      changes == [Change.lock(number, exclusive), :write_plan(tx, number, description)]
-    }
-    :describe(number, description) => changes == [
+    :create(number, description) => changes == [
+      Change.lock(number, exclusive),
+      :write_plan(tx, number, Details { description, is_closed: false }),
+    ]
+    :describe(number, _) => changes == [
       Change.lock(number, Holder { tx, strength: :no_key_update }),
-      :write_plan(tx, number, description),
+      :write_plan(tx, number, edited(database.details(number, :own(tx)), action)),
     ]
     :delete(number) => changes == [Change.lock(number, exclusive), :write_plan(tx, number, none)]
     :renumber(from, to) => changes == [
       Change.lock(from, exclusive),
       :write_plan(tx, from, none),
       :lock(to, exclusive),
-      :write_plan(tx, to, database.description(from, :own(tx))),
+      :write_plan(tx, to, database.details(from, :own(tx))),
     ]
     :sign_up(person, number) | :cancel(person, number) => changes == [
       Change.lock(number, Holder { tx, strength: :key_share }),
@@ -82,11 +83,23 @@ pub spec fn carries_out(database: Database, tx: TxId, action: Action, changes: [
   }
 }
 
+// An edit changes one thing about a plan, and keeps the rest.
+spec fn edited(plan: Details?, action: Action) -> Details? {
+  details = try plan
+  match action {
+    :describe(_, description) => Details { description, is_closed: details.is_closed }
+    else => details
+  }
+}
+
 // The transaction sees what its action asked for. Once it has committed, everyone does.
 // Until then, a sign-up holds its plan.
 pub spec fn took_effect(earlier: Database, later: Database, tx: TxId, action: Action) -> Bool {
   match action {
-    :create(number, text) | :describe(number, text) => later.plan_head(number).seen_by(tx) == text
+    :create(number, description) => later.plan_head(number).seen_by(tx)
+      == Details { description, is_closed: false }
+    :describe(number, _) =>
+      later.plan_head(number).seen_by(tx) == edited(earlier.plan_head(number).seen_by(tx), action)
     :delete(number) => later.plan_head(number).seen_by(tx) is none
     :renumber(from, to) => later.plan_head(from).seen_by(tx) is none
       and later.plan_head(to).seen_by(tx) == earlier.plan_head(from).seen_by(tx)
@@ -104,7 +117,7 @@ spec fn holds_while_open(database: Database, number: PlanNumber, tx: TxId) -> Bo
 pub spec fn shows(database: Database, change: Change) -> Bool {
   match change {
     :lock(number, holder) => holds_while_open(database, number, holder.tx)
-    :write_plan(tx, number, description) => database.plan_head(number).seen_by(tx) == description
+    :write_plan(tx, number, details) => database.plan_head(number).seen_by(tx) == details
     :write_signup(tx, number, person, value) =>
       database.signup_head(number, person).seen_by(tx) == value
     else => true

@@ -64,7 +64,7 @@ pub spec fn is_harmless(database: Database, change: Change) -> Bool {
     :lock(number, holder) => is_free(database, number, holder.tx, holder.strength)
       and (holder.strength == :exclusive
         or database.plan_head(number).seen_by(holder.tx) is not none)
-    :write_plan(tx, number, description) => description is not none
+    :write_plan(tx, number, details) => details is not none
       or every person: Text { not database.signup_head(number, person).seen_by(tx) }
     :write_signup(tx, number, person, _) => database.plan_head(number).seen_by(tx) is not none
       and (database.signup_head(number, person).writer() else tx) == tx
