@@ -8,6 +8,8 @@ pub type Action =
   | renumber(from: PlanNumber, to: PlanNumber)
   | sign_up(person: Text, number: PlanNumber)
   | cancel(person: Text, number: PlanNumber)
+  | close(number: PlanNumber)
+  | reopen(number: PlanNumber)
 
 pub type Request = begin | begin_reader | act(Action) | commit | roll_back
 
@@ -17,6 +19,9 @@ pub type Refusal =
   | has_signups(number: PlanNumber, count: Int)
   | already_signed_up(person: Text, number: PlanNumber)
   | not_signed_up(person: Text, number: PlanNumber)
+  | closed(PlanNumber)
+  | already_closed(PlanNumber)
+  | not_closed(PlanNumber)
   | already_open
   | not_open
   | still_waiting

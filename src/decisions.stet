@@ -40,6 +40,12 @@ pub fn decide(database: Database, tx: TxId, action: Action) -> Decision {
     }
   }
 
+  // Nor do sign-ups hold up a close or a reopen.
+  claim if action is :close(number) | :reopen(number)
+      and only_sharers_besides(database, number, tx) {
+    result is not :wait(_)
+  }
+
   // A delete or a renumber waits for every other holder, and never strands a sign-up that it sees.
   claim if removed_plan(action) is some(number) {
     every other: TxId {
@@ -59,9 +65,9 @@ pub fn decide(database: Database, tx: TxId, action: Action) -> Decision {
         and database.count_signups(number, :own(tx)) == 0)
   }
 
-  // A sign-up goes ahead only for a plan that exists and isn't being removed, and then locks it.
+  // A sign-up goes ahead only for a plan that's open and isn't being removed, and then locks it.
   claim if action is :sign_up(person, number) and result is :proceed(changes) {
-    database.details(number, :own(tx)) is not none
+    database.details(number, :own(tx))?.is_closed == false
       and changes.size == 2
       and changes[0] == Change.lock(number, Holder { tx, strength: :key_share })
       and changes[1] == Change.write_signup(tx, number, person, true)
@@ -104,7 +110,8 @@ pub fn blockers(database: Database, tx: TxId, action: Action) -> List<Blocker> {
     // Key-share is enough to learn whether a number is taken, so a create doesn't wait for sign-ups
     // only to be refused. If the number is free and nobody is changing that, it has no holders.
     :create(number, _) => lock_blockers(database, tx, number, :key_share)
-    :describe(number, _) => lock_blockers(database, tx, number, :no_key_update)
+    :describe(number, _) | :close(number) | :reopen(number) =>
+      lock_blockers(database, tx, number, :no_key_update)
     :delete(number) => lock_blockers(database, tx, number, :exclusive)
     :renumber(from, to) => {
       on_old = lock_blockers(database, tx, from, :exclusive)
@@ -164,7 +171,21 @@ fn changes_for(database: Database, tx: TxId, action: Action) -> List<Change> {
     }
     :sign_up(person, number) => signup_change(database, tx, number, person, true)
     :cancel(person, number) => signup_change(database, tx, number, person, false)
+    :close(number) => closing_change(database, tx, number, true)
+    :reopen(number) => closing_change(database, tx, number, false)
   }
+}
+
+fn closing_change(
+  database: Database,
+  tx: TxId,
+  number: PlanNumber,
+  is_closed: Bool,
+) -> List<Change> {
+  details = details_of(database, tx, number)
+  if is_closed and details.is_closed { fail Refusal.already_closed(number) }
+  if not is_closed and not details.is_closed { fail Refusal.not_closed(number) }
+  [lock(tx, number, :no_key_update), :write_plan(tx, number, Details { ..details, is_closed })]
 }
 
 fn creation(database: Database, tx: TxId, number: PlanNumber, details: Details) -> List<Change> {
@@ -187,7 +208,8 @@ fn signup_change(
   person: Str,
   is_signing_up: Bool,
 ) -> List<Change> {
-  _ = details_of(database, tx, number)
+  details = details_of(database, tx, number)
+  if is_signing_up and details.is_closed { fail Refusal.closed(number) }
   is_signed_up = database.plans[number].has_signup(person, :own(tx))
   if is_signing_up and is_signed_up { fail Refusal.already_signed_up(person, number) }
   if not is_signing_up and not is_signed_up { fail Refusal.not_signed_up(person, number) }

@@ -165,6 +165,68 @@ test "a transaction sees its own changes, and a reader sees its snapshot" with s
   )
 }
 
+test "a closed plan refuses sign-ups, and all else works on it" with scenarios {
+  with_tool(() => {
+    expect_transcript(
+      """
+        @0: create 7 Dentl -> ok
+        staff: begin -> ok
+        staff: close 7 -> ok
+        @2: signup ann 7 -> ok
+        staff: signup bob 7 -> refused: plan 7 is closed
+        @3: describe 7 Dental -> waits for staff
+        @4: close 7 -> waits for staff
+        staff: commit -> ok
+        @3: describe 7 Dental -> after waiting, ok
+        @4: close 7 -> after waiting, refused: plan 7 is closed already
+        @5: signup ann 7 -> refused: plan 7 is closed
+        @6: cancel ann 7 -> ok
+        @7: renumber 7 70 -> ok
+        plans -> 1 plan
+          70  0 sign-ups, closed  Dental
+        @8: reopen 7 -> refused: there's no plan 7
+        @9: reopen 70 -> ok
+        @10: reopen 70 -> refused: plan 70 isn't closed
+        @11: signup ann 70 -> ok
+        """,
+      exit_code: 1,
+    )
+  })
+}
+
+test "a close passes unfinished sign-ups, and a waiting one finds the plan as it is then"
+    with scenarios {
+  with_tool(() => {
+    expect_transcript(
+      """
+        @0: create 7 Dental -> ok
+        ann: begin -> ok
+        ann: signup ann 7 -> ok
+        @2: close 7 -> ok
+        @3: signup ann 7 -> waits for ann
+        staff: begin -> ok
+        staff: describe 7 Teeth -> ok
+        inspect 7 -> 3 versions
+          commit 1                no group  Dental
+          commit 2, closed        group 3   Dental
+          draft by staff, closed  group 3   Teeth
+          and 2 holders
+          ann    key-share
+          staff  edit
+        staff: reopen 7 -> ok
+        @5: signup bob 7 -> refused: plan 7 is closed
+        staff: signup bob 7 -> ok
+        ann: commit -> ok
+        @3: signup ann 7 -> after waiting, refused: plan 7 is closed
+        staff: rollback -> ok
+        plans -> 1 plan
+          7  1 sign-up, closed  Dental
+        """,
+      exit_code: 1,
+    )
+  })
+}
+
 test "a tab in a description is listed as a tab" with scenarios {
   with_tool(() => expect_transcript("""
     @0: create 7 Dental\tPlus -> ok

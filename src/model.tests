@@ -4,7 +4,11 @@ import ./actions { Action, Refusal, Request }
 import ./engine { Event, Outcome }
 import ./locks { Strength }
 
-pub data Tables { plans: Map<Int, Text> = Map(), signups: Set<(Text, Int)> = Set() }
+pub data Tables {
+  plans: Map<Int, Text> = Map(),
+  closed: Set<Int> = Set(),
+  signups: Set<(Text, Int)> = Set(),
+}
 
 pub data Session {
   name: Text,
@@ -27,10 +31,19 @@ pub data Model {
 fn Tables.change(edit self, action: Action) {
   match action {
     :create(number, text) | :describe(number, text) => @plans[number] = text
-    :delete(number) => @plans.swap_remove(number)
-    :renumber(from, to) => @plans[to] = @plans.swap_remove(from) else panic("it was there")
+    :delete(number) => {
+      @plans.swap_remove(number)
+      @closed.swap_remove(number)
+    }
+    :renumber(from, to) => {
+      @plans[to] = copy @plans[from]
+      if @closed.has(from) { @closed.add(to) }
+      @change(:delete(from))
+    }
     :sign_up(person, number) => @signups.add((person, number))
     :cancel(person, number) => @signups.swap_remove((person, number))
+    :close(number) => @closed.add(number)
+    :reopen(number) => @closed.swap_remove(number)
   }
 }
 
@@ -45,6 +58,9 @@ fn Tables.refusal(self, action: Action) -> Refusal? {
   match action {
     :delete(_) | :renumber(_, _) if count > 0 => :has_signups(number, count)
     :renumber(_, to) if @plans.has(to) => :number_taken(to)
+    :close(_) if @closed.has(number) => :already_closed(number)
+    :reopen(_) if not @closed.has(number) => :not_closed(number)
+    :sign_up(_, _) if @closed.has(number) => :closed(number)
     :sign_up(person, _) if @signups.has((person, number)) => :already_signed_up(person, number)
     :cancel(person, _) if not @signups.has((person, number)) => :not_signed_up(person, number)
     else => none
@@ -54,7 +70,7 @@ fn Tables.refusal(self, action: Action) -> Refusal? {
 fn locks_for(action: Action) -> List<(Int, Strength)> {
   match action {
     :create(number, _) | :delete(number) => [(number, :exclusive)]
-    :describe(number, _) => [(number, :no_key_update)]
+    :describe(number, _) | :close(number) | :reopen(number) => [(number, :no_key_update)]
     :renumber(from, to) => [(from, :exclusive), (to, :exclusive)]
     :sign_up(_, number) | :cancel(_, number) => [(number, :key_share)]
   }
@@ -71,7 +87,8 @@ pub fn Session.lock_on(self, number: Int) -> Strength? {
 fn Session.blocks(self, action: Action) -> Bool {
   match action {
     :create(number, _) => @lock_on(number) == :exclusive
-    :describe(number, _) => @lock_on(number) is some(:no_key_update | :exclusive)
+    :describe(number, _) | :close(number) | :reopen(number) =>
+      @lock_on(number) is some(:no_key_update | :exclusive)
     :delete(number) => @lock_on(number) is not none
     :renumber(from, to) => @lock_on(from) is not none or @lock_on(to) == :exclusive
     :sign_up(person, number) | :cancel(person, number) => @lock_on(number) == :exclusive

@@ -11,23 +11,26 @@ import ./script { Report, request_text }
 
 // In a cramped world everyone is in each other's way. A crowded one has long groups and queues, and
 // a wide one has many plans that share groups, and long circles of waits. `actions` is how many
-// of those are asked for, on average, for each commit.
-table World | plans: Int | people: Int | transactions: Int | actions: Int {
-  cramped   | 3          | 3           | 6                 | 7
-  crowded   | 2          | 40          | 40                | 7
-  wide      | 12         | 4           | 16                | 30
+// of those are asked for, on average, for each commit. `retires` is whether plans are closed.
+table World | plans: Int | people: Int | transactions: Int | actions: Int | retires: Bool {
+  cramped   | 3          | 3           | 6                 | 7            | false
+  crowded   | 2          | 40          | 40                | 7            | false
+  wide      | 12         | 4           | 16                | 30           | false
+  retiring  | 3          | 3           | 6                 | 7            | true
 }
 
 fn World.random_action(self, edit rng: random.Rng) -> Action {
   number = rng.below(@plans)
   person = "p{rng.below(@people)}"
-  match rng.below(12) {
+  match rng.below(if @retires { 15 } else { 12 }) {
     0..=1 => :create(number, "new {rng.below(100)}")
     2..=3 => :describe(number, "edit {rng.below(100)}")
     4 => :delete(number)
     5 => :renumber(number, rng.below(@plans))
     6..=8 => :sign_up(person, number)
-    else => :cancel(person, number)
+    9..=11 => :cancel(person, number)
+    12 => :close(number)
+    else => :reopen(number)
   }
 }
 
@@ -45,7 +48,11 @@ fn World.random_request(self, edit rng: random.Rng, is_open: Bool) -> Request {
 fn tables_in(database: Database, view: View) -> Tables {
   var tables = Tables {}
   for number, plan in database.plans {
-    if plan.details(view) is some(details) { tables.plans[number] = details.description }
+    if plan.details(view) is some(details) {
+      tables.plans[number] = details.description
+      if details.is_closed { tables.closed.add(number) }
+    }
+
     for person, _ in plan.signups {
       if plan.has_signup(person, view) { tables.signups.add((person, number)) }
     }
@@ -149,13 +156,15 @@ fn random_run(world: World, seed: u64, steps: Int) -> List<Event> {
   // With nothing open, a cleanup leaves one version of each row, and nothing else.
   _ = engine.abandon()
   engine.clean_up()
-  Tables { plans, signups } = model.committed
+  Tables { plans, signups, .. } = model.committed
   expect engine.database.groups.stored.is_empty() and engine.database.plans.size == plans.size
   expect engine.database.count_versions() == plans.size + signups.size
   events
 }
 
-test "the engine agrees with the model" (seed: u64) { _ = random_run(:cramped, seed, 150) }
+test "the engine agrees with the model" (seed: u64) {
+  _ = random_run(each(World.cramped, World.retiring), seed, 150)
+}
 
 test "it agrees in larger worlds" (seed: u64) {
   set_time_limit(120s)

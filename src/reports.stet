@@ -4,7 +4,7 @@ import unicode
 import ./database { Database }
 import ./decisions { Blocker }
 import ./groups { GroupId }
-import ./plans { PlanNumber, PlanVersion }
+import ./plans { Details, PlanNumber, PlanVersion }
 import ./rows { View }
 import ./script { Report }
 import ./transactions { TxId }
@@ -24,8 +24,9 @@ pub fn text(database: Database, report: Report, view: View) -> Text {
 fn list_plans(database: Database, view: View) -> Text {
   var lines = List<List<Text>>()
   for number in database.plans.keys().sorted() {
-    description = database.details(number, view)?.description else continue
-    lines.push(["{number}", counted(database.count_signups(number, view), "sign-up"), description])
+    details = database.details(number, view) else continue
+    signups = counted(database.count_signups(number, view), "sign-up")
+    lines.push(["{number}", marked_if_closed(signups, details), details.description])
   }
 
   section(counted(lines.size, "plan"), lines)
@@ -57,7 +58,12 @@ fn list_versions(database: Database, number: PlanNumber) -> Text {
 
 fn version_cells(origin: Str, version: PlanVersion) -> List<Text> {
   stamp = if version.stamp is some(id) { "group {id}" } else { "no group" }
-  [origin, stamp, version.details?.description else "(deleted)"]
+  details = version.details else return [origin, stamp, "(deleted)"]
+  [marked_if_closed(origin, details), stamp, details.description]
+}
+
+fn marked_if_closed(cell: Str, details: Details) -> Text {
+  if details.is_closed { "{cell}, closed" } else { cell }
 }
 
 fn list_holders(database: Database, number: PlanNumber) -> Text {

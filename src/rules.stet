@@ -12,7 +12,8 @@ import ./transactions { TxId }
 pub spec fn blocks(database: Database, other: TxId, action: Action) -> Bool {
   match action {
     :create(number, _) => database.lock_of(number, other) == :exclusive
-    :describe(number, _) => database.lock_of(number, other) is some(:no_key_update | :exclusive)
+    :describe(number, _) | :close(number) | :reopen(number) =>
+      database.lock_of(number, other) is some(:no_key_update | :exclusive)
     :delete(number) => database.lock_of(number, other) is not none
     :renumber(from, to) =>
       database.lock_of(from, other) is not none or database.lock_of(to, other) == :exclusive
@@ -35,10 +36,20 @@ pub spec fn is_valid(database: Database, view: View, action: Action) -> Bool {
     :delete(number) => is_removable(database, view, number)
     :renumber(from, to) => is_removable(database, view, from) and not database.has_plan(to, view)
     :sign_up(person, number) =>
-      database.has_plan(number, view) and not database.has_signup(number, person, view)
+      is_open(database, view, number) and not database.has_signup(number, person, view)
     :cancel(person, number) =>
       database.has_plan(number, view) and database.has_signup(number, person, view)
+    :close(number) => is_open(database, view, number)
+    :reopen(number) => is_closed(database, view, number)
   }
+}
+
+spec fn is_open(database: Database, view: View, number: PlanNumber) -> Bool {
+  database.details(number, view) is some(details) and not details.is_closed
+}
+
+spec fn is_closed(database: Database, view: View, number: PlanNumber) -> Bool {
+  database.details(number, view) is some(details) and details.is_closed
 }
 
 spec fn is_removable(database: Database, view: View, number: PlanNumber) -> Bool {
@@ -53,6 +64,8 @@ pub spec fn is_true(database: Database, view: View, refusal: Refusal) -> Bool {
     :has_signups(number, count) => count > 0 and count == database.count_signups(number, view)
     :already_signed_up(person, number) => database.has_signup(number, person, view)
     :not_signed_up(person, number) => not database.has_signup(number, person, view)
+    :closed(number) | :already_closed(number) => is_closed(database, view, number)
+    :not_closed(number) => is_open(database, view, number)
     :already_open | :not_open | :still_waiting | :read_only => false
   }
 }
@@ -65,7 +78,7 @@ pub spec fn carries_out(database: Database, tx: TxId, action: Action, changes: [
       Change.lock(number, exclusive),
       :write_plan(tx, number, Details { description, is_closed: false }),
     ]
-    :describe(number, _) => changes == [
+    :describe(number, _) | :close(number) | :reopen(number) => changes == [
       Change.lock(number, Holder { tx, strength: :no_key_update }),
       :write_plan(tx, number, edited(database.details(number, :own(tx)), action)),
     ]
@@ -88,6 +101,8 @@ spec fn edited(plan: Details?, action: Action) -> Details? {
   details = try plan
   match action {
     :describe(_, description) => Details { description, is_closed: details.is_closed }
+    :close(_) => Details { description: details.description, is_closed: true }
+    :reopen(_) => Details { description: details.description, is_closed: false }
     else => details
   }
 }
@@ -98,7 +113,7 @@ pub spec fn took_effect(earlier: Database, later: Database, tx: TxId, action: Ac
   match action {
     :create(number, description) => later.plan_head(number).seen_by(tx)
       == Details { description, is_closed: false }
-    :describe(number, _) =>
+    :describe(number, _) | :close(number) | :reopen(number) =>
       later.plan_head(number).seen_by(tx) == edited(earlier.plan_head(number).seen_by(tx), action)
     :delete(number) => later.plan_head(number).seen_by(tx) is none
     :renumber(from, to) => later.plan_head(from).seen_by(tx) is none

@@ -30,6 +30,8 @@ table Verb     | operands: Str {
   renumber     | " PLAN NEW-NUMBER"
   signup       | " PERSON PLAN"
   cancel       | " PERSON PLAN"
+  close        | " PLAN"
+  reopen       | " PLAN"
   plans        | ""
   signups      | " PLAN"
   inspect      | " PLAN"
@@ -77,6 +79,8 @@ fn parse_statement(name: Str?, text: Str) -> Statement {
     (:renumber, [from, to]) => action(name, :renumber(plan_number(from), plan_number(to)))
     (:signup, [person, plan]) => action(name, :sign_up(person, plan_number(plan)))
     (:cancel, [person, plan]) => action(name, :cancel(person, plan_number(plan)))
+    (:close, [plan]) => action(name, :close(plan_number(plan)))
+    (:reopen, [plan]) => action(name, :reopen(plan_number(plan)))
     (:plans, []) => :report(name, :plans)
     (:signups, [plan]) => :report(name, :signups(plan_number(plan)))
     (:inspect, [plan]) => unnamed(name, verb, :report(none, :inspect(plan_number(plan))))
@@ -141,6 +145,8 @@ pub fn request_text(wanted: Request) -> Text {
     :act(:renumber(from, to)) => "renumber {from} {to}"
     :act(:sign_up(person, number)) => "signup {person} {number}"
     :act(:cancel(person, number)) => "cancel {person} {number}"
+    :act(:close(number)) => "close {number}"
+    :act(:reopen(number)) => "reopen {number}"
   }
 }
 

@@ -15,6 +15,8 @@ test "each request reads back as it's spelled" (number: PlanNumber, other: PlanN
     :act(:renumber(number, other)),
     :act(:sign_up("zoë", number)),
     :act(:cancel("ann", number)),
+    :act(:close(number)),
+    :act(:reopen(number)),
   ]
 
   for wanted in requests {

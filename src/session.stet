@@ -73,6 +73,9 @@ fn refusal_text(refusal: Refusal) -> Text {
     :has_signups(number, count) => "plan {number} has {count.with_noun("sign-up", "sign-ups")}"
     :already_signed_up(person, number) => "{person} is signed up for plan {number} already"
     :not_signed_up(person, number) => "{person} isn't signed up for plan {number}"
+    :closed(number) => "plan {number} is closed"
+    :already_closed(number) => "plan {number} is closed already"
+    :not_closed(number) => "plan {number} isn't closed"
     :already_open => "the transaction is open already"
     :not_open => "no such transaction is open"
     :still_waiting => "the transaction is still waiting"

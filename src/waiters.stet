@@ -30,7 +30,7 @@ pub fn Waiters.new(database: Database) -> Waiters {
 fn needs(action: Action) -> List<Need> {
   match action {
     :create(number, _) => [:lock(number, :key_share)]
-    :describe(number, _) => [:lock(number, :no_key_update)]
+    :describe(number, _) | :close(number) | :reopen(number) => [:lock(number, :no_key_update)]
     :delete(number) => [:lock(number, :exclusive)]
     :renumber(from, to) => [:lock(from, :exclusive), :lock(to, :key_share)]
     :sign_up(person, number) | :cancel(person, number) => [
