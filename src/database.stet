@@ -34,6 +34,7 @@ pub type Change =
   | lock(number: PlanNumber, holder: Holder)
   | write_plan(tx: TxId, number: PlanNumber, details: Details?)
   | write_signup(tx: TxId, number: PlanNumber, person: Text, is_signed_up: Bool)
+  | merge(tx: TxId, from: PlanNumber, to: PlanNumber, members: List<Text>)
   | start_wait(tx: TxId, action: Action)
   | end_wait(TxId)
   | commit(TxId)
@@ -61,6 +62,12 @@ pub fn Database.details(self, number: PlanNumber, view: View) -> read Details? {
 
 pub fn Database.count_signups(self, number: PlanNumber, view: View) -> Int {
   if @plans.get(number) is some(plan) { plan.count_signups(view) } else { 0 }
+}
+
+pub fn Database.members(self, number: PlanNumber, view: View) -> List<Text> {
+  claim every person: Text { result.has(person) == @has_signup(number, person, view) }
+
+  if @plans.get(number) is some(plan) { plan.members(view) } else { [] }
 }
 
 pub fn Database.stamp(self, number: PlanNumber) -> Stamp { stamp_in(@plans, number) }
@@ -102,14 +109,10 @@ pub fn Database.apply(edit self, change: Change) {
   match change {
     :begin(name, mode) => @begin(Transaction { name, mode })
     :lock(number, holder) => @lock(number, holder)
-    :write_plan(tx, number, details) => {
-      @plans[number].write(tx, details)
-      @transactions.note_draft(tx, number, none)
-    }
-    :write_signup(tx, number, person, is_signed_up) => {
-      @plans[number].write_signup(tx, person, is_signed_up)
-      @transactions.note_draft(tx, number, person)
-    }
+    :write_plan(tx, number, details) => @write_plan(tx, number, details)
+    :write_signup(tx, number, person, is_signed_up) =>
+      @write_signup(tx, number, person, is_signed_up)
+    :merge(tx, from, to, members) => @merge(tx, from, to, members)
     :start_wait(tx, action) => @transactions.start_wait(tx, action)
     :end_wait(tx) => @transactions.end_wait(tx)
     :commit(tx) => @commit(tx)
@@ -144,6 +147,28 @@ fn Database.lock(edit self, number: PlanNumber, holder: Holder) {
   } by {
     groups.growth_keeps_groups(old @groups.stored, @groups.stored, (old self).stamp(other), tx)
   }
+}
+
+fn Database.write_plan(edit self, tx: TxId, number: PlanNumber, details: Details?) {
+  @plans[number].write(tx, details)
+  @transactions.note_draft(tx, number, none)
+}
+
+fn Database.write_signup(edit self, tx: TxId, number: PlanNumber, person: Str, is_signed_up: Bool) {
+  @plans[number].write_signup(tx, person, is_signed_up)
+  @transactions.note_draft(tx, number, person)
+}
+
+// A duplicate gets a draft too, so that nobody can cancel the one sign-up that they'll have left.
+fn Database.merge(edit self, tx: TxId, from: PlanNumber, to: PlanNumber, members: [Text]) {
+  @write_plan(tx, from, none)
+  @transactions.note_draft(tx, to, none)  // It holds the target, even if it moves nobody.
+  for person in members {
+    @write_signup(tx, from, person, false)
+    @write_signup(tx, to, person, true)
+  }
+
+  @changes_since_cleanup += 2 * members.size
 }
 
 fn Database.commit(edit self, tx: TxId) {

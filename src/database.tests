@@ -72,3 +72,33 @@ test "a cleanup keeps what an open reader sees, and drops it afterward" {
   database.apply(:clean_up)
   expect database.count_versions() == 1 and database.groups.stored.is_empty()
 }
+
+test "a merge is private until it's committed, and a reader never sees it" {
+  var database = Database()
+  for number in [7, 8] { database.apply(:commit(database.describe(number, "Dental"))) }
+  for (person, number) in [("ann", 7), ("bob", 7), ("bob", 8), ("cy", 8)] {
+    tx = database.share(person, number)
+    database.apply(:write_signup(tx, number, person, true))
+    database.apply(:commit(tx))
+  }
+
+  reader = database.open("report", :reader(database.last_commit))
+  staff = database.share("staff", 8)
+  database.apply(:lock(7, Holder { tx: staff, strength: :exclusive }))
+  database.apply(:merge(staff, 7, 8, ["ann", "bob"]))
+  (apart, merged) = ("7: ann bob, 8: bob cy", "8: ann bob cy")
+  expect database.rosters(staff) == merged and database.rosters(none) == apart
+
+  is_committed = each(true, false)
+  database.apply(if is_committed { :commit(staff) } else { :roll_back(staff) })
+  database.apply(:clean_up)
+  expect database.rosters(none) == if is_committed { merged } else { apart }
+  expect database.rosters(reader) == apart
+}
+
+fn Database.rosters(self, tx: TxId?) -> Text {
+  @plans.keys()
+    .filter(number => @details(number, @view(tx)) is not none)
+    .map(number => "{number}: {@members(number, @view(tx)).sorted().join(" ")}")
+    .join(", ")
+}

@@ -54,8 +54,9 @@ pub spec fn has_same_rows(earlier: Plans, later: Plans) -> Bool {
     }
 }
 
-// A write makes one draft. A commit publishes all of its transaction's drafts, and a rollback drops
-// them. Nothing else happens to any row.
+// A write makes one draft, and a merge makes one for its plan and two for each member. A commit
+// publishes all of its transaction's drafts, and a rollback drops them. Nothing else happens to any
+// row.
 pub spec fn rows_follow(earlier: Plans, later: Plans, change: Change) -> Bool {
   (every number: PlanNumber {
     plan_head_in(later, number) == plan_after(plan_head_in(earlier, number), number, change)
@@ -69,6 +70,7 @@ pub spec fn rows_follow(earlier: Plans, later: Plans, change: Change) -> Bool {
 spec fn plan_after(head: Head<Details?>, number: PlanNumber, change: Change) -> Head<Details?> {
   match change {
     :write_plan(tx, plan, details) if plan == number => head.after_write(tx, details)
+    :merge(tx, from, _, _) if from == number => head.after_write(tx, none)
     :commit(tx) => head.after_commit(tx)
     :roll_back(tx) => head.after_rollback(tx)
     else => head
@@ -84,6 +86,8 @@ spec fn signup_after(
   match change {
     :write_signup(tx, plan, who, value) if plan == number and who == person =>
       head.after_write(tx, value)
+    :merge(tx, from, to, members) if (number == from or number == to) and members.has(person) =>
+      head.after_write(tx, number == to)
     :commit(tx) => head.after_commit(tx)
     :roll_back(tx) => head.after_rollback(tx)
     else => head

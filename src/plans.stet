@@ -47,6 +47,12 @@ pub fn Plan.count_signups(self, view: View) -> Int {
   @signups.count((_, signup) => signup.seen(view) == true)
 }
 
+pub fn Plan.members(self, view: View) -> List<Text> {
+  claim every person: Text { result.has(person) == @has_signup(person, view) }
+
+  @signups.keys().filter(person => @has_signup(person, view))
+}
+
 pub spec fn Plan.head(self) -> Head<Details?> {
   committed = @row.current.value.details
   draft = @row.draft else return Head { committed, draft: none }

@@ -34,8 +34,7 @@ fn list_plans(database: Database, view: View) -> Text {
 
 fn list_signups(database: Database, number: PlanNumber, view: View) -> Text {
   if database.details(number, view) is none { return "there's no plan {number}\n" }
-  plan = database.plans[number]
-  people = plan.signups.keys().filter(person => plan.has_signup(person, view)).sorted()
+  people = database.members(number, view).sorted()
   section(counted(people.size, "sign-up"), people.map(person => cells([person])))
 }
 

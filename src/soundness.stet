@@ -68,16 +68,24 @@ pub spec fn is_harmless(database: Database, change: Change) -> Bool {
       or every person: Text { not database.signup_head(number, person).seen_by(tx) }
     :write_signup(tx, number, person, _) => database.plan_head(number).seen_by(tx) is not none
       and (database.signup_head(number, person).writer() else tx) == tx
+    :merge(tx, from, to, members) => from != to
+      and database.plan_head(to).seen_by(tx) is not none
+      and every person: Text {
+        members.has(person) == database.signup_head(from, person).seen_by(tx)
+          and (not members.has(person) or (database.signup_head(to, person).writer() else tx) == tx)
+      }
     :begin(_, _) | :start_wait(_, _) | :end_wait(_) | :commit(_) | :roll_back(_) | :clean_up => true
   }
 }
 
 // What a write asks of its own transaction's lock.
 pub spec fn has_lock_for(database: Database, change: Change) -> Bool {
-  if change is :write_plan(tx, number, _) | :write_signup(tx, number, _, _) {
-    database.lock_of(number, tx) is some(held) and is_enough(held, change)
-  } else {
-    true
+  match change {
+    :write_plan(tx, number, _) | :write_signup(tx, number, _, _) =>
+      database.lock_of(number, tx) is some(held) and is_enough(held, change)
+    :merge(tx, from, to, _) =>
+      database.lock_of(from, tx) == :exclusive and database.lock_of(to, tx) is not none
+    else => true
   }
 }
 

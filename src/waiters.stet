@@ -77,7 +77,11 @@ pub fn Waiters.follow(edit self, database: Database, change: Change) {
       @remove(database, tx)
       if can_block(database, tx) { @release(database, tx) }
     }
-    :begin(_, _) | :write_plan(_, _, _) | :write_signup(_, _, _, _) | :clean_up => {}
+    :begin(_, _)
+      | :write_plan(_, _, _)
+      | :write_signup(_, _, _, _)
+      | :merge(_, _, _, _)
+      | :clean_up => {}
   }
 }
 
