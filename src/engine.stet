@@ -88,7 +88,27 @@ pub fn Engine.run(edit self, name: Str, request: Request) -> List<Event> {
 }
 
 // Runs an action in a transaction of its own, which commits as soon as the action is done.
-pub fn Engine.run_single(edit self, action: Action) -> Event {
+pub fn Engine.run_single(edit self, action: Action) -> List<Event> {
+  spec id = (old @database).transactions.next_id()
+  claim result.size >= 1 and result[0].request == :act(action)
+  claim if is_settled(old @database) { keeps_other_locks(old @database, @database, none) }
+  claim if is_settled(old @database) and result[0].outcome is not :done {
+    result.size == 1 and changes_nothing(old @database, @database)
+  }
+
+  // The database is as the action left it, unless that let a waiter go on.
+  claim if is_settled(old @database) and result.size == 1 {
+    has_same_locks(old @database, @database)
+      and follows_rules(old @database, @database, id, action, result[0].outcome)
+      and @database.transactions.is_open(id) == (result[0].outcome is :waits(_))
+  }
+
+  var events: List<Event> = [@perform_single(action)]
+  if events[0].outcome is :done { events += @wake_waiters() }
+  events
+}
+
+fn Engine.perform_single(edit self, action: Action) -> Event {
   claim if is_settled(old @database) { has_same_locks(old @database, @database) }
   claim if is_settled(old @database) and result.outcome is not :done {
     changes_nothing(old @database, @database)
@@ -218,12 +238,12 @@ fn Engine.wait(edit self, tx: TxId, action: Action, blockers: [TxId]) -> Outcome
   :waits(@names_of(blockers))
 }
 
-// One pass is enough. A waiting action holds nothing, so running it can't let another one go on.
+// Running one waiter may make another ready, even one that came before it.
 fn Engine.wake_waiters(edit self) -> List<Event> {
   claim if is_settled(old @database) { only_wakes(old @database, @database) }
 
   var events = List<Event>()
-  for tx in @waiters.take_ready(@database) {
+  while @waiters.take_ready() is some(tx) {
     invariant if is_settled(old @database) {
       is_settled(@database) and only_wakes(old @database, @database)
     }

@@ -29,8 +29,8 @@ test "a delete runs when its last blocker ends, even one that came later" {
 test "an edit doesn't queue behind a delete that waits for sign-ups" {
   var engine = with_plans()
   _ = engine.open_with("ann", :sign_up("ann", 7))
-  expect engine.run_single(:delete(7)).outcome == :waits(["ann"])
-  expect engine.run_single(:describe(7, "Dental")).outcome == :done
+  expect engine.run_single(:delete(7))[0].outcome == :waits(["ann"])
+  expect engine.run_single(:describe(7, "Dental"))[0].outcome == :done
   expect engine.end_with("ann", :commit) == [("@3", :refused(:has_signups(7, 1)))]
   expect engine.database.transactions.open.is_empty()
 }
@@ -113,5 +113,5 @@ test "finished holders and dead versions don't pile up behind a holder that stay
 
   expect engine.database.groups.stored.size < 5000 and engine.database.count_versions() < 5000
   expect engine.database.plans[7].signups.size < 5000
-  expect engine.run_single(:delete(7)).outcome == :waits(["slow", "t19999"])
+  expect engine.run_single(:delete(7))[0].outcome == :waits(["slow", "t19999"])
 }

@@ -117,7 +117,7 @@ fn step(edit engine: Engine, edit model: Model, edit rng: random.Rng, world: Wor
 
   if rng.below(6) == 0 {
     action = world.random_action(edit rng)
-    events: List<Event> = [engine.run_single(action)]
+    events = engine.run_single(action)
     expect events == model.run_single(action)
     return events
   }

@@ -13,7 +13,7 @@ pub data Session { engine: Engine, output: Text = "", has_refusals: Bool = false
 pub fn Session.run(edit self, statement: Statement) {
   match statement {
     :request(name, request) => for event in @engine.run(name, request) { @tell(event) }
-    :single(action) => @tell(@engine.run_single(action))
+    :single(action) => for event in @engine.run_single(action) { @tell(event) }
     :report(name, report) => @show(name, report)
     :clean_up => @clean_up()
     :abandon => {

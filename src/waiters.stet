@@ -1,5 +1,6 @@
 // An index of the waiting transactions by what they need. It finds those that one transaction holds
 // up, without going through the other waiters or a plan's holders. It isn't saved.
+import sorted { SortedMap }
 import ./actions { Action }
 import ./database { Change, Database }
 import ./locks { Strength, conflicts }
@@ -14,7 +15,7 @@ pub type Waiters {
   // A blocker stays one until it ends, so there's no need to try again while a waiter has any here.
   // Without this, each of a plan's holders would walk the whole group as it ended.
   known_blockers: Map<TxId, Set<TxId>> = Map(),
-  ready: Set<TxId> = Set(),  // They have no known blockers left.
+  ready: SortedMap<Int, TxId> = SortedMap(),  // Those to look at again, by their tickets.
 }
 
 pub fn Waiters.new(database: Database) -> Waiters {
@@ -89,11 +90,12 @@ pub fn Waiters.note_blockers(edit self, tx: TxId, blockers: [TxId]) {
   @known_blockers[tx] = Set.of(blockers)
 }
 
-// Returns the waiters that may be able to go on, in the order that they came.
-pub fn Waiters.take_ready(edit self, database: Database) -> List<TxId> {
-  replace(edit @ready, Set()).keys().sorted_by(tx => {
-    (database.transactions.get(tx).wait else panic("only a waiter is ready")).ticket
-  })
+// Of the waiters that may be able to go on, returns the one that came first.
+pub fn Waiters.take_ready(edit self) -> TxId? { @ready.pop_first()?.value }
+
+fn Waiters.make_ready(edit self, database: Database, tx: TxId) {
+  wait = database.transactions.get(tx).wait else panic("only a waiter is ready")
+  _ = @ready.put(wait.ticket, tx)
 }
 
 // A single action has ended before anyone can wait for its locks.
@@ -118,12 +120,12 @@ fn Waiters.remove(edit self, database: Database, tx: TxId) {
   }
 
   @known_blockers.swap_remove(tx)
-  @ready.swap_remove(tx)
+  _ = @ready.remove(wait.ticket)
 }
 
 fn Waiters.release(edit self, database: Database, tx: TxId) {
   for waiter in @blocked_by(database, tx) {
     @known_blockers[waiter].swap_remove(tx)
-    if @known_blockers[waiter].is_empty() { @ready.add(waiter) }
+    if @known_blockers[waiter].is_empty() { @make_ready(database, waiter) }
   }
 }
