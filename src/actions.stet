@@ -10,6 +10,7 @@ pub type Action =
   | cancel(person: Text, number: PlanNumber)
   | close(number: PlanNumber)
   | reopen(number: PlanNumber)
+  | merge(from: PlanNumber, to: PlanNumber)
 
 pub type Request = begin | begin_reader | act(Action) | commit | roll_back
 
@@ -22,6 +23,7 @@ pub type Refusal =
   | closed(PlanNumber)
   | already_closed(PlanNumber)
   | not_closed(PlanNumber)
+  | merge_into_itself
   | already_open
   | not_open
   | still_waiting

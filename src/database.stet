@@ -60,6 +60,15 @@ pub fn Database.details(self, number: PlanNumber, view: View) -> read Details? {
   (try @plans.get(number)).details(view)
 }
 
+pub fn Database.has_signup(self, number: PlanNumber, person: Str, view: View) -> Bool {
+  @plans.get(number) is some(plan) and plan.has_signup(person, view)
+}
+
+// Returns the transaction that has an unfinished change to this sign-up.
+pub fn Database.signup_writer(self, number: PlanNumber, person: Str) -> TxId? {
+  (try @plans.get(number)).signups.get(person)?.writer()
+}
+
 pub fn Database.count_signups(self, number: PlanNumber, view: View) -> Int {
   if @plans.get(number) is some(plan) { plan.count_signups(view) } else { 0 }
 }

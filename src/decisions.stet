@@ -76,7 +76,7 @@ pub fn decide(database: Database, tx: TxId, action: Action) -> Decision {
 
   found = blockers(database, tx, action)
   prove if found.first() is some(first) {
-    first.tx != tx and rules.blocks(database, first.tx, action)
+    first.tx != tx and rules.blocks(database, first.tx, tx, action)
   }
 
   if not found.is_empty() { return :wait(found) }
@@ -97,11 +97,11 @@ pub fn blockers(database: Database, tx: TxId, action: Action) -> List<Blocker> {
   // The list names only those who are in the way, and is empty only if nobody is.
   claim if result.is_empty() { not rules.is_blocked(database, tx, action) }
   claim every blocker in result {
-    blocker.tx != tx and rules.blocks(database, blocker.tx, action)
+    blocker.tx != tx and rules.blocks(database, blocker.tx, tx, action)
   }
 
   claim every other: TxId {
-    if is_sound(database) and other != tx and rules.blocks(database, other, action) {
+    if is_sound(database) and other != tx and rules.blocks(database, other, tx, action) {
       result.any(blocker => blocker.tx == other)
     }
   }
@@ -113,15 +113,36 @@ pub fn blockers(database: Database, tx: TxId, action: Action) -> List<Blocker> {
     :describe(number, _) | :close(number) | :reopen(number) =>
       lock_blockers(database, tx, number, :no_key_update)
     :delete(number) => lock_blockers(database, tx, number, :exclusive)
-    :renumber(from, to) => {
-      on_old = lock_blockers(database, tx, from, :exclusive)
-      if from == to { on_old } else { on_old + lock_blockers(database, tx, to, :key_share) }
-    }
+    :renumber(from, to) => move_blockers(database, tx, from, to)
     :sign_up(person, number) | :cancel(person, number) => {
       on_plan = lock_blockers(database, tx, number, :key_share)
       if on_plan.is_empty() { signup_blockers(database, tx, number, person) } else { on_plan }
     }
+    :merge(from, to) => {
+      on_plans = move_blockers(database, tx, from, to)
+      if on_plans.is_empty() { member_blockers(database, tx, from, to) } else { on_plans }
+    }
   }
+}
+
+// The locks that hold up a renumber or a merge.
+pub fn move_blockers(
+  database: Database,
+  tx: TxId,
+  from: PlanNumber,
+  to: PlanNumber,
+) -> List<Blocker> {
+  on_old = lock_blockers(database, tx, from, :exclusive)
+  if from == to { on_old } else { on_old + lock_blockers(database, tx, to, :key_share) }
+}
+
+fn member_blockers(
+  database: Database,
+  tx: TxId,
+  from: PlanNumber,
+  to: PlanNumber,
+) -> List<Blocker> {
+  database.members(from, :own(tx)).flat_map(person => signup_blockers(database, tx, to, person))
 }
 
 fn lock_blockers(
@@ -152,8 +173,7 @@ fn lock_blockers(
 }
 
 fn signup_blockers(database: Database, tx: TxId, number: PlanNumber, person: Str) -> List<Blocker> {
-  plan = database.plans.get(number) else return []
-  writer = plan.signups.get(person)?.writer() else return []
+  writer = database.signup_writer(number, person) else return []
   if writer == tx { [] } else { [Blocker { tx: writer, number, obstacle: :signup(person) }] }
 }
 
@@ -173,7 +193,17 @@ fn changes_for(database: Database, tx: TxId, action: Action) -> List<Change> {
     :cancel(person, number) => signup_change(database, tx, number, person, false)
     :close(number) => closing_change(database, tx, number, true)
     :reopen(number) => closing_change(database, tx, number, false)
+    :merge(from, to) => merger(database, tx, from, to)
   }
+}
+
+fn merger(database: Database, tx: TxId, from: PlanNumber, to: PlanNumber) -> List<Change> {
+  _ = details_of(database, tx, from)
+  target = details_of(database, tx, to)
+  if from == to { fail Refusal.merge_into_itself }
+  if target.is_closed { fail Refusal.closed(to) }
+  members = database.members(from, :own(tx))
+  [lock(tx, from, :exclusive), lock(tx, to, :key_share), :merge(tx, from, to, members)]
 }
 
 fn closing_change(

@@ -17,9 +17,12 @@ import ./waiters { Waiters }
 
 pub type Outcome =
   | done
+  | merged(moved: Int, duplicates: Int)
   | waits(blockers: List<Text>)
   | refused(Refusal)
   | deadlock(circle: List<Text>)  // The wait would never end, so the transaction was rolled back.
+
+fn Outcome.is_success(self) -> Bool { self is :done | :merged(_, _) }
 
 // One request can cause several events, since ending a transaction lets others go on.
 pub data Event { name: Text, request: Request, outcome: Outcome, has_waited: Bool = false }
@@ -92,7 +95,7 @@ pub fn Engine.run_single(edit self, action: Action) -> List<Event> {
   spec id = (old @database).transactions.next_id()
   claim result.size >= 1 and result[0].request == :act(action)
   claim if is_settled(old @database) { keeps_other_locks(old @database, @database, none) }
-  claim if is_settled(old @database) and result[0].outcome is not :done {
+  claim if is_settled(old @database) and not result[0].outcome.is_success() {
     result.size == 1 and changes_nothing(old @database, @database)
   }
 
@@ -104,13 +107,13 @@ pub fn Engine.run_single(edit self, action: Action) -> List<Event> {
   }
 
   var events: List<Event> = [@perform_single(action)]
-  if events[0].outcome is :done { events += @wake_waiters() }
+  if events[0].outcome.is_success() { events += @wake_waiters() }
   events
 }
 
 fn Engine.perform_single(edit self, action: Action) -> Event {
   claim if is_settled(old @database) { has_same_locks(old @database, @database) }
-  claim if is_settled(old @database) and result.outcome is not :done {
+  claim if is_settled(old @database) and not result.outcome.is_success() {
     changes_nothing(old @database, @database)
   }
 
@@ -216,12 +219,12 @@ fn Engine.start(edit self, tx: TxId, action: Action) -> Outcome {
 
   claim if is_settled(old @database) and (old @database).transactions.mode_of(tx) is some(:single) {
     has_same_locks(old @database, @database)
-      and (result is :done or changes_nothing(old @database, @database))
+      and (result.is_success() or changes_nothing(old @database, @database))
       and @database.transactions.is_open(tx) == (result is :waits(_))
   }
 
   match take decisions.decide(@database, tx, action) {
-    :proceed(changes) => @proceed(tx, changes)
+    :proceed(changes) => @proceed(tx, action, changes)
     :refuse(refusal) => @refuse(tx, refusal)
     :wait(blockers) => @wait(tx, action, ids_of(blockers))
   }
@@ -271,7 +274,7 @@ fn Engine.retry(edit self, tx: TxId) -> Event? {
   decision = decisions.decide(@database, tx, action)
   name = copy @database.transactions.get(tx).name
   outcome = match take decision {
-    :proceed(changes) => @proceed(tx, changes)
+    :proceed(changes) => @proceed(tx, action, changes)
     :refuse(refusal) => @refuse(tx, refusal)
     :wait(blockers) => {
       @waiters.note_blockers(tx, ids_of(blockers))
@@ -283,7 +286,7 @@ fn Engine.retry(edit self, tx: TxId) -> Event? {
   Event { name, request: :act(action), outcome, has_waited: true }
 }
 
-fn Engine.proceed(edit self, tx: TxId, take changes: List<Change>) -> Outcome {
+fn Engine.proceed(edit self, tx: TxId, action: Action, take changes: List<Change>) -> Outcome {
   proved require if is_sound(@database) { permits_all(@database, tx, changes) }
   claim if is_settled(old @database) { leaves_others_alone(old @database, @database, tx) }
   claim if is_settled(old @database) { loses_no_lock(old @database, @database, tx) }
@@ -300,6 +303,7 @@ fn Engine.proceed(edit self, tx: TxId, take changes: List<Change>) -> Outcome {
     every change in old changes { rules.shows(@database, change) }
   }
 
+  outcome = success(@database, tx, action)
   for at, change in take changes {
     invariant if is_settled(old @database) {
       every made in 0..at { rules.shows(@database, (old changes)[made]) }
@@ -325,7 +329,15 @@ fn Engine.proceed(edit self, tx: TxId, take changes: List<Change>) -> Outcome {
   }
 
   if @database.transactions.get(tx).mode is :single { @apply(:commit(tx)) }
-  :done
+  outcome
+}
+
+// The outcome of an action that's about to go ahead.
+fn success(database: Database, tx: TxId, action: Action) -> Outcome {
+  :merge(from, to) = action else return :done
+  members = database.members(from, :own(tx))
+  duplicates = members.count(person => database.has_signup(to, person, :own(tx)))
+  :merged(members.size - duplicates, duplicates)
 }
 
 // An explicit transaction goes on as if it hadn't asked.
@@ -374,7 +386,7 @@ spec fn follows_rules(
   match outcome {
     :waits(_) | :deadlock(_) => is_blocked
     :refused(_) => not is_blocked and not is_valid
-    :done => not is_blocked
+    :done | :merged(_, _) => not is_blocked
       and is_valid
       and rules.took_effect(earlier, later, tx, action)
       and (earlier.transactions.mode_of(tx) is not some(:explicit)

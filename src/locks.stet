@@ -2,9 +2,9 @@
 
 // From the weakest to the strongest.
 pub table Strength | label: Str {
-  key_share        | "key-share"  // Keeps the plan and its number, for a sign-up.
-  no_key_update    | "edit"       // Changes the description, or closes or reopens the plan.
-  exclusive        | "exclusive"  // Creates, deletes or renumbers the plan.
+  key_share        | "key-share"  // Keeps the plan and its number, for a sign-up or a merge into it.
+  no_key_update    | "edit"  // Changes the description, or closes or reopens the plan.
+  exclusive        | "exclusive"  // Creates, deletes, renumbers or merges away the plan.
 }
 
 pub table conflicts(held: Strength, wanted: Strength) -> Bool {

@@ -227,6 +227,200 @@ test "a close passes unfinished sign-ups, and a waiting one finds the plan as it
   })
 }
 
+test "a plan is closed and merged while people are signing up, and a reader sees no merge"
+    with scenarios {
+  with_tool(() => {
+    expect_transcript(
+      """
+        @0: create 7 Dental -> ok
+        @1: create 8 Dental Plus -> ok
+        @2: signup bob 7 -> ok
+        @3: signup cy 7 -> ok
+        @4: signup cy 8 -> ok
+        ann: begin -> ok
+        ann: signup ann 7 -> ok
+        eve: begin -> ok
+        eve: signup eve 8 -> ok
+        @7: close 7 -> ok
+        @8: signup dan 7 -> refused: plan 7 is closed
+        audit: begin read-only -> ok
+        @10: merge 7 8 -> waits for ann
+        blockers -> 1 waiting change
+          @10: merge 7 8 is blocked by
+            ann  key-share lock on plan 7
+        """,
+      exit_code: 1,
+    )
+
+    expect_transcript("""
+      ann: commit -> ok
+      @10: merge 7 8 -> after waiting, ok, 2 sign-ups moved, 1 duplicate dropped
+      eve: commit -> ok
+      plans -> 1 plan
+        8  4 sign-ups  Dental Plus
+      signups 8 -> 4 sign-ups
+        ann
+        bob
+        cy
+        eve
+      audit: plans -> 2 plans
+        7  2 sign-ups, closed  Dental
+        8  1 sign-up           Dental Plus
+      """)
+  })
+}
+
+test "a merge's refusals come in order, and it moves those that its transaction sees"
+    with scenarios {
+  with_tool(() => {
+    expect_transcript(
+      """
+        @0: merge 7 8 -> refused: there's no plan 7
+        @1: create 7 Dental -> ok
+        @2: merge 7 8 -> refused: there's no plan 8
+        @3: create 8 Vision -> ok
+        @4: close 8 -> ok
+        @5: merge 8 8 -> refused: a plan can't be merged into itself
+        @6: merge 7 8 -> refused: plan 8 is closed
+        @7: merge 8 7 -> ok, 0 sign-ups moved, 0 duplicates dropped
+        @8: signup ann 7 -> ok
+        staff: begin -> ok
+        staff: signup bob 7 -> ok
+        staff: cancel ann 7 -> ok
+        staff: create 8 Dental -> ok
+        staff: merge 7 8 -> ok, 1 sign-up moved, 0 duplicates dropped
+        staff: commit -> ok
+        plans -> 1 plan
+          8  1 sign-up  Dental
+        signups 8 -> 1 sign-up
+          bob
+        """,
+      exit_code: 1,
+    )
+  })
+}
+
+test "an unfinished merge holds up only its members' sign-ups for the target" with scenarios {
+  with_tool(() => {
+    expect_transcript("""
+      @0: create 7 Dental -> ok
+      @1: create 8 Plus -> ok
+      @2: signup ann 7 -> ok
+      @3: signup bob 7 -> ok
+      @4: signup bob 8 -> ok
+      staff: begin -> ok
+      staff: merge 7 8 -> ok, 1 sign-up moved, 1 duplicate dropped
+      @6: signup cy 8 -> ok
+      @7: describe 8 Dental Plus -> ok
+      @8: signup ann 8 -> waits for staff
+      @9: cancel bob 8 -> waits for staff
+      @10: signup dan 7 -> waits for staff
+      staff: plans -> 1 plan
+        8  3 sign-ups  Dental Plus
+      staff: rollback -> ok
+      @8: signup ann 8 -> after waiting, ok
+      @9: cancel bob 8 -> after waiting, ok
+      @10: signup dan 7 -> after waiting, ok
+      plans -> 2 plans
+        7  3 sign-ups  Dental
+        8  2 sign-ups  Dental Plus
+      """)
+  })
+}
+
+test "a merge waits for changes to its members' sign-ups, until they end or the member leaves"
+    with scenarios {
+  with_tool(() => {
+    expect_transcript("""
+      @0: create 7 Dental -> ok
+      @1: create 8 Plus -> ok
+      @2: signup ann 7 -> ok
+      @3: signup bob 7 -> ok
+      bob: begin -> ok
+      bob: signup bob 8 -> ok
+      ann: begin -> ok
+      ann: signup ann 8 -> ok
+      @6: merge 7 8 -> waits for bob, ann
+      blockers -> 1 waiting change
+        @6: merge 7 8 is blocked by
+          bob  unfinished change to bob's sign-up for plan 8
+          ann  unfinished change to ann's sign-up for plan 8
+      bob: commit -> ok
+      @7: cancel ann 7 -> ok
+      @6: merge 7 8 -> after waiting, ok, 0 sign-ups moved, 1 duplicate dropped
+      ann: rollback -> ok
+      signups 8 -> 1 sign-up
+        bob
+      """)
+  })
+}
+
+test "a merge's blockers are the locks first, and then the changes by age and by person"
+    with scenarios {
+  with_tool(() => {
+    expect_transcript(
+      """
+        @0: create 7 Dental -> ok
+        @1: create 8 Plus -> ok
+        @2: signup cy 7 -> ok
+        @3: signup bob 7 -> ok
+        @4: signup ann 7 -> ok
+        web: begin -> ok
+        phone: begin -> ok
+        phone: signup ann 8 -> ok
+        web: signup cy 8 -> ok
+        web: signup di 8 -> ok
+        web: signup bob 8 -> ok
+        @7: close 8 -> ok
+        @8: merge 7 8 -> waits for web, phone
+        di: begin -> ok
+        di: signup di 7 -> ok
+        blockers -> 1 waiting change
+          @8: merge 7 8 is blocked by
+            di  key-share lock on plan 7
+        di: commit -> ok
+        blockers -> 1 waiting change
+          @8: merge 7 8 is blocked by
+            web    unfinished change to bob's sign-up for plan 8
+            web    unfinished change to cy's sign-up for plan 8
+            web    unfinished change to di's sign-up for plan 8
+            phone  unfinished change to ann's sign-up for plan 8
+        web: commit -> ok
+        phone: commit -> ok
+        @8: merge 7 8 -> after waiting, refused: plan 8 is closed
+        """,
+      exit_code: 1,
+    )
+  })
+}
+
+test "a merge that moves nobody still holds its target" with scenarios {
+  with_tool(() => {
+    expect_transcript("""
+      @0: create 7 Dental -> ok
+      @1: create 8 Plus -> ok
+      staff: begin -> ok
+      staff: merge 7 8 -> ok, 0 sign-ups moved, 0 duplicates dropped
+      @3: delete 8 -> waits for staff
+      transactions -> 2 open transactions
+        staff  holds 2 plans
+        @3     waits to delete 8
+      staff: commit -> ok
+      @3: delete 8 -> after waiting, ok
+      """)
+  })
+}
+
+test "a merge needs a target" with scenarios {
+  with_tool(() => {
+    expect run_script("create 7 Dental\nmerge 7\nclose 7") == CommandResult {
+      exit_code: 2,
+      stdout: "@0: create 7 Dental -> ok\n",
+      stderr: "holdplan: line 2: expected \"merge PLAN TARGET\"\n",
+    }
+  })
+}
+
 test "a tab in a description is listed as a tab" with scenarios {
   with_tool(() => expect_transcript("""
     @0: create 7 Dental\tPlus -> ok

@@ -16,6 +16,7 @@ pub data Session {
   snapshot: Tables? = none,
   done: List<Action> = [],
   locks: List<(Int, Strength)> = [],
+  changed_signups: Set<(Text, Int)> = Set(),
   waiting_for: Action? = none,
 }
 
@@ -44,7 +45,35 @@ fn Tables.change(edit self, action: Action) {
     :cancel(person, number) => @signups.swap_remove((person, number))
     :close(number) => @closed.add(number)
     :reopen(number) => @closed.swap_remove(number)
+    :merge(from, to) => {
+      for person in @members(from) {
+        @change(:cancel(person, from))
+        @change(:sign_up(person, to))
+      }
+
+      @change(:delete(from))
+    }
   }
+}
+
+fn Tables.members(self, number: Int) -> List<Text> {
+  @signups.keys().filter(signup => signup.1 == number).map(signup => copy signup.0).sorted()
+}
+
+fn Tables.signups_changed_by(self, action: Action) -> List<(Text, Int)> {
+  match action {
+    :sign_up(person, number) | :cancel(person, number) => [(person, number)]
+    :merge(from, to) => @members(from).map(person => (copy person, Int(to)))
+    else => []
+  }
+}
+
+fn Tables.outcome(self, action: Action) -> Outcome {
+  if @refusal(action) is some(reason) { return :refused(reason) }
+  :merge(_, to) = action else return :done
+  var merged = copy self
+  merged.change(action)
+  :merged(merged.members(to).size - @members(to).size, @signups.size - merged.signups.size)
 }
 
 fn Tables.refusal(self, action: Action) -> Refusal? {
@@ -58,6 +87,9 @@ fn Tables.refusal(self, action: Action) -> Refusal? {
   match action {
     :delete(_) | :renumber(_, _) if count > 0 => :has_signups(number, count)
     :renumber(_, to) if @plans.has(to) => :number_taken(to)
+    :merge(_, to) if not @plans.has(to) => :no_plan(to)
+    :merge(from, to) if from == to => :merge_into_itself
+    :merge(_, to) if @closed.has(to) => :closed(to)
     :close(_) if @closed.has(number) => :already_closed(number)
     :reopen(_) if not @closed.has(number) => :not_closed(number)
     :sign_up(_, _) if @closed.has(number) => :closed(number)
@@ -72,6 +104,7 @@ fn locks_for(action: Action) -> List<(Int, Strength)> {
     :create(number, _) | :delete(number) => [(number, :exclusive)]
     :describe(number, _) | :close(number) | :reopen(number) => [(number, :no_key_update)]
     :renumber(from, to) => [(from, :exclusive), (to, :exclusive)]
+    :merge(from, to) => [(from, :exclusive), (to, :key_share)]
     :sign_up(_, number) | :cancel(_, number) => [(number, :key_share)]
   }
 }
@@ -84,22 +117,23 @@ pub fn Session.lock_on(self, number: Int) -> Strength? {
   none
 }
 
+// For a merge, this and `obstacles` only look at the locks.
 fn Session.blocks(self, action: Action) -> Bool {
   match action {
     :create(number, _) => @lock_on(number) == :exclusive
     :describe(number, _) | :close(number) | :reopen(number) =>
       @lock_on(number) is some(:no_key_update | :exclusive)
     :delete(number) => @lock_on(number) is not none
-    :renumber(from, to) => @lock_on(from) is not none or @lock_on(to) == :exclusive
-    :sign_up(person, number) | :cancel(person, number) => @lock_on(number) == :exclusive
-      or @done.has(:sign_up(person, number))
-      or @done.has(:cancel(person, number))
+    :renumber(from, to) | :merge(from, to) =>
+      @lock_on(from) is not none or @lock_on(to) == :exclusive
+    :sign_up(person, number) | :cancel(person, number) =>
+      @lock_on(number) == :exclusive or @changed_signups.has((person, number))
   }
 }
 
 // Each way in which the session blocks the action, in the words of the `blockers` report.
-pub fn Session.obstacles(self, action: Action) -> List<Text> {
-  if action is :renumber(from, to) {
+fn Session.obstacles(self, action: Action) -> List<Text> {
+  if action is :renumber(from, to) | :merge(from, to) {
     on_new: List<Text> = if from == to { [] } else { @obstacles(:create(to, "")) }
     return @obstacles(:delete(from)) + on_new
   }
@@ -116,10 +150,31 @@ pub fn Session.obstacles(self, action: Action) -> List<Text> {
   ["{lock} plan {number}"]
 }
 
+// Who blocks the action, and how.
+pub fn Model.obstacles(self, name: Str, action: Action) -> List<(Text, Text)> {
+  var found = List<(Text, Text)>()
+  for other in @sessions {
+    if other.name == name { continue }
+    for why in other.obstacles(action) { found.push((other.name, why)) }
+  }
+
+  if found.is_empty() and action is :merge(from, to) {
+    members = @seen_by(@session(name) else panic("it's open")).members(from)
+    for other in @sessions {
+      if other.name == name { continue }
+      for person in members {
+        for why in other.obstacles(:sign_up(person, to)) { found.push((other.name, why)) }
+      }
+    }
+  }
+
+  found
+}
+
 pub fn Model.blockers(self, name: Str, action: Action) -> List<Text> {
-  @sessions
-    .filter(other => other.name != name and other.blocks(action))
-    .map(other => copy other.name)
+  var names = @obstacles(name, action).map(obstacle => copy obstacle.0)
+  names.dedup()
+  names
 }
 
 pub fn Model.seen_by(self, session: Session) -> Tables {
@@ -133,10 +188,20 @@ pub fn Model.session(self, name: Str) -> edit Session? {
   @sessions.first_where(session => session.name == name)
 }
 
-// Whether `name` waits for `goal`, directly or through others. A circle would make this loop.
+// Whether `name` waits for `goal`, directly or through others.
 pub fn Model.waits_for(self, name: Str, goal: Str) -> Bool {
-  action = @session(name)?.waiting_for else return false
-  @blockers(name, action).any(blocker => blocker == goal or @waits_for(blocker, goal))
+  var reached: List<Text> = [name], next = 0
+  while next < reached.size {
+    if @session(reached[next])?.waiting_for is some(action) {
+      blockers = @blockers(reached[next], action)
+      if blockers.has(goal) { return true }
+      for blocker in blockers { reached.push_unique(blocker) }
+    }
+
+    next += 1
+  }
+
+  false
 }
 
 // A deadlock's circle is left empty, since there may be several.
@@ -212,14 +277,16 @@ fn Model.act(edit self, name: Str, action: Action) -> Outcome {
   }
 
   @sessions[at].waiting_for = none
-  refusal = @seen_by(@sessions[at]).refusal(action)
-  if refusal is none {
+  seen = @seen_by(@sessions[at])
+  outcome = seen.outcome(action)
+  if outcome is not :refused(_) {
+    @sessions[at].changed_signups.extend(seen.signups_changed_by(action))
     @sessions[at].done.push(action)
     @sessions[at].locks += locks_for(action)
   }
 
   if @sessions[at].is_single { @end(name, keeps_writes: true) }
-  if refusal is some(reason) { :refused(reason) } else { :done }
+  outcome
 }
 
 fn Model.begin(edit self, take session: Session) {

@@ -11,7 +11,8 @@ import ./script { Report, request_text }
 
 // In a cramped world everyone is in each other's way. A crowded one has long groups and queues, and
 // a wide one has many plans that share groups, and long circles of waits. `actions` is how many
-// of those are asked for, on average, for each commit. `retires` is whether plans are closed.
+// of those are asked for, on average, for each commit. `retires` is whether plans are closed and
+// merged.
 table World | plans: Int | people: Int | transactions: Int | actions: Int | retires: Bool {
   cramped   | 3          | 3           | 6                 | 7            | false
   crowded   | 2          | 40          | 40                | 7            | false
@@ -22,7 +23,7 @@ table World | plans: Int | people: Int | transactions: Int | actions: Int | reti
 fn World.random_action(self, edit rng: random.Rng) -> Action {
   number = rng.below(@plans)
   person = "p{rng.below(@people)}"
-  match rng.below(if @retires { 15 } else { 12 }) {
+  match rng.below(if @retires { 17 } else { 12 }) {
     0..=1 => :create(number, "new {rng.below(100)}")
     2..=3 => :describe(number, "edit {rng.below(100)}")
     4 => :delete(number)
@@ -30,7 +31,8 @@ fn World.random_action(self, edit rng: random.Rng) -> Action {
     6..=8 => :sign_up(person, number)
     9..=11 => :cancel(person, number)
     12 => :close(number)
-    else => :reopen(number)
+    13..=14 => :reopen(number)
+    else => :merge(number, rng.below(@plans))
   }
 }
 
@@ -85,11 +87,7 @@ fn expect_same_blockers(database: Database, model: Model) {
   for name in model.queue {
     action = model.session(name)?.waiting_for else panic("it's in the queue")
     lines.push("{name}: {request_text(:act(action))} is blocked by")
-    for other in model.sessions {
-      if other.name != name {
-        lines += other.obstacles(action).map(why => "{other.name} {why}")
-      }
-    }
+    lines += model.obstacles(name, action).map(((who, why)) => "{who} {why}")
   }
 
   expect report_lines(database, :blockers) == lines

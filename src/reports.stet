@@ -110,7 +110,10 @@ fn list_blockers(database: Database) -> Text {
   var out = "{counted(waiters.size, "waiting change")}\n"
   for tx in waiters {
     wait = database.transactions.get(tx).wait else panic("it was listed as waiting")
-    found = decisions.blockers(database, tx, wait.action).sorted_by(blocker => Int(blocker.tx))
+    found = decisions.blockers(database, tx, wait.action).sorted_by(blocker => {
+      (Int(blocker.tx), if blocker.obstacle is :signup(person) { person[..] } else { "" })
+    })
+
     lines = found.map(blocker => cells([name_of(database, blocker.tx), obstacle_text(blocker)]))
     heading = "  {name_of(database, tx)}: {script.request_text(:act(wait.action))} is blocked by"
     out.add(section(heading, lines, indent: "    "))
@@ -149,6 +152,6 @@ fn section(summary: Str, lines: [List<Text>], indent: Str = "  ") -> Text {
 
 fn cells(texts: [Str]) -> List<Text> { texts.map(cell => copy cell) }
 
-fn counted(count: Int, noun: Str) -> Text { count.with_noun(noun, "{noun}s") }
+pub fn counted(count: Int, noun: Str) -> Text { count.with_noun(noun, "{noun}s") }
 
 fn name_of(database: Database, tx: TxId) -> Str { database.transactions.get(tx).name }

@@ -8,24 +8,45 @@ import ./plans { Details, PlanNumber }
 import ./rows { View }
 import ./transactions { TxId }
 
-// Whether `other` is in the way of another transaction's action.
-pub spec fn blocks(database: Database, other: TxId, action: Action) -> Bool {
+// Whether `other` is in the way of an action by `tx`.
+pub spec fn blocks(database: Database, other: TxId, tx: TxId, action: Action) -> Bool {
   match action {
     :create(number, _) => database.lock_of(number, other) == :exclusive
     :describe(number, _) | :close(number) | :reopen(number) =>
       database.lock_of(number, other) is some(:no_key_update | :exclusive)
     :delete(number) => database.lock_of(number, other) is not none
-    :renumber(from, to) =>
-      database.lock_of(from, other) is not none or database.lock_of(to, other) == :exclusive
+    :renumber(from, to) => locks_out(database, other, from, to)
     :sign_up(person, number) | :cancel(person, number) => {
       database.lock_of(number, other) == :exclusive
         or database.signup_head(number, person).writer() == other
     }
+    :merge(from, to) => locks_out(database, other, from, to)
+      or ((every holder: TxId { holder == tx or not locks_out(database, holder, from, to) })
+        and changes_member(database, other, tx, from, to))
+  }
+}
+
+// Whether `other` has a lock that holds up a renumber or a merge.
+pub spec fn locks_out(database: Database, other: TxId, from: PlanNumber, to: PlanNumber) -> Bool {
+  database.lock_of(from, other) is not none or database.lock_of(to, other) == :exclusive
+}
+
+// Whether `other` is changing the sign-up for `to` of someone whom `tx` sees on `from`.
+pub spec fn changes_member(
+  database: Database,
+  other: TxId,
+  tx: TxId,
+  from: PlanNumber,
+  to: PlanNumber,
+) -> Bool {
+  any person: Text {
+    database.signup_head(from, person).seen_by(tx)
+      and database.signup_head(to, person).writer() == other
   }
 }
 
 pub spec fn is_blocked(database: Database, tx: TxId, action: Action) -> Bool {
-  any other: TxId { other != tx and blocks(database, other, action) }
+  any other: TxId { other != tx and blocks(database, other, tx, action) }
 }
 
 // Whether the action makes sense on the data that this view sees.
@@ -41,6 +62,7 @@ pub spec fn is_valid(database: Database, view: View, action: Action) -> Bool {
       database.has_plan(number, view) and database.has_signup(number, person, view)
     :close(number) => is_open(database, view, number)
     :reopen(number) => is_closed(database, view, number)
+    :merge(from, to) => database.has_plan(from, view) and from != to and is_open(database, view, to)
   }
 }
 
@@ -66,6 +88,7 @@ pub spec fn is_true(database: Database, view: View, refusal: Refusal) -> Bool {
     :not_signed_up(person, number) => not database.has_signup(number, person, view)
     :closed(number) | :already_closed(number) => is_closed(database, view, number)
     :not_closed(number) => is_open(database, view, number)
+    :merge_into_itself => true  // It says nothing about the data.
     :already_open | :not_open | :still_waiting | :read_only => false
   }
 }
@@ -93,6 +116,13 @@ pub spec fn carries_out(database: Database, tx: TxId, action: Action, changes: [
       Change.lock(number, Holder { tx, strength: :key_share }),
       :write_signup(tx, number, person, action is :sign_up(_, _)),
     ]
+    :merge(from, to) => changes is [first, second, :merge(_, _, _, members)]
+      and first == Change.lock(from, exclusive)
+      and second == Change.lock(to, Holder { tx, strength: :key_share })
+      and changes[2] == Change.merge(tx, from, to, members)
+      and every person: Text {
+        members.has(person) == database.signup_head(from, person).seen_by(tx)
+      }
   }
 }
 
@@ -121,6 +151,15 @@ pub spec fn took_effect(earlier: Database, later: Database, tx: TxId, action: Ac
     :sign_up(person, number) =>
       later.signup_head(number, person).seen_by(tx) and holds_while_open(later, number, tx)
     :cancel(person, number) => not later.signup_head(number, person).seen_by(tx)
+    // A merge loses nobody and invents nobody.
+    :merge(from, to) => later.plan_head(from).seen_by(tx) is none
+      and holds_while_open(later, to, tx)
+      and every person: Text {
+        was_on_either = earlier.signup_head(from, person).seen_by(tx)
+          or earlier.signup_head(to, person).seen_by(tx)
+        not later.signup_head(from, person).seen_by(tx)
+          and later.signup_head(to, person).seen_by(tx) == was_on_either
+      }
   }
 }
 
@@ -135,6 +174,13 @@ pub spec fn shows(database: Database, change: Change) -> Bool {
     :write_plan(tx, number, details) => database.plan_head(number).seen_by(tx) == details
     :write_signup(tx, number, person, value) =>
       database.signup_head(number, person).seen_by(tx) == value
+    :merge(tx, from, to, members) => database.plan_head(from).seen_by(tx) is none
+      and every person: Text {
+        if members.has(person) {
+          database.signup_head(to, person).seen_by(tx)
+            and not database.signup_head(from, person).seen_by(tx)
+        }
+      }
     else => true
   }
 }

@@ -32,6 +32,7 @@ table Verb     | operands: Str {
   cancel       | " PERSON PLAN"
   close        | " PLAN"
   reopen       | " PLAN"
+  merge        | " PLAN TARGET"
   plans        | ""
   signups      | " PLAN"
   inspect      | " PLAN"
@@ -81,6 +82,7 @@ fn parse_statement(name: Str?, text: Str) -> Statement {
     (:cancel, [person, plan]) => action(name, :cancel(person, plan_number(plan)))
     (:close, [plan]) => action(name, :close(plan_number(plan)))
     (:reopen, [plan]) => action(name, :reopen(plan_number(plan)))
+    (:merge, [from, to]) => action(name, :merge(plan_number(from), plan_number(to)))
     (:plans, []) => :report(name, :plans)
     (:signups, [plan]) => :report(name, :signups(plan_number(plan)))
     (:inspect, [plan]) => unnamed(name, verb, :report(none, :inspect(plan_number(plan))))
@@ -147,6 +149,7 @@ pub fn request_text(wanted: Request) -> Text {
     :act(:cancel(person, number)) => "cancel {person} {number}"
     :act(:close(number)) => "close {number}"
     :act(:reopen(number)) => "reopen {number}"
+    :act(:merge(from, to)) => "merge {from} {to}"
   }
 }
 

@@ -17,6 +17,7 @@ test "each request reads back as it's spelled" (number: PlanNumber, other: PlanN
     :act(:cancel("ann", number)),
     :act(:close(number)),
     :act(:reopen(number)),
+    :act(:merge(number, other)),
   ]
 
   for wanted in requests {

@@ -1,7 +1,7 @@
 // Runs a script's statements on an engine, and words what happened.
 import ./actions { Refusal }
 import ./engine { Engine, Event, Outcome }
-import ./reports
+import ./reports { counted }
 import ./script { Report, Statement }
 
 // A wait names this many of its blockers, and counts the rest.
@@ -55,6 +55,8 @@ fn Session.tell(edit self, event: Event) {
 fn outcome_text(outcome: Outcome) -> Text {
   match outcome {
     :done => "ok"
+    :merged(moved, duplicates) =>
+      "ok, {counted(moved, "sign-up")} moved, {counted(duplicates, "duplicate")} dropped"
     :waits(blockers) => {
       others = if blockers.size > max_names { " and {blockers.size - max_names} more" } else { "" }
       "waits for {blockers.first_items(max_names).join(", ")}{others}"
@@ -76,6 +78,7 @@ fn refusal_text(refusal: Refusal) -> Text {
     :closed(number) => "plan {number} is closed"
     :already_closed(number) => "plan {number} is closed already"
     :not_closed(number) => "plan {number} isn't closed"
+    :merge_into_itself => "a plan can't be merged into itself"
     :already_open => "the transaction is open already"
     :not_open => "no such transaction is open"
     :still_waiting => "the transaction is still waiting"

@@ -3,6 +3,7 @@
 import sorted { SortedMap }
 import ./actions { Action }
 import ./database { Change, Database }
+import ./decisions
 import ./locks { Strength, conflicts }
 import ./plans { PlanNumber }
 import ./transactions { TxId }
@@ -15,6 +16,7 @@ pub type Waiters {
   // A blocker stays one until it ends, so there's no need to try again while a waiter has any here.
   // Without this, each of a plan's holders would walk the whole group as it ended.
   known_blockers: Map<TxId, Set<TxId>> = Map(),
+  merges: Set<TxId> = Set(),  // Their blockers come and go, so they're tried whenever anyone ends.
   ready: SortedMap<Int, TxId> = SortedMap(),  // Those to look at again, by their tickets.
 }
 
@@ -38,13 +40,17 @@ fn needs(action: Action) -> List<Need> {
       :lock(number, :key_share),
       :signup(number, person),
     ]
+    :merge(_, _) => []
   }
 }
 
 // Returns the others who are waiting for this transaction, the oldest first.
 pub fn Waiters.blocked_by(self, database: Database, tx: TxId) -> List<TxId> {
-  var found = List<TxId>()
-  if @by_need.is_empty() { return found }
+  if @by_need.is_empty() and @merges.is_empty() { return [] }
+  var found = @merges.keys().filter(merge => {
+    wait = database.transactions.get(merge).wait else panic("it's waiting")
+    decisions.blockers(database, merge, wait.action).any(blocker => blocker.tx == tx)
+  })
 
   // A transaction holds just the plans that it has written to.
   for number, people in database.transactions.get(tx).written {
@@ -77,6 +83,7 @@ pub fn Waiters.follow(edit self, database: Database, change: Change) {
     :commit(tx) | :roll_back(tx) => {
       @remove(database, tx)
       if can_block(database, tx) { @release(database, tx) }
+      for merge in @merges.keys() { @make_ready(database, merge) }
     }
     :begin(_, _)
       | :write_plan(_, _, _)
@@ -110,6 +117,7 @@ fn Waiters.needing(self, need: Need) -> List<TxId> {
 fn Waiters.add(edit self, tx: TxId, action: Action) {
   for need in needs(action) { @by_need.get_or_insert(need, Set()).add(tx) }
   @known_blockers[tx] = Set()
+  if action is :merge(_, _) { @merges.add(tx) }
 }
 
 fn Waiters.remove(edit self, database: Database, tx: TxId) {
@@ -120,6 +128,7 @@ fn Waiters.remove(edit self, database: Database, tx: TxId) {
   }
 
   @known_blockers.swap_remove(tx)
+  @merges.swap_remove(tx)
   _ = @ready.remove(wait.ticket)
 }
 
