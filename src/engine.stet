@@ -251,6 +251,7 @@ fn Engine.wake_waiters(edit self) -> List<Event> {
       is_settled(@database) and only_wakes(old @database, @database)
     }
 
+    if @waiters.merges.is_blocked(tx) { continue }
     if @retry(tx) is some(event) { events.push(event) }
   }
 

@@ -3,8 +3,8 @@
 import sorted { SortedMap }
 import ./actions { Action }
 import ./database { Change, Database }
-import ./decisions
 import ./locks { Strength, conflicts }
+import ./merges { Merges }
 import ./plans { PlanNumber }
 import ./transactions { TxId }
 
@@ -16,20 +16,20 @@ pub type Waiters {
   // A blocker stays one until it ends, so there's no need to try again while a waiter has any here.
   // Without this, each of a plan's holders would walk the whole group as it ended.
   known_blockers: Map<TxId, Set<TxId>> = Map(),
-  merges: Set<TxId> = Set(),  // Their blockers come and go, so they're tried whenever anyone ends.
+  pub readonly merges: Merges = Merges(),  // They're kept apart, since their blockers come and go.
   ready: SortedMap<Int, TxId> = SortedMap(),  // Those to look at again, by their tickets.
 }
 
 pub fn Waiters.new(database: Database) -> Waiters {
   var waiters = Waiters {}
   for tx, transaction in database.transactions.open {
-    if transaction.wait is some(wait) { waiters.add(tx, wait.action) }
+    if transaction.wait is some(wait) { waiters.add(database, tx, wait.action) }
   }
 
   waiters
 }
 
-// What decisions.blockers looks at for this action.
+// What decisions.blockers looks at for this action, unless it's a merge.
 fn needs(action: Action) -> List<Need> {
   match action {
     :create(number, _) => [:lock(number, :key_share)]
@@ -46,11 +46,16 @@ fn needs(action: Action) -> List<Need> {
 
 // Returns the others who are waiting for this transaction, the oldest first.
 pub fn Waiters.blocked_by(self, database: Database, tx: TxId) -> List<TxId> {
-  if @by_need.is_empty() and @merges.is_empty() { return [] }
-  var found = @merges.keys().filter(merge => {
-    wait = database.transactions.get(merge).wait else panic("it's waiting")
-    decisions.blockers(database, merge, wait.action).any(blocker => blocker.tx == tx)
-  })
+  var found = @in_need_of(database, tx) + @merges.blocked_by(database, tx)
+  found.sort_by_int(other => Int(other))
+  found.dedup()
+  found
+}
+
+// The same without the merges, in no order, and perhaps with repeats.
+fn Waiters.in_need_of(self, database: Database, tx: TxId) -> List<TxId> {
+  var found = List<TxId>()
+  if @by_need.is_empty() { return found }
 
   // A transaction holds just the plans that it has written to.
   for number, people in database.transactions.get(tx).written {
@@ -64,37 +69,40 @@ pub fn Waiters.blocked_by(self, database: Database, tx: TxId) -> List<TxId> {
   }
 
   found.retain(other => other != tx)
-  found.sort_by_int(other => Int(other))
-  found.dedup()
   found
 }
 
 // Keeps up with a change that's about to be applied to the database.
 pub fn Waiters.follow(edit self, database: Database, change: Change) {
   match change {
-    :start_wait(tx, action) => @add(tx, action)
+    :start_wait(tx, action) => @add(database, tx, action)
     :end_wait(tx) => @remove(database, tx)
     :lock(number, holder) => if can_block(database, holder.tx) {
       // A new holder passes a waiting delete or renumber, which then waits for it too.
       for waiter in @needing(:lock(number, :exclusive)) {
         if waiter != holder.tx { @known_blockers[waiter].add(holder.tx) }
       }
+
+      @merges.note_lock(number, holder)
+    }
+    :write_signup(tx, number, person, _) => if can_block(database, tx) {
+      @merges.note_draft(tx, number, person)
+    }
+    :merge(tx, _, to, members) => if can_block(database, tx) {
+      for person in members { @merges.note_draft(tx, to, person) }
     }
     :commit(tx) | :roll_back(tx) => {
       @remove(database, tx)
       if can_block(database, tx) { @release(database, tx) }
-      for merge in @merges.keys() { @make_ready(database, merge) }
+      if change is :commit(_) { @merges.note_commit(database, tx) }
+      for merge in @merges.release(database, tx) { @make_ready(database, merge) }
     }
-    :begin(_, _)
-      | :write_plan(_, _, _)
-      | :write_signup(_, _, _, _)
-      | :merge(_, _, _, _)
-      | :clean_up => {}
+    :begin(_, _) | :write_plan(_, _, _) | :clean_up => {}
   }
 }
 
 pub fn Waiters.note_blockers(edit self, tx: TxId, blockers: [TxId]) {
-  @known_blockers[tx] = Set.of(blockers)
+  if not @merges.has(tx) { @known_blockers[tx] = Set.of(blockers) }
 }
 
 // Of the waiters that may be able to go on, returns the one that came first.
@@ -114,10 +122,10 @@ fn Waiters.needing(self, need: Need) -> List<TxId> {
   if @by_need.get(need) is some(waiters) { waiters.keys() } else { [] }
 }
 
-fn Waiters.add(edit self, tx: TxId, action: Action) {
+fn Waiters.add(edit self, database: Database, tx: TxId, action: Action) {
+  if action is :merge(from, to) { return @merges.add(database, tx, from, to) }
   for need in needs(action) { @by_need.get_or_insert(need, Set()).add(tx) }
   @known_blockers[tx] = Set()
-  if action is :merge(_, _) { @merges.add(tx) }
 }
 
 fn Waiters.remove(edit self, database: Database, tx: TxId) {
@@ -128,12 +136,12 @@ fn Waiters.remove(edit self, database: Database, tx: TxId) {
   }
 
   @known_blockers.swap_remove(tx)
-  @merges.swap_remove(tx)
+  @merges.remove(tx)
   _ = @ready.remove(wait.ticket)
 }
 
 fn Waiters.release(edit self, database: Database, tx: TxId) {
-  for waiter in @blocked_by(database, tx) {
+  for waiter in @in_need_of(database, tx) {
     @known_blockers[waiter].swap_remove(tx)
     if @known_blockers[waiter].is_empty() { @make_ready(database, waiter) }
   }

@@ -4,25 +4,7 @@
 set -eu
 ulimit -t 30  # seconds of CPU time for each run
 crowd=100000
-
-# Prints the other arguments as lines, $1 times. {N} counts up, {M} is N + 1, and {R} counts down.
-repeat() {
-  count=$1
-  shift
-  printf '%s\n' "$@" | awk -v count="$count" '{
-    size[NR] = split($0, parts, /[{}]/)
-    for (at in parts) part[NR, at] = parts[at]
-  } END {
-    for (n = 0; n < count; n++) {
-      value["N"] = n; value["M"] = n + 1; value["R"] = count - 1 - n
-      for (line = 1; line <= NR; line++) {
-        text = ""
-        for (at = 1; at <= size[line]; at += 2) text = text part[line, at] value[part[line, at + 1]]
-        print text
-      }
-    }
-  }'
-}
+. "$(dirname "$0")/crowd_helpers.sh"
 
 # The h's hold plan 2. Staff wait for them, and the w's wait for staff. Plan 3 is free.
 {
@@ -32,14 +14,6 @@ repeat() {
   repeat $crowd 'w{N}: begin' 'w{N}: signup w{N} 10'
 } > script
 "$PROGRAM" crowded script > out || { echo 'the crowds took too long to gather'; exit 1; }
-
-# Runs standard input on a copy of that database. $2 lines of the output have to end with $3.
-check() {
-  rm -rf db
-  cp -r crowded db
-  "$PROGRAM" db > out || [ $? = 1 ] || { echo "$1: it took too long, or failed"; exit 1; }
-  [ "$(grep -c -- "$3\$" out)" = "$2" ] || { echo "$1: wrong output: $(tail -n 3 out)"; exit 1; }
-}
 
 repeat $crowd 't{N}: begin' 't{N}: signup t{N} 3' 't{N}: commit' \
   | check 'sign-ups for another plan' $crowd 'commit -> ok'

@@ -1,0 +1,147 @@
+// The waiting merges, and just who blocks each. That changes as locks come and go, and as people
+// join or leave the plan. Following each change saves going through all of the members again.
+import ./database { Database }
+import ./decisions
+import ./groups { Holder }
+import ./plans { PlanNumber }
+import ./transactions { TxId }
+
+type Merge {
+  from: PlanNumber,
+  to: PlanNumber,
+  holders: Set<TxId>,  // Their locks block it.
+  members: Set<Text> = Set(),
+
+  // Who is changing which members' sign-ups for the target. They block it while no holder does.
+  writers: Map<TxId, Set<Text>> = Map(),
+}
+
+type Interest = source(PlanNumber) | target(PlanNumber) | signup(PlanNumber, person: Text)
+
+// A merge goes by the id of its transaction.
+pub type Merges { waiting: Map<TxId, Merge> = Map(), by_interest: Map<Interest, Set<TxId>> = Map() }
+
+pub fn Merges.new() -> Merges { Merges {} }
+
+pub fn Merges.has(self, id: TxId) -> Bool { @waiting.has(id) }
+
+// This is false for anything but a waiting merge.
+pub fn Merges.is_blocked(self, id: TxId) -> Bool {
+  @waiting.get(id) is some(merge) and not (merge.holders.is_empty() and merge.writers.is_empty())
+}
+
+pub fn Merges.blocked_by(self, database: Database, tx: TxId) -> List<TxId> {
+  @affected_by(database, tx).filter(id => {
+    merge = @waiting[id]
+    if merge.holders.is_empty() { merge.writers.has(tx) } else { merge.holders.has(tx) }
+  })
+}
+
+pub fn Merges.add(edit self, database: Database, id: TxId, from: PlanNumber, to: PlanNumber) {
+  holders = Set.of(decisions.move_blockers(database, id, from, to).map(blocker => blocker.tx))
+  @waiting[id] = Merge { from, to, holders }
+  @watch(id, :source(from))
+  @watch(id, :target(to))
+  for person in database.members(from, :own(id)) { @add_member(database, id, person) }
+}
+
+pub fn Merges.remove(edit self, id: TxId) {
+  merge = @waiting.swap_remove(id) else return
+  @unwatch(id, :source(merge.from))
+  @unwatch(id, :target(merge.to))
+  for person in merge.members { @unwatch(id, :signup(merge.to, person)) }
+}
+
+pub fn Merges.note_lock(edit self, number: PlanNumber, holder: Holder) {
+  for id in @locked_out(number, is_exclusive: holder.strength == :exclusive) {
+    if id != holder.tx { @waiting[id].holders.add(holder.tx) }
+  }
+}
+
+pub fn Merges.note_draft(edit self, tx: TxId, number: PlanNumber, person: Str) {
+  if @waiting.is_empty() { return }
+  for id in @watching(:signup(number, person)) { @add_writer(id, tx, person) }
+}
+
+// Keeps up with those who join or leave a plan, in a transaction that's about to commit.
+pub fn Merges.note_commit(edit self, database: Database, tx: TxId) {
+  if @waiting.is_empty() { return }
+  for number, people in database.transactions.get(tx).written {
+    for id in @watching(:source(number)) {
+      for person in people {
+        if database.has_signup(number, person, :own(tx)) {
+          @add_member(database, id, person)
+        } else {
+          @remove_member(database, id, person)
+        }
+      }
+    }
+  }
+}
+
+// Forgets a transaction that's about to end. Returns the merges that then need looking at.
+pub fn Merges.release(edit self, database: Database, tx: TxId) -> List<TxId> {
+  affected = @affected_by(database, tx)
+  for id in affected {
+    @waiting[id].holders.swap_remove(tx)
+    @waiting[id].writers.swap_remove(tx)
+  }
+
+  affected.filter(id => not @is_blocked(id))
+}
+
+// Returns the merges that have an interest in one of this transaction's locks or drafts.
+fn Merges.affected_by(self, database: Database, tx: TxId) -> List<TxId> {
+  if @waiting.is_empty() { return [] }
+  var found = Set<TxId>()
+  for number, people in database.transactions.get(tx).written {
+    is_exclusive = database.writer(number) == Holder { tx, strength: :exclusive }
+    found.extend(@locked_out(number, is_exclusive))
+    for person in people { found.extend(@watching(:signup(number, person))) }
+  }
+
+  found.keys()
+}
+
+// Returns the merges that a lock on this plan conflicts with.
+fn Merges.locked_out(self, number: PlanNumber, is_exclusive: Bool) -> List<TxId> {
+  from_it = @watching(:source(number))
+  if is_exclusive { from_it + @watching(:target(number)) } else { from_it }
+}
+
+fn Merges.add_member(edit self, database: Database, id: TxId, person: Str) {
+  to = @waiting[id].to
+  @waiting[id].members.add(person)
+  @watch(id, :signup(to, person))
+  if database.signup_writer(to, person) is some(writer) { @add_writer(id, writer, person) }
+}
+
+fn Merges.remove_member(edit self, database: Database, id: TxId, person: Str) {
+  if not @waiting[id].members.has(person) { return }
+  @unwatch(id, :signup(@waiting[id].to, person))
+  edit merge = @waiting[id]
+  merge.members.swap_remove(person)
+  if database.signup_writer(merge.to, person) is some(writer) and writer != id {
+    merge.writers[writer].swap_remove(person)
+    if merge.writers[writer].is_empty() { merge.writers.swap_remove(writer) }
+  }
+}
+
+fn Merges.add_writer(edit self, id: TxId, writer: TxId, person: Str) {
+  if writer != id {
+    @waiting[id].writers.get_or_insert(writer, Set()).add(person)
+  }
+}
+
+fn Merges.watching(self, interest: Interest) -> List<TxId> {
+  if @by_interest.get(interest) is some(ids) { ids.keys() } else { [] }
+}
+
+fn Merges.watch(edit self, id: TxId, interest: Interest) {
+  @by_interest.get_or_insert(interest, Set()).add(id)
+}
+
+fn Merges.unwatch(edit self, id: TxId, interest: Interest) {
+  @by_interest[interest].swap_remove(id)
+  if @by_interest[interest].is_empty() { @by_interest.swap_remove(interest) }
+}
