@@ -24,6 +24,7 @@ pub type Refusal =
   | already_closed(PlanNumber)
   | not_closed(PlanNumber)
   | merge_into_itself
+  | would_deadlock
   | already_open
   | not_open
   | still_waiting

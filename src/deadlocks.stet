@@ -1,7 +1,8 @@
 // Finds circles of transactions that wait for each other.
 //
-// A circle can only close when one of its members begins to wait, since a transaction takes no
-// locks while it's waiting. So looking at that moment finds every one.
+// A transaction takes no locks while it's waiting. So a circle can only close when one of its
+// members begins to wait, or is a merge that gains a blocker. Looking at those moments finds every
+// one.
 import ./database { Database }
 import ./transactions { TxId }
 import ./waiters { Waiters }
@@ -11,16 +12,30 @@ import ./waiters { Waiters }
 pub fn circle(database: Database, waiters: Waiters, tx: TxId, blockers: [TxId]) -> List<TxId>? {
   goals = Set.of(blockers.filter(blocker => database.transactions.is_waiting(blocker)))
   if goals.is_empty() { return none }
+  search(database, waiters, tx, other => goals.has(other))
+}
 
-  // A breadth-first search of those who wait for `tx`. Going the other way would visit all of a
-  // plan's holders whenever it met a delete. The map's order serves as the queue.
+// Whether this waiter is a merge that has just gained a blocker who is waiting for it.
+pub fn has_gained_circle(database: Database, waiters: Waiters, tx: TxId) -> Bool {
+  waiters.merges.needs_check(tx)
+    and search(database, waiters, tx, other => waiters.merges.has_gained(tx, other)) is not none
+}
+
+// A breadth-first search of those who wait for `tx`. Going the other way would visit all of a
+// plan's holders whenever it met a delete. The map's order serves as the queue.
+fn search(
+  database: Database,
+  waiters: Waiters,
+  tx: TxId,
+  is_goal: fn(TxId) -> Bool,
+) -> List<TxId>? {
   var waits_for = Map.of_pairs([(tx, tx)]), next = 0
   while next < waits_for.size {
     blocker = copy waits_for.key_at(next)
     next += 1
     for waiter in waiters.blocked_by(database, blocker) {
       if not waits_for.has(waiter) { waits_for[waiter] = blocker }
-      if goals.has(waiter) { return path(waiter, tx, waits_for) }
+      if is_goal(waiter) { return path(waiter, tx, waits_for) }
     }
   }
 

@@ -251,11 +251,34 @@ fn Engine.wake_waiters(edit self) -> List<Event> {
       is_settled(@database) and only_wakes(old @database, @database)
     }
 
-    if @waiters.merges.is_blocked(tx) { continue }
-    if @retry(tx) is some(event) { events.push(event) }
+    if deadlocks.has_gained_circle(@database, @waiters, tx) {
+      events.push(@refuse_deadlocked(tx))
+    } else if @waiters.merges.is_blocked(tx) {
+      @waiters.mark_checked(tx)
+    } else if @retry(tx) is some(event) {
+      events.push(event)
+    }
   }
 
   events
+}
+
+fn Engine.refuse_deadlocked(edit self, tx: TxId) -> Event {
+  claim result.request is :act(:merge(_, _))
+  claim if is_settled(old @database) { changes_nothing(old @database, @database) }
+  claim if is_settled(old @database) { only_wakes(old @database, @database) }
+
+  waiter = @database.transactions.get(tx)
+  some(:merge(from, to)) = waiter.wait?.action else panic("only a merge gains a waiting blocker")
+  event = Event {
+    name: waiter.name,
+    request: :act(:merge(from, to)),
+    outcome: :refused(:would_deadlock),
+    has_waited: true,
+  }
+
+  @apply(:end_wait(tx))  // It holds a lock, so it isn't a single action, which would have to end.
+  event
 }
 
 // Returns none if the action still has to wait.

@@ -115,3 +115,69 @@ test "finished holders and dead versions don't pile up behind a holder that stay
   expect engine.database.plans[7].signups.size < 5000
   expect engine.run_single(:delete(7))[0].outcome == :waits(["slow", "t19999"])
 }
+
+// Staff hold plan 9, and their merge waits for a change to Ann's sign-up for plan 8.
+fn with_waiting_merge() -> Engine {
+  var engine = with_plans()
+  _ = engine.run_single(:sign_up("ann", 7))
+  _ = engine.open_with("ann", :sign_up("ann", 8))
+  _ = engine.open_with("staff", :create(9, "Legal"))
+  expect engine.run("staff", :act(:merge(7, 8)))[0].outcome == :waits(["ann"])
+  engine
+}
+
+test "a merge that a later waiter frees goes on before the rest" {
+  var engine = with_waiting_merge()
+  _ = engine.open_with("web", :cancel("ann", 7))
+  for action in [Action.cancel("ann", 7), Action.sign_up("ann", 7)] {
+    _ = engine.run_single(action)
+  }
+
+  expect engine.end_with("web", :roll_back) == [("@6", :done), ("staff", :merged(0, 0))]
+
+  expect engine.end_with("staff", :commit) == [("@7", :refused(:no_plan(7)))]
+}
+
+test "a merge is refused if someone joins its plan and brings a blocker who waits for it" {
+  var engine = with_waiting_merge()
+  for action in [Action.create(6, "Old"), Action.sign_up("bob", 6)] {
+    _ = engine.run_single(action)
+  }
+
+  _ = engine.open_with("cy", :create(10, "Vision"))
+  _ = engine.open_with("bob", :sign_up("bob", 8))
+  expect engine.run("bob", :act(:delete(10)))[0].outcome == :waits(["cy"])
+  expect engine.run("cy", :act(:delete(9)))[0].outcome == :waits(["staff"])
+  if each(true, false) { engine = Engine(copy engine.database) }
+
+  events = engine.run_single(each(Action.sign_up("bob", 7), Action.merge(6, 7)))
+  expect events[1..].map(event => (event.name, event.outcome))
+    == [("staff", :refused(:would_deadlock))]
+
+  expect engine.end_with("staff", :commit) == [("cy", :done)]
+}
+
+test "a wait for a merge closes a circle only while the waiter is blocking that merge" {
+  var engine = with_waiting_merge()
+  if each(true, false) {
+    _ = engine.open_with("bob", :sign_up("bob", 7))
+    expect engine.run("ann", :act(:delete(9)))[0].outcome == :waits(["staff"])
+    expect engine.end_with("bob", :commit) == [("staff", :refused(:would_deadlock))]
+  } else {
+    expect engine.run("ann", :act(:delete(9))).map(event => copy event.outcome)
+      == [:deadlock(["staff"]), :merged(1, 0)]
+  }
+}
+
+test "of two merges in a circle, the one that gained the blocker is refused" {
+  var engine = with_plans()
+  _ = engine.run_single(:sign_up("ann", 7))
+  _ = engine.run_single(:sign_up("cy", 7))
+  _ = engine.open_with("first", :sign_up("bob", 8))
+  _ = engine.open_with("second", :sign_up("ann", 8))
+  _ = engine.open_with("cy", :sign_up("cy", 8))
+  expect engine.run("first", :act(:merge(7, 8)))[0].outcome == :waits(["second", "cy"])
+  expect engine.run("second", :act(:merge(7, 8)))[0].outcome == :waits(["cy"])
+  expect engine.run_single(:sign_up("bob", 7))[1..].map(event => (event.name, event.outcome))
+    == [("second", :refused(:would_deadlock))]
+}

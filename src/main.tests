@@ -421,6 +421,35 @@ test "a merge needs a target" with scenarios {
   })
 }
 
+test "a merge that gains a blocker who waits for it is refused, and keeps its locks"
+    with scenarios {
+  with_tool(() => {
+    expect_transcript(
+      """
+        @0: create 7 Dental -> ok
+        @1: create 8 Plus -> ok
+        @2: signup bob 7 -> ok
+        ann: begin -> ok
+        ann: signup ann 7 -> ok
+        bob: begin -> ok
+        bob: signup bob 8 -> ok
+        staff: begin -> ok
+        staff: create 9 Vision -> ok
+        staff: merge 7 8 -> waits for ann
+        bob: signup bob 9 -> waits for staff
+        ann: rollback -> ok
+        staff: merge 7 8 -> after waiting, refused: it would deadlock
+        transactions -> 2 open transactions
+          bob    waits to signup bob 9
+          staff  holds 1 plan
+        staff: merge 7 8 -> deadlock, rolled back: it would wait for bob, who waits for it
+        bob: signup bob 9 -> after waiting, refused: there's no plan 9
+        """,
+      exit_code: 1,
+    )
+  })
+}
+
 test "a tab in a description is listed as a tab" with scenarios {
   with_tool(() => expect_transcript("""
     @0: create 7 Dental\tPlus -> ok

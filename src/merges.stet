@@ -14,7 +14,12 @@ type Merge {
 
   // Who is changing which members' sign-ups for the target. They block it while no holder does.
   writers: Map<TxId, Set<Text>> = Map(),
+  unchecked: Unchecked = :only(Set()),
 }
+
+// The writers that may have been waiting already when they came to block a merge. They all come to
+// block it when its last holder ends.
+type Unchecked = all | only(Set<TxId>)
 
 type Interest = source(PlanNumber) | target(PlanNumber) | signup(PlanNumber, person: Text)
 
@@ -30,6 +35,22 @@ pub fn Merges.is_blocked(self, id: TxId) -> Bool {
   @waiting.get(id) is some(merge) and not (merge.holders.is_empty() and merge.writers.is_empty())
 }
 
+// Whether this is a waiting merge that has gained blockers who may be waiting for it.
+pub fn Merges.needs_check(self, id: TxId) -> Bool {
+  merge = @waiting.get(id) else return false
+  merge.holders.is_empty() and merge.unchecked != :only(Set())
+}
+
+pub fn Merges.has_gained(self, id: TxId, blocker: TxId) -> Bool {
+  merge = @waiting[id]
+  merge.writers.has(blocker) and match merge.unchecked {
+    :all => true
+    :only(writers) => writers.has(blocker)
+  }
+}
+
+pub fn Merges.mark_checked(edit self, id: TxId) { @waiting[id].unchecked = :only(Set()) }
+
 pub fn Merges.blocked_by(self, database: Database, tx: TxId) -> List<TxId> {
   @affected_by(database, tx).filter(id => {
     merge = @waiting[id]
@@ -43,6 +64,7 @@ pub fn Merges.add(edit self, database: Database, id: TxId, from: PlanNumber, to:
   @watch(id, :source(from))
   @watch(id, :target(to))
   for person in database.members(from, :own(id)) { @add_member(database, id, person) }
+  @mark_checked(id)  // A wait doesn't begin if it would close a circle.
 }
 
 pub fn Merges.remove(edit self, id: TxId) {
@@ -83,11 +105,13 @@ pub fn Merges.note_commit(edit self, database: Database, tx: TxId) {
 pub fn Merges.release(edit self, database: Database, tx: TxId) -> List<TxId> {
   affected = @affected_by(database, tx)
   for id in affected {
-    @waiting[id].holders.swap_remove(tx)
-    @waiting[id].writers.swap_remove(tx)
+    edit merge = @waiting[id]
+    if merge.holders.size == 1 and merge.holders.has(tx) { merge.unchecked = :all }
+    merge.holders.swap_remove(tx)
+    merge.writers.swap_remove(tx)
   }
 
-  affected.filter(id => not @is_blocked(id))
+  affected.filter(id => not @is_blocked(id) or @needs_check(id))
 }
 
 // Returns the merges that have an interest in one of this transaction's locks or drafts.
@@ -113,7 +137,12 @@ fn Merges.add_member(edit self, database: Database, id: TxId, person: Str) {
   to = @waiting[id].to
   @waiting[id].members.add(person)
   @watch(id, :signup(to, person))
-  if database.signup_writer(to, person) is some(writer) { @add_writer(id, writer, person) }
+  writer = database.signup_writer(to, person) else return
+  if database.transactions.is_waiting(writer) and not @waiting[id].writers.has(writer) {
+    if edit @waiting[id].unchecked is :only(writers) { writers.add(writer) }
+  }
+
+  @add_writer(id, writer, person)
 }
 
 fn Merges.remove_member(edit self, database: Database, id: TxId, person: Str) {

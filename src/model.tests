@@ -18,6 +18,7 @@ pub data Session {
   locks: List<(Int, Strength)> = [],
   changed_signups: Set<(Text, Int)> = Set(),
   waiting_for: Action? = none,
+  old_blockers: List<Text> = [],  // They've blocked it ever since its last turn in the queue.
 }
 
 // The sessions are in the order that they began, and the queue in the order that they began to
@@ -208,9 +209,11 @@ pub fn Model.waits_for(self, name: Str, goal: Str) -> Bool {
 pub fn Model.run(edit self, name: Str, request: Request) -> List<Event> {
   outcome = @perform(name, request)
   var events: List<Event> = [Event { name, request, outcome }]
-  while @first_unblocked() is some((waiter, action)) {
+  while @next_to_stop_waiting() is some((waiter, action)) {
     @queue.retain(other => other != waiter)
-    outcome_now = @act(waiter, action)
+    (@session(waiter) else panic("it's open")).waiting_for = none
+    is_free = @blockers(waiter, action).is_empty()
+    outcome_now = if is_free { @act(waiter, action) } else { :refused(:would_deadlock) }
     events.push(Event {
       name: waiter,
       request: :act(action),
@@ -233,13 +236,27 @@ pub fn Model.abandon(edit self) -> Int {
   replace(edit @sessions, []).size
 }
 
-fn Model.first_unblocked(self) -> (Text, Action)? {
-  for name in @queue {
-    action = @session(name)?.waiting_for else panic("it's in the queue")
-    if @blockers(name, action).is_empty() { return (name, action) }
+// The first waiter that has no blockers, or has gained one who's waiting for it.
+fn Model.next_to_stop_waiting(edit self) -> (Text, Action)? {
+  var found: (Text, Action)? = none
+  for name in copy @queue {
+    action = copy (@session(name)?.waiting_for else panic("it's in the queue"))
+    blockers = @blockers(name, action)
+    at = @sessions.find_where(session => session.name == name) else panic("it's open")
+    if found is not none {
+      @sessions[at].old_blockers.retain(blocker => blockers.has(blocker))
+      continue
+    }
+
+    gained = blockers.filter(blocker => not @sessions[at].old_blockers.has(blocker))
+    if blockers.is_empty() or gained.any(blocker => @waits_for(blocker, name)) {
+      found = (name, action)
+    }
+
+    @sessions[at].old_blockers = blockers
   }
 
-  none
+  found
 }
 
 fn Model.perform(edit self, name: Str, request: Request) -> Outcome {
@@ -272,11 +289,11 @@ fn Model.act(edit self, name: Str, action: Action) -> Outcome {
 
   if not blockers.is_empty() {
     @sessions[at].waiting_for = action
+    @sessions[at].old_blockers = blockers
     @queue.push(name)
     return :waits(blockers)
   }
 
-  @sessions[at].waiting_for = none
   seen = @seen_by(@sessions[at])
   outcome = seen.outcome(action)
   if outcome is not :refused(_) {

@@ -87,6 +87,7 @@ fn expect_same_blockers(database: Database, model: Model) {
   for name in model.queue {
     action = model.session(name)?.waiting_for else panic("it's in the queue")
     lines.push("{name}: {request_text(:act(action))} is blocked by")
+    expect not model.waits_for(name, name)  // A deadlock never lasts.
     lines += model.obstacles(name, action).map(((who, why)) => "{who} {why}")
   }
 

@@ -89,7 +89,7 @@ pub spec fn is_true(database: Database, view: View, refusal: Refusal) -> Bool {
     :closed(number) | :already_closed(number) => is_closed(database, view, number)
     :not_closed(number) => is_open(database, view, number)
     :merge_into_itself => true  // It says nothing about the data.
-    :already_open | :not_open | :still_waiting | :read_only => false
+    :would_deadlock | :already_open | :not_open | :still_waiting | :read_only => false
   }
 }
 

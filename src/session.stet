@@ -79,6 +79,7 @@ fn refusal_text(refusal: Refusal) -> Text {
     :already_closed(number) => "plan {number} is closed already"
     :not_closed(number) => "plan {number} isn't closed"
     :merge_into_itself => "a plan can't be merged into itself"
+    :would_deadlock => "it would deadlock"
     :already_open => "the transaction is open already"
     :not_open => "no such transaction is open"
     :still_waiting => "the transaction is still waiting"

@@ -105,6 +105,8 @@ pub fn Waiters.note_blockers(edit self, tx: TxId, blockers: [TxId]) {
   if not @merges.has(tx) { @known_blockers[tx] = Set.of(blockers) }
 }
 
+pub fn Waiters.mark_checked(edit self, merge: TxId) { @merges.mark_checked(merge) }
+
 // Of the waiters that may be able to go on, returns the one that came first.
 pub fn Waiters.take_ready(edit self) -> TxId? { @ready.pop_first()?.value }
 
