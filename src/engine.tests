@@ -181,3 +181,10 @@ test "of two merges in a circle, the one that gained the blocker is refused" {
   expect engine.run_single(:sign_up("bob", 7))[1..].map(event => (event.name, event.outcome))
     == [("second", :refused(:would_deadlock))]
 }
+
+test "of two waiting merges of one plan, the second finds it gone" {
+  var engine = with_plans()
+  _ = engine.open_with("ann", :sign_up("ann", 7))
+  for _ in 0..2 { _ = engine.run_single(:merge(7, 8)) }
+  expect engine.end_with("ann", :commit) == [("@3", :merged(1, 0)), ("@4", :refused(:no_plan(7)))]
+}

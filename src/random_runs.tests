@@ -12,12 +12,13 @@ import ./script { Report, request_text }
 // In a cramped world everyone is in each other's way. A crowded one has long groups and queues, and
 // a wide one has many plans that share groups, and long circles of waits. `actions` is how many
 // of those are asked for, on average, for each commit. `retires` is whether plans are closed and
-// merged.
+// merged. A tangled world has merges that keep gaining and losing blockers.
 table World | plans: Int | people: Int | transactions: Int | actions: Int | retires: Bool {
   cramped   | 3          | 3           | 6                 | 7            | false
   crowded   | 2          | 40          | 40                | 7            | false
   wide      | 12         | 4           | 16                | 30           | false
   retiring  | 3          | 3           | 6                 | 7            | true
+  tangled   | 4          | 6           | 6                 | 7            | true
 }
 
 fn World.random_action(self, edit rng: random.Rng) -> Action {
@@ -44,6 +45,35 @@ fn World.random_request(self, edit rng: random.Rng, is_open: Bool) -> Request {
     0 => :commit
     1 => :roll_back
     else => :act(@random_action(edit rng))
+  }
+}
+
+// Chance alone seldom has a merge wait for a member's sign-up, and then gain a waiter. So this
+// mostly has transactions write to the odd plans, and merge the even ones, which unnamed changes
+// keep filling. Returns a name, unless the change is to have none.
+fn tangling_request(model: Model, edit rng: random.Rng) -> (Text?, Request) {
+  world = World.tangled
+  (source, target) = (2 * rng.below(world.plans / 2), 2 * rng.below(world.plans / 2) + 1)
+  for number in [source, target] {
+    if rng.below(3) > 0 { continue }
+    if not model.committed.plans.has(number) { return (none, :act(:create(number, "again"))) }
+    if model.committed.closed.has(number) { return (none, :act(:reopen(number))) }
+  }
+
+  roll = rng.below(20)
+  (person, number) = ("p{rng.below(world.people)}", if roll < 9 { source } else { target })
+  is_member = model.committed.signups.has((person, number))
+  toggle = Request.act(if is_member { :cancel(person, number) } else { :sign_up(person, number) })
+  if roll < 7 { return (none, toggle) }
+
+  name = if roll < 11 { "holder" } else { "t{rng.below(world.transactions)}" }
+  session = model.session(name) else return (name, :begin)
+  merge = Action.merge(source, target)
+  match roll {
+    9..=11 => (name, if rng.below(2) == 0 { :commit } else { :roll_back })
+    12..=16 if not session.locks.is_empty() and not model.blockers(name, merge).is_empty() =>
+      (name, :act(merge))
+    else => (name, toggle)
   }
 }
 
@@ -114,11 +144,13 @@ fn step(edit engine: Engine, edit model: Model, edit rng: random.Rng, world: Wor
     return []
   }
 
+  if world is :tangled and rng.below(10) > 0 {
+    (name, request) = tangling_request(model, edit rng)
+    return run_both(edit engine, edit model, name, request)
+  }
+
   if rng.below(6) == 0 {
-    action = world.random_action(edit rng)
-    events = engine.run_single(action)
-    expect events == model.run_single(action)
-    return events
+    return run_both(edit engine, edit model, none, :act(world.random_action(edit rng)))
   }
 
   // Now and then this names a single action's transaction, which can be rolled back as it waits.
@@ -129,6 +161,17 @@ fn step(edit engine: Engine, edit model: Model, edit rng: random.Rng, world: Wor
   }
 
   request = world.random_request(edit rng, model.sessions.any(session => session.name == name))
+  run_both(edit engine, edit model, name, request)
+}
+
+fn run_both(edit engine: Engine, edit model: Model, given: Text?, request: Request) -> List<Event> {
+  name = given else {
+    :act(action) = request else panic("only an action needs no name")
+    events = engine.run_single(action)
+    expect events == model.run_single(action)
+    return events
+  }
+
   events = engine.run(name, request)
   plain_events = events.map(event => without_circle(event, model))
   expect plain_events == model.run(name, request)
@@ -189,4 +232,22 @@ test "a long run in a crowd agrees, with many holders on a plan" {
 test "a long run on many plans agrees, with circles of four or more" {
   events = random_run(:wide, 1, 5000)
   expect events.any(event => event.outcome is :deadlock(others) and others.size >= 3)
+}
+
+test "it agrees where merges gain and lose blockers" (seed: u64) {
+  set_time_limit(120s)
+  _ = random_run(:tangled, seed, 400)
+}
+
+test "a long tangled run agrees, with each way for a merge's wait to end" {
+  set_time_limit(120s)
+  merges = random_run(:tangled, 1, 20_000).filter(event => event.request is :act(:merge(_, _)))
+  woken = merges.filter(event => event.has_waited).map(event => copy event.outcome)
+  expect merges.any(event => event.outcome is :deadlock(_))
+  expect woken.count(outcome => outcome is :refused(:would_deadlock)) >= 20
+  expect woken.any(
+    outcome => outcome is :merged(moved, duplicates) and moved > 0 and duplicates > 0
+  )
+  expect woken.any(outcome => outcome is :refused(:no_plan(_)))
+  expect woken.any(outcome => outcome is :refused(:closed(_)))
 }

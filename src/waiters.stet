@@ -85,12 +85,8 @@ pub fn Waiters.follow(edit self, database: Database, change: Change) {
 
       @merges.note_lock(number, holder)
     }
-    :write_signup(tx, number, person, _) => if can_block(database, tx) {
-      @merges.note_draft(tx, number, person)
-    }
-    :merge(tx, _, to, members) => if can_block(database, tx) {
-      for person in members { @merges.note_draft(tx, to, person) }
-    }
+    :write_signup(tx, number, person, _) => @merges.note_draft(tx, number, person)
+    :merge(tx, _, to, members) => for person in members { @merges.note_draft(tx, to, person) }
     :commit(tx) | :roll_back(tx) => {
       @remove(database, tx)
       if can_block(database, tx) { @release(database, tx) }
