@@ -188,3 +188,36 @@ test "of two waiting merges of one plan, the second finds it gone" {
   for _ in 0..2 { _ = engine.run_single(:merge(7, 8)) }
   expect engine.end_with("ann", :commit) == [("@3", :merged(1, 0)), ("@4", :refused(:no_plan(7)))]
 }
+
+// A holder of plan 7 comes and goes. Returns what became of the waiters.
+fn Engine.pass_holder(edit self) -> List<(Text, Outcome)> {
+  expect @open_with("holder", :sign_up("holder", 7)) == :done
+  @end_with("holder", :roll_back)
+}
+
+test "a deadlock is found even if an earlier search found none" {
+  var engine = with_waiting_merge()
+  _ = engine.open_with("bob", :sign_up("bob", 8))
+  expect engine.run("bob", :act(:delete(9)))[0].outcome == :waits(["staff"])
+  for _ in 0..2 { expect engine.pass_holder().is_empty() }
+
+  is_bob_joining = each(true, false)
+  _ = engine.open_with("web", :sign_up(if is_bob_joining { "bob" } else { "cy" }, 7))
+  if not is_bob_joining { _ = engine.run("ann", :act(:delete(9))) }
+  expect engine.end_with("web", :commit) == [("staff", :refused(:would_deadlock))]
+}
+
+test "it's found too if another merge has closed the rest of the circle since that search" {
+  var engine = with_waiting_merge()
+  for number in [5, 6] { _ = engine.run_single(:create(number, "Old")) }
+  _ = engine.run_single(:sign_up("bob", 5))
+  _ = engine.open_with("bob", :sign_up("bob", 6))
+  _ = engine.open_with("cy", :sign_up("cy", 5))
+  expect engine.run("bob", :act(:delete(9)))[0].outcome == :waits(["staff"])
+  expect engine.run("ann", :act(:merge(5, 6)))[0].outcome == :waits(["cy"])
+  expect engine.pass_holder().is_empty()
+
+  _ = engine.open_with("web", :sign_up("di", 7))
+  expect engine.end_with("cy", :roll_back).is_empty()  // Ann now waits for Bob.
+  expect engine.end_with("web", :roll_back) == [("staff", :refused(:would_deadlock))]
+}

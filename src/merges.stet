@@ -24,7 +24,14 @@ type Unchecked = all | only(Set<TxId>)
 type Interest = source(PlanNumber) | target(PlanNumber) | signup(PlanNumber, person: Text)
 
 // A merge goes by the id of its transaction.
-pub type Merges { waiting: Map<TxId, Merge> = Map(), by_interest: Map<Interest, Set<TxId>> = Map() }
+pub type Merges {
+  waiting: Map<TxId, Merge> = Map(),
+  by_interest: Map<Interest, Set<TxId>> = Map(),
+
+  // None of this merge's writers was waiting for it at its last check, and nothing since could have
+  // changed that. So holders can come and go without another search.
+  cleared: TxId? = none,
+}
 
 pub fn Merges.new() -> Merges { Merges {} }
 
@@ -49,7 +56,10 @@ pub fn Merges.has_gained(self, id: TxId, blocker: TxId) -> Bool {
   }
 }
 
-pub fn Merges.mark_checked(edit self, id: TxId) { @waiting[id].unchecked = :only(Set()) }
+pub fn Merges.mark_checked(edit self, id: TxId) {
+  if @needs_check(id) and @waiting[id].unchecked is :all { @cleared = id }
+  @waiting[id].unchecked = :only(Set())
+}
 
 pub fn Merges.blocked_by(self, database: Database, tx: TxId) -> List<TxId> {
   @affected_by(database, tx).filter(id => {
@@ -72,6 +82,10 @@ pub fn Merges.remove(edit self, id: TxId) {
   @unwatch(id, :source(merge.from))
   @unwatch(id, :target(merge.to))
   for person in merge.members { @unwatch(id, :signup(merge.to, person)) }
+}
+
+pub fn Merges.note_wait(edit self, database: Database, tx: TxId) {
+  if holds_any(database, tx) { @cleared = none }
 }
 
 pub fn Merges.note_lock(edit self, number: PlanNumber, holder: Holder) {
@@ -106,12 +120,22 @@ pub fn Merges.release(edit self, database: Database, tx: TxId) -> List<TxId> {
   affected = @affected_by(database, tx)
   for id in affected {
     edit merge = @waiting[id]
-    if merge.holders.size == 1 and merge.holders.has(tx) { merge.unchecked = :all }
+    is_last_holder = merge.holders.size == 1 and merge.holders.has(tx)
+    if is_last_holder and @cleared != id and holds_any(database, id) {
+      merge.unchecked = :all
+      @cleared = none
+    }
+
     merge.holders.swap_remove(tx)
     merge.writers.swap_remove(tx)
   }
 
   affected.filter(id => not @is_blocked(id) or @needs_check(id))
+}
+
+// A transaction that holds no plan can't be part of a circle.
+fn holds_any(database: Database, tx: TxId) -> Bool {
+  not database.transactions.get(tx).written.is_empty()
 }
 
 // Returns the merges that have an interest in one of this transaction's locks or drafts.
@@ -140,6 +164,7 @@ fn Merges.add_member(edit self, database: Database, id: TxId, person: Str) {
   writer = database.signup_writer(to, person) else return
   if database.transactions.is_waiting(writer) and not @waiting[id].writers.has(writer) {
     if edit @waiting[id].unchecked is :only(writers) { writers.add(writer) }
+    @cleared = none
   }
 
   @add_writer(id, writer, person)

@@ -75,7 +75,10 @@ fn Waiters.in_need_of(self, database: Database, tx: TxId) -> List<TxId> {
 // Keeps up with a change that's about to be applied to the database.
 pub fn Waiters.follow(edit self, database: Database, change: Change) {
   match change {
-    :start_wait(tx, action) => @add(database, tx, action)
+    :start_wait(tx, action) => {
+      @add(database, tx, action)
+      @merges.note_wait(database, tx)
+    }
     :end_wait(tx) => @remove(database, tx)
     :lock(number, holder) => if can_block(database, holder.tx) {
       // A new holder passes a waiting delete or renumber, which then waits for it too.

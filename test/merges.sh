@@ -40,3 +40,10 @@ printf '%s\n' 'merge 7 8' blockers | check 'the list of blockers' $crowd 'sign-u
   repeat $crowd 'create 1{N} Small' 'signup p{N} 1{N}' 'merge 1{N} 8'
   repeat $crowd 'w{N}: signup w{N} 8' 'w{N}: commit'
 } | check 'many merges into one plan' $crowd '1 duplicate dropped'
+
+# Looking for a deadlock means going through all that staff have changed, and all who wait for them.
+{
+  repeat $crowd 'signup q{N} 9'
+  printf '%s\n' 'staff: begin' 'staff: merge 9 8' 'staff: merge 7 8'
+  repeat $crowd 't: begin' 't: cancel p{N} 7' 't: commit' 'signup late{N} 9'
+} | expect_merge 'holders who come and go, while a crowd waits for the merge' 0 0
