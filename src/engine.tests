@@ -221,3 +221,15 @@ test "it's found too if another merge has closed the rest of the circle since th
   expect engine.end_with("cy", :roll_back).is_empty()  // Ann now waits for Bob.
   expect engine.end_with("web", :roll_back) == [("staff", :refused(:would_deadlock))]
 }
+
+test "a waiting merge's member can leave in the transaction that merges its target away" {
+  var engine = with_plans()
+  for action in [Action.create(9, "Legal"), :sign_up("ann", 7), :sign_up("ann", 8)] {
+    _ = engine.run_single(action)
+  }
+
+  _ = engine.open_with("staff", :cancel("ann", 7))
+  expect engine.run_single(:merge(7, 8))[0].outcome == :waits(["staff"])
+  expect engine.run("staff", :act(:merge(8, 9)))[0].outcome == :merged(1, 0)
+  expect engine.end_with("staff", :commit) == [("@6", :refused(:no_plan(8)))]
+}

@@ -89,7 +89,9 @@ pub fn Waiters.follow(edit self, database: Database, change: Change) {
       @merges.note_lock(number, holder)
     }
     :write_signup(tx, number, person, _) => @merges.note_draft(tx, number, person)
-    :merge(tx, _, to, members) => for person in members { @merges.note_draft(tx, to, person) }
+    :merge(tx, from, to, members) => for person in members {
+      for number in [from, to] { @merges.note_draft(tx, number, person) }
+    }
     :commit(tx) | :roll_back(tx) => {
       @remove(database, tx)
       if can_block(database, tx) { @release(database, tx) }
