@@ -246,7 +246,7 @@ fn signup_change(
   [lock(tx, number, :key_share), :write_signup(tx, number, person, is_signing_up)]
 }
 
-fn details_of(database: Database, tx: TxId, number: PlanNumber) -> Details {
+fn details_of(database: Database, tx: TxId, number: PlanNumber) -> read Details {
   database.details(number, :own(tx)) else fail Refusal.no_plan(number)
 }
 

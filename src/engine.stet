@@ -296,10 +296,9 @@ fn Engine.retry(edit self, tx: TxId) -> Event? {
 
   action = copy (@database.transactions.get(tx).wait else panic("only a waiter is retried")).action
   decision = decisions.decide(@database, tx, action)
-  name = copy @database.transactions.get(tx).name
-  outcome = match take decision {
-    :proceed(changes) => @proceed(tx, action, changes)
-    :refuse(refusal) => @refuse(tx, refusal)
+  (name, outcome) = match take decision {
+    :proceed(changes) => (@name_of(tx), @proceed(tx, action, changes))
+    :refuse(refusal) => (@name_of(tx), @refuse(tx, refusal))
     :wait(blockers) => {
       @waiters.note_blockers(tx, ids_of(blockers))
       return none
@@ -389,9 +388,9 @@ fn Engine.apply(edit self, take change: Change) {
   @unsaved.push(change)
 }
 
-fn Engine.names_of(self, ids: [TxId]) -> List<Text> {
-  ids.map(tx => copy @database.transactions.get(tx).name)
-}
+fn Engine.name_of(self, tx: TxId) -> Text { @database.transactions.get(tx).name }
+
+fn Engine.names_of(self, ids: [TxId]) -> List<Text> { ids.map(tx => @name_of(tx)) }
 
 spec fn can_act(database: Database, tx: TxId) -> Bool {
   database.transactions.mode_of(tx) is some(:explicit) and not database.transactions.is_waiting(tx)
