@@ -763,8 +763,33 @@ const wind_down = """
     8  1 sign-up  Dental
   """
 
+// So does this, in which the merge gains and loses each kind of blocker.
+const retirement = """
+  @4: rollback -> ok
+  @5: create 8 Plus -> ok
+  @6: signup bob 8 -> ok
+  web: begin -> ok
+  web: signup cy 8 -> ok
+  staff: close 7 -> ok
+  staff: merge 7 8 -> waits for ann, bob
+  ann: commit -> ok
+  @8: signup cy 7 -> ok
+  bob: commit -> ok
+  @9: cancel cy 7 -> ok
+  staff: merge 7 8 -> after waiting, ok, 1 sign-up moved, 1 duplicate dropped
+  audit: begin read-only -> ok
+  @11: close 8 -> ok
+  web: commit -> ok
+  staff: commit -> ok
+  audit: plans -> 2 plans
+    7  2 sign-ups  Dentl
+    8  1 sign-up   Plus
+  plans -> 1 plan
+    8  3 sign-ups, closed  Plus
+  """
+
 test "after a kill and a power cut at any line, a script goes on where it was" with scenarios {
-  lines = wind_down.lines()
+  lines = each(wind_down, retirement).lines()
   cut = each(
     List
       .filled_by(lines.size, at => at)
@@ -786,6 +811,24 @@ test "whatever fails, a renumber and the waiters after it happen together or not
   with_enrollment(() => {
     write_file("wind_down", "{script_of(wind_down)}\n")
     check_all_or_nothing("db wind_down", reads: ["db show"])
+  })
+}
+
+test "whatever fails, a merge happens completely or not at all" with scenarios {
+  (before, some(rest)) = script_of(retirement).cut_text("bob: commit\n") else panic("it's there")
+  with_enrollment(() => {
+    expect run_script("{before}bob: commit").exit_code == 0
+    write_file("retire", "{rest}\ncleanup\n")
+    write_file("show", "{show_everything}signups 8\ninspect 8\n")
+    check_all_or_nothing("db retire", reads: ["db show"])
+  })
+}
+
+test "a merge and another run's sign-ups act as if one ran after the other" with scenarios {
+  with_enrollment(() => {
+    expect run_script("@4: rollback\ncreate 8 Plus\nann: commit\nbob: commit").exit_code == 0
+    write_file("retire", "staff: commit\nclose 7\nmerge 7 8\n")
+    check_concurrent("db retire", "db join", reads: ["db show"])
   })
 }
 

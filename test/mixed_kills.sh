@@ -1,12 +1,12 @@
 #!/bin/sh
-# Kills the built program, $PROGRAM, among commits, rollbacks, renumbers and woken waiters. After
-# each kill, the database must match a twin that ran the same first lines and was never killed, and
-# those must include every line that was reported. The next round goes on from there.
+# Kills the built program, $PROGRAM, among commits, rollbacks, renumbers, merges and woken waiters.
+# After each kill, the database must match a twin that ran the same first lines and was never killed,
+# and those must include every line that was reported. The next round goes on from there.
 set -eu
 
 fail() { echo "round $round: $1"; exit 1; }
 
-# Each turn of the script leaves one more plan. A and B are its plan numbers, and @0 to @7 count
+# Each turn of the script leaves one more plan. A and B are its plan numbers, and @0 to @9 count
 # from its first transaction.
 cat > turn <<'END'
 @0: create A Dentl -> ok
@@ -31,6 +31,16 @@ ann: signup ann B -> ok
 @7: delete B -> waits for ann
 ann: commit -> ok
 @7: delete B -> after waiting, refused: plan B has 1 sign-up
+bob: begin -> ok
+bob: signup bob B -> ok
+@9: close B -> ok
+staff: begin -> ok
+staff: create A Plus -> ok
+staff: signup ann A -> ok
+staff: merge B A -> waits for bob
+bob: commit -> ok
+staff: merge B A -> after waiting, ok, 1 sign-up moved, 1 duplicate dropped
+staff: commit -> ok
 END
 turn_size=$(grep -vc 'after waiting' turn)
 
@@ -44,7 +54,7 @@ transcript() {
         if (line !~ /after waiting/) statement++
         gsub(/A/, 2 * turn, line)
         gsub(/B/, 2 * turn + 1, line)
-        sub(/^@./, "@" (8 * turn + substr(line, 2, 1)), line)
+        sub(/^@./, "@" (11 * turn + substr(line, 2, 1)), line)
         if (statement > skipped) print line
       }
     }
@@ -60,7 +70,8 @@ run() { "$PROGRAM" "$1" || [ $? = 1 ]; }
 
 state() {
   printf '%s\n' plans 'ann: plans' 'staff: plans' transactions blockers groups \
-    "inspect $((2 * turn))" "inspect $((2 * turn + 1))" "signups $((2 * turn + 1))" | run "$1"
+    "inspect $((2 * turn))" "inspect $((2 * turn + 1))" \
+    "signups $((2 * turn))" "signups $((2 * turn + 1))" | run "$1"
 }
 
 # Has the twin run the script up to statement $1.
