@@ -164,15 +164,40 @@ fn Database.write_plan(edit self, tx: TxId, number: PlanNumber, details: Details
 }
 
 fn Database.write_signup(edit self, tx: TxId, number: PlanNumber, person: Str, is_signed_up: Bool) {
+  spec change = Change.write_signup(tx, number, person, is_signed_up)
+  claim every other: PlanNumber { @stamp(other) == (old self).stamp(other) }
+  claim transactions_follow(old @transactions, @transactions, change)
+  claim if (old self).are_drafts_noted() { @are_drafts_noted() }
+  claim rows_follow(old @plans, @plans, change)
+
   @plans[number].write_signup(tx, person, is_signed_up)
   @transactions.note_draft(tx, number, person)
 }
 
 // A duplicate gets a draft too, so that nobody can cancel the one sign-up that they'll have left.
-fn Database.merge(edit self, tx: TxId, from: PlanNumber, to: PlanNumber, members: [Text]) {
+fn Database.merge(edit self, tx: TxId, from: PlanNumber, to: PlanNumber, members: List<Text>) {
+  spec change = Change.merge(tx, from, to, members)
+  claim has_same_locks(old self, self)
+  claim transactions_follow(old @transactions, @transactions, change)
+  claim if (old self).are_drafts_noted() { @are_drafts_noted() }
+  claim rows_follow(old @plans, @plans, change)
+
   @write_plan(tx, from, none)
   @transactions.note_draft(tx, to, none)  // It holds the target, even if it moves nobody.
-  for person in members {
+  for at, person in members {
+    invariant every number: PlanNumber { @stamp(number) == (old self).stamp(number) }
+    invariant transactions_follow(old @transactions, @transactions, change)
+    invariant if (old self).are_drafts_noted() { @are_drafts_noted() }
+    invariant every number: PlanNumber {
+      @plan_head(number) == plan_after((old self).plan_head(number), number, change)
+    }
+
+    invariant every number: PlanNumber, other: Text {
+      head = (old self).signup_head(number, other)
+      @signup_head(number, other)
+        == if members[..at].has(other) { signup_after(head, number, other, change) } else { head }
+    }
+
     @write_signup(tx, from, person, false)
     @write_signup(tx, to, person, true)
   }

@@ -74,6 +74,12 @@ pub fn decide(database: Database, tx: TxId, action: Action) -> Decision {
       and every other: TxId { other == tx or database.lock_of(number, other) != :exclusive }
   }
 
+  // A merge waits for every other holder of its plan, and puts nobody on a closed one.
+  claim if action is :merge(from, to) and result is :proceed(_) {
+    database.details(to, :own(tx))?.is_closed == false
+      and every other: TxId { other == tx or database.lock_of(from, other) is none }
+  }
+
   found = blockers(database, tx, action)
   prove if found.first() is some(first) {
     first.tx != tx and rules.blocks(database, first.tx, tx, action)
@@ -132,6 +138,16 @@ pub fn move_blockers(
   from: PlanNumber,
   to: PlanNumber,
 ) -> List<Blocker> {
+  claim every blocker in result {
+    blocker.tx != tx and rules.locks_out(database, blocker.tx, from, to)
+  }
+
+  claim every other: TxId {
+    if other != tx and rules.locks_out(database, other, from, to) {
+      result.any(blocker => blocker.tx == other)
+    }
+  }
+
   on_old = lock_blockers(database, tx, from, :exclusive)
   if from == to { on_old } else { on_old + lock_blockers(database, tx, to, :key_share) }
 }
@@ -142,6 +158,16 @@ fn member_blockers(
   from: PlanNumber,
   to: PlanNumber,
 ) -> List<Blocker> {
+  claim every blocker in result {
+    blocker.tx != tx and rules.changes_member(database, blocker.tx, tx, from, to)
+  }
+
+  claim every other: TxId {
+    if other != tx and rules.changes_member(database, other, tx, from, to) {
+      result.any(blocker => blocker.tx == other)
+    }
+  }
+
   database.members(from, :own(tx)).flat_map(person => signup_blockers(database, tx, to, person))
 }
 

@@ -3,7 +3,7 @@
 // changes.
 import ./actions { Action, Refusal, Request }
 import ./database {
-  Change, Database, has_same_locks, locks_follow, rows_follow, transactions_follow,
+  Change, Database, has_same_locks, has_same_rows, locks_follow, rows_follow, transactions_follow,
 }
 import ./deadlocks
 import ./decisions { Blocker }
@@ -98,6 +98,8 @@ pub fn Engine.run_single(edit self, action: Action) -> List<Event> {
   claim if is_settled(old @database) and not result[0].outcome.is_success() {
     result.size == 1 and changes_nothing(old @database, @database)
   }
+
+  claim if is_settled(old @database) { fits(old @database, id, action, result[0].outcome) }
 
   // The database is as the action left it, unless that let a waiter go on.
   claim if is_settled(old @database) and result.size == 1 {
@@ -231,6 +233,11 @@ fn Engine.start(edit self, tx: TxId, action: Action) -> Outcome {
 }
 
 fn Engine.wait(edit self, tx: TxId, action: Action, blockers: [TxId]) -> Outcome {
+  claim if is_settled(old @database)
+      and (result is :waits(_) or (old @database).transactions.mode_of(tx) is some(:single)) {
+    changes_nothing(old @database, @database)
+  }
+
   if deadlocks.circle(@database, @waiters, tx, blockers) is some(others) {
     @apply(:roll_back(tx))
     return :deadlock(@names_of(others))
@@ -244,9 +251,11 @@ fn Engine.wait(edit self, tx: TxId, action: Action, blockers: [TxId]) -> Outcome
 // Running one waiter may make another ready, even one that came before it.
 fn Engine.wake_waiters(edit self) -> List<Event> {
   claim if is_settled(old @database) { only_wakes(old @database, @database) }
+  claim if result.is_empty() { identical(@database, old @database) }
 
   var events = List<Event>()
   while @waiters.take_ready() is some(tx) {
+    invariant if events.is_empty() { identical(@database, old @database) }
     invariant if is_settled(old @database) {
       is_settled(@database) and only_wakes(old @database, @database)
     }
@@ -289,6 +298,7 @@ fn Engine.retry(edit self, tx: TxId) -> Event? {
       and follows_rules(old @database, @database, tx, action, event.outcome)
   }
 
+  claim if result is none { identical(@database, old @database) }
   claim if result is none {
     (old @database).transactions.open.get(tx)?.wait is some(wait)
       and rules.is_blocked(old @database, tx, wait.action)
@@ -311,6 +321,9 @@ fn Engine.retry(edit self, tx: TxId) -> Event? {
 
 fn Engine.proceed(edit self, tx: TxId, action: Action, take changes: List<Change>) -> Outcome {
   proved require if is_sound(@database) { permits_all(@database, tx, changes) }
+  proved require rules.carries_out(@database, tx, action, changes)
+  claim result.is_success()
+  claim if is_settled(old @database) { rules.took_effect(old @database, @database, tx, action) }
   claim if is_settled(old @database) { leaves_others_alone(old @database, @database, tx) }
   claim if is_settled(old @database) { loses_no_lock(old @database, @database, tx) }
   claim if is_settled(old @database) and (old @database).transactions.mode_of(tx) is some(:single) {
@@ -342,6 +355,14 @@ fn Engine.proceed(edit self, tx: TxId, action: Action, take changes: List<Change
 
     invariant if is_settled(old @database) {
       is_sound(@database) and permits_rest(@database, old changes, at)
+    }
+
+    invariant if is_settled(old @database) and action is :merge(_, _) {
+      if at < 3 {
+        has_same_rows(old @database.plans, @database.plans)
+      } else {
+        rows_follow(old @database.plans, @database.plans, (old changes)[2])
+      }
     }
 
     spec earlier = @database
@@ -397,6 +418,17 @@ spec fn can_act(database: Database, tx: TxId) -> Bool {
 }
 
 // An action is held up just when it's blocked. Otherwise it's done if it's valid, or else refused.
+spec fn fits(database: Database, tx: TxId, action: Action, outcome: Outcome) -> Bool {
+  is_blocked = rules.is_blocked(database, tx, action)
+  is_valid = rules.is_valid(database, :own(tx), action)
+  match outcome {
+    :waits(_) | :deadlock(_) => is_blocked
+    :refused(_) => not is_blocked and not is_valid
+    :done => not is_blocked and is_valid and action is not :merge(_, _)
+    :merged(_, _) => not is_blocked and is_valid and action is :merge(_, _)
+  }
+}
+
 spec fn follows_rules(
   earlier: Database,
   later: Database,
@@ -404,17 +436,12 @@ spec fn follows_rules(
   action: Action,
   outcome: Outcome,
 ) -> Bool {
-  is_blocked = rules.is_blocked(earlier, tx, action)
-  is_valid = rules.is_valid(earlier, :own(tx), action)
-  match outcome {
-    :waits(_) | :deadlock(_) => is_blocked
-    :refused(_) => not is_blocked and not is_valid
-    :done | :merged(_, _) => not is_blocked
-      and is_valid
-      and rules.took_effect(earlier, later, tx, action)
-      and (earlier.transactions.mode_of(tx) is not some(:explicit)
-        or later.transactions.is_open(tx))
-  }
+  fits(earlier, tx, action, outcome)
+    and if outcome is :done | :merged(_, _) {
+      rules.took_effect(earlier, later, tx, action)
+        and (earlier.transactions.mode_of(tx) is not some(:explicit)
+          or later.transactions.is_open(tx))
+    }
 }
 
 // Each blocker once, the oldest first.

@@ -1,6 +1,7 @@
 // For claims only: why the locks keep every sign-up's plan in existence. An empty database is
 // sound, a change that's permitted keeps it so, and the engine makes no other kind.
 import ./database { Change, Database, locks_follow, rows_follow }
+import ./groups { Holder }
 import ./locks { Strength, conflicts }
 import ./plans { PlanNumber }
 import ./transactions { TxId }
@@ -108,7 +109,7 @@ pub proof fn stays_sound(earlier: Database, later: Database, change: Change) {
 
 // Whether these are one transaction's locks and writes, in pairs that are each about another plan.
 // So each write has its lock, and no pair can spoil what was checked for a later one.
-pub spec fn are_paired(tx: TxId, changes: [Change]) -> Bool {
+spec fn are_paired(tx: TxId, changes: [Change]) -> Bool {
   (changes.size == 2 or changes.size == 4)
     and is_pair(tx, changes[0], changes[1])
     and (changes.size == 2
@@ -124,19 +125,36 @@ spec fn is_pair(tx: TxId, first: Change, second: Change) -> Bool {
     and is_enough(holder.strength, second)
 }
 
+// Whether these are the two locks that a merge needs, and then the merge.
+spec fn is_merger(tx: TxId, changes: [Change]) -> Bool {
+  changes.size == 3
+    and changes[2] is :merge(writer, from, to, _)
+    and writer == tx
+    and from != to
+    and changes[0] == Change.lock(from, Holder { tx, strength: :exclusive })
+    and changes[1] == Change.lock(to, Holder { tx, strength: :key_share })
+}
+
+pub spec fn are_in_order(tx: TxId, changes: [Change]) -> Bool {
+  are_paired(tx, changes) or is_merger(tx, changes)
+}
+
 spec fn plan_of(change: Change) -> PlanNumber? {
   if change is :lock(number, _) { number } else { none }
 }
 
 // Whether a transaction can make these changes one after another, and each will be permitted.
 pub spec fn permits_all(database: Database, tx: TxId, changes: [Change]) -> Bool {
-  are_paired(tx, changes) and permits_rest(database, changes, 0)
+  are_in_order(tx, changes) and permits_rest(database, changes, 0)
 }
 
 // The same, once the changes before `at` have been made.
 pub spec fn permits_rest(database: Database, changes: [Change], at: Int) -> Bool {
   (changes.get(at) is none or has_lock_for(database, changes[at]))
     and every later, change in changes { later < at or is_harmless(database, change) }
+    and if changes.get(at - 1) is some(:lock(number, holder)) and holder.strength == :exclusive {
+      database.lock_of(number, holder.tx) == :exclusive
+    }
 }
 
 pub proof fn rest_stays_permitted(
@@ -146,7 +164,7 @@ pub proof fn rest_stays_permitted(
   changes: [Change],
   at: Size,
 ) {
-  require are_paired(tx, changes) and at < changes.size and permits_rest(earlier, changes, at)
+  require are_in_order(tx, changes) and at < changes.size and permits_rest(earlier, changes, at)
   require locks_follow(earlier, later, changes[at])
   require rows_follow(earlier.plans, later.plans, changes[at])
   claim permits_rest(later, changes, at + 1)
