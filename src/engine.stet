@@ -233,6 +233,7 @@ fn Engine.start(edit self, tx: TxId, action: Action) -> Outcome {
 }
 
 fn Engine.wait(edit self, tx: TxId, action: Action, blockers: [TxId]) -> Outcome {
+  claim if is_settled(old @database) { leaves_others_alone(old @database, @database, tx) }
   claim if is_settled(old @database)
       and (result is :waits(_) or (old @database).transactions.mode_of(tx) is some(:single)) {
     changes_nothing(old @database, @database)
@@ -315,7 +316,14 @@ fn Engine.retry(edit self, tx: TxId) -> Event? {
     }
   }
 
+  prove if is_settled(old @database) { fits(old @database, tx, action, outcome) }
+  spec decided = @database
   if @database.transactions.is_open(tx) { @apply(:end_wait(tx)) }
+  prove if is_settled(old @database) { changes_nothing(decided, @database) }
+  prove if is_settled(old @database) and outcome.is_success() {
+    rules.took_effect(old @database, @database, tx, action)
+  }
+
   Event { name, request: :act(action), outcome, has_waited: true }
 }
 
@@ -386,6 +394,7 @@ fn success(database: Database, tx: TxId, action: Action) -> Outcome {
 
 // An explicit transaction goes on as if it hadn't asked.
 fn Engine.refuse(edit self, tx: TxId, take refusal: Refusal) -> Outcome {
+  claim if is_settled(old @database) { leaves_others_alone(old @database, @database, tx) }
   claim if is_settled(old @database) { changes_nothing(old @database, @database) }
 
   if @database.transactions.get(tx).mode is :single { @apply(:roll_back(tx)) }
