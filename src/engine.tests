@@ -233,3 +233,15 @@ test "a waiting merge's member can leave in the transaction that merges its targ
   expect engine.run("staff", :act(:merge(8, 9)))[0].outcome == :merged(1, 0)
   expect engine.end_with("staff", :commit) == [("@6", :refused(:no_plan(8)))]
 }
+
+test "it's found too if the one whom a blocker waits for has begun to wait since that search" {
+  var engine = with_waiting_merge()
+  _ = engine.open_with("bob", :create(10, "Vision"))
+  expect engine.run("ann", :act(:delete(10)))[0].outcome == :waits(["bob"])
+  expect engine.pass_holder().is_empty()
+
+  _ = engine.open_with("web", :sign_up("di", 7))
+  for n in 0..each(0, 200) { _ = engine.run("bob", :act(:sign_up("p{n}", 10))) }
+  expect engine.run("bob", :act(:delete(9)))[0].outcome == :waits(["staff"])
+  expect engine.end_with("web", :roll_back) == [("staff", :refused(:would_deadlock))]
+}

@@ -30,7 +30,7 @@ pub type Merges {
 
   // None of this merge's writers was waiting for it at its last check, and nothing since could have
   // changed that. So holders can come and go without another search.
-  cleared: TxId? = none,
+  pub readonly cleared: TxId? = none,
 }
 
 pub fn Merges.new() -> Merges { Merges {} }
@@ -79,14 +79,15 @@ pub fn Merges.add(edit self, database: Database, id: TxId, from: PlanNumber, to:
 
 pub fn Merges.remove(edit self, id: TxId) {
   merge = @waiting.swap_remove(id) else return
+  if @cleared == id { @cleared = none }
   @unwatch(id, :source(merge.from))
   @unwatch(id, :target(merge.to))
   for person in merge.members { @unwatch(id, :signup(merge.to, person)) }
 }
 
-pub fn Merges.note_wait(edit self, database: Database, tx: TxId) {
-  if holds_any(database, tx) { @cleared = none }
-}
+pub fn Merges.has_writer(self, id: TxId, tx: TxId) -> Bool { @waiting[id].writers.has(tx) }
+
+pub fn Merges.forget_cleared(edit self) { @cleared = none }
 
 pub fn Merges.note_lock(edit self, number: PlanNumber, holder: Holder) {
   for id in @locked_out(number, is_exclusive: holder.strength == :exclusive) {

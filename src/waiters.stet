@@ -8,6 +8,9 @@ import ./merges { Merges }
 import ./plans { PlanNumber }
 import ./transactions { TxId }
 
+// Finding who waits for a transaction with more drafts than this may cost more than it saves.
+const max_drafts_to_scan = 100
+
 type Need = lock(PlanNumber, Strength) | signup(PlanNumber, person: Text)
 
 pub type Waiters {
@@ -57,7 +60,7 @@ fn Waiters.in_need_of(self, database: Database, tx: TxId) -> List<TxId> {
   var found = List<TxId>()
   if @by_need.is_empty() { return found }
 
-  // A transaction holds just the plans that it has written to.
+  // A transaction holds just the plans that it has written to or merged into.
   for number, people in database.transactions.get(tx).written {
     writer = database.writer(number)
     held = if writer is some(holder) and holder.tx == tx { holder.strength } else { :key_share }
@@ -77,7 +80,7 @@ pub fn Waiters.follow(edit self, database: Database, change: Change) {
   match change {
     :start_wait(tx, action) => {
       @add(database, tx, action)
-      @merges.note_wait(database, tx)
+      if @may_link_cleared_merge(database, tx) { @merges.forget_cleared() }
     }
     :end_wait(tx) => @remove(database, tx)
     :lock(number, holder) => if can_block(database, holder.tx) {
@@ -114,6 +117,17 @@ pub fn Waiters.take_ready(edit self) -> TxId? { @ready.pop_first()?.value }
 fn Waiters.make_ready(edit self, database: Database, tx: TxId) {
   wait = database.transactions.get(tx).wait else panic("only a waiter is ready")
   _ = @ready.put(wait.ticket, tx)
+}
+
+// Whether a new wait by `tx` may leave one of the cleared merge's writers waiting for that merge.
+// It would have to be the writer's own wait, or have others behind it.
+fn Waiters.may_link_cleared_merge(self, database: Database, tx: TxId) -> Bool {
+  merge = @merges.cleared else return false
+  written = database.transactions.get(tx).written
+  written.size > max_drafts_to_scan
+    or written.any((_, people) => people.size > max_drafts_to_scan)
+    or @merges.has_writer(merge, tx)
+    or @blocked_by(database, tx).any(other => other != merge)
 }
 
 // A single action has ended before anyone can wait for its locks.

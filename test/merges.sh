@@ -45,5 +45,6 @@ printf '%s\n' 'merge 7 8' blockers | check 'the list of blockers' $crowd 'sign-u
 {
   repeat $crowd 'signup q{N} 9'
   printf '%s\n' 'staff: begin' 'staff: merge 9 8' 'staff: merge 7 8'
-  repeat $crowd 't: begin' 't: cancel p{N} 7' 't: commit' 'signup late{N} 9'
+  repeat $crowd 't: begin' 't: cancel p{N} 7' 't: commit' \
+    'late{N}: begin' 'late{N}: signup late{N} 8' 'late{N}: signup late{N} 9'
 } | expect_merge 'holders who come and go, while a crowd waits for the merge' 0 0
