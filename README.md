@@ -37,7 +37,9 @@ own, such as `@4`, which commits as soon as the change is done.
 | `NAME: begin read-only` | Starts one that keeps seeing the data as it is now | |
 | `signup PERSON PLAN`, `cancel PERSON PLAN` | Adds or removes a sign-up | key-share |
 | `describe PLAN DESCRIPTION` | Edits a description | edit |
+| `close PLAN`, `reopen PLAN` | Stops new sign-ups, or allows them again | edit |
 | `create PLAN DESCRIPTION`, `delete PLAN`, `renumber PLAN NEW-NUMBER` | Adds, removes or moves a plan | exclusive |
+| `merge PLAN TARGET` | Moves a plan's members to the target, and deletes the plan | exclusive, and key-share on the target |
 | `plans`, `signups PLAN` | Lists what's committed, or with a name, what that transaction sees | |
 | `blockers` | Lists each waiting change, and everyone who blocks it | |
 | `inspect PLAN` | Lists a plan's versions, their stamps and its holders | |
@@ -46,7 +48,7 @@ own, such as `@4`, which commits as soon as the change is done.
 | `abandon` | Rolls back every open transaction | |
 
 Key-share conflicts only with exclusive, and edit with edit and exclusive. A change that's blocked
-doesn't stop the script: it runs when its last blocker ends. Open transactions, with their locks and
+doesn't stop the script: it runs when it has no blockers left. Open transactions, with their locks and
 waits, last from one run to the next and through a kill. A line is on disk before its result is printed.
 Several runs can be open on one folder, in different terminals or in one pipeline. A run that waits
 for its input or output lets the others in, so scripts that run together need different names for
@@ -60,6 +62,31 @@ that's named as the script needs no last newline.
 The exit code is 0, or 1 if a statement was refused or deadlocked, 2 for a bad command line or
 script, and 3 if the database or the output failed.
 
+## Retiring a plan
+Close it, so that nobody else joins, and then merge it into another:
+
+    @7: close 7 -> ok
+    @8: signup dan 7 -> refused: plan 7 is closed
+    @9: merge 7 8 -> waits for ann
+    ann: commit -> ok
+    @9: merge 7 8 -> after waiting, ok, 2 sign-ups moved, 1 duplicate dropped
+
+Others see a close only once it's committed, so don't put it in the merge's transaction. Sign-ups that
+were made earlier can still commit, and the merge waits for them. It then waits for any unfinished
+change to a member's sign-up for the target. Someone who was on both plans is a duplicate, and ends up
+on the target once. If a waiting merge gains a blocker who's waiting for it, it's refused with
+`it would deadlock`, and its transaction goes on.
+
+A plan with members can't be renumbered. To give plan 7 the number 70, create that and merge into it:
+
+    close 7
+    staff: begin
+    staff: create 70 Dental
+    staff: merge 7 70
+    staff: commit
+
+If the merge has to wait, commit once it has run. The new plan is open.
+
 ## Recovery
 A killed or open run's file ends in a log, with a batch of changes for each write. If the log's end is
 torn, cut short or damaged, a run keeps the whole batches before it, and says so on standard error:
@@ -71,6 +98,9 @@ exit code don't change. A torn write was never reported, but a bad copy looks th
 lost lines that were. **A cut that falls exactly between two batches goes unnoticed,** and so does one
 just before the first.
 
+Folders from before `close` and `merge` still open. The older program can't read a plan that this one
+has saved.
+
 ## How it works
 Each plan row is stamped with the id of a stored holder group (src/groups.stet), and a new version
 carries the stamp (src/plans.stet). A group is one holder plus a reference to the group of the rest,
@@ -78,23 +108,33 @@ so adding a holder stores one or two entries, and a group that exists already is
 transaction changes no group, since a holder counts only while it's open. A cleanup copies the open
 holders to fresh groups, and plans with the same holders then share one. Waiting changes are indexed
 by what they need (src/waiters.stet), so a transaction that ends visits only those that it blocked.
+A waiting merge's blockers are followed as they change (src/merges.stet).
 
 The whole database is kept in memory, and in one file: a checkpoint and then a log
 (src/storage.stet). 5,000 sign-ups on each of three plans take about 0.02 s, and 200,000 take 1.2 s
 and 370 MB. A queue of open transactions that all edit one plan is slower, since each commit tries
 the rest again: 5,000 take 4 s. When two open runs alternate, each reads and rewrites the whole file.
 
+A merge of 50,000 members that waits for as many holders or unfinished changes takes under a second in
+all. But a search for a deadlock goes through all that its transaction has changed, and all who wait
+for that. So it's slow if those are many and it also gains thousands of blockers who are themselves
+waiting, one at a time.
+
 ## How sure this is
 **Proved,** for any database that the engine can reach from an empty one:
 - No committed sign-up refers to a missing plan. The locks alone see to that, so no commit ever has
   to be stopped for it. Two transactions never hold conflicting locks.
 - A change is held up just when another transaction is in its way. So sign-ups never hold up an
-  edit, and always hold up a delete or a renumber of their plan.
+  edit, a close or a reopen, and always hold up a delete, a renumber or a merge of their plan.
 - Otherwise a valid change is done, and its transaction sees the result. An invalid one, such as a
   renumber onto a number that's taken, is refused. The same goes for a waiter that's tried again.
-- The decision to go ahead lists exactly the lock in the table above, and the change's own writes.
+- A merge loses nobody and invents nobody. Its transaction then sees the plan gone, and on the target
+  just those whom it saw on either.
+- No `signup` or `merge` goes ahead onto a plan that its transaction sees as closed. `describe` and
+  `renumber` keep a plan closed, and `create` makes an open one.
+- The decision to go ahead lists exactly the locks in the table above, and the change's own writes.
   That the engine adds nothing to that list is only tested.
-- A sign-up holds its plan, and a transaction keeps its locks until it ends.
+- A sign-up holds its plan, a merge holds its target, and a transaction keeps its locks until it ends.
 - A statement that's refused or has to wait takes no lock, and writes no plan or sign-up.
 - A rollback releases its own locks, and leaves every other holder's lock on every plan exactly as
   it was, except that a waiter which it wakes may gain some. No other statement takes away another
@@ -115,16 +155,19 @@ commit that would leave a sign-up without its plan stops the program before it's
 write, a run checks that the file is as it left it.
 
 **Only tested:**
-- That waiters are woken, and in order; deadlocks; `abandon`; finding a transaction by its name; that
-  a `commit` or an unnamed change keeps its writes and a `rollback` drops them; what a read-only
-  transaction sees; that a cleanup frees space; and the text of `blockers`. These are compared with
-  a plain model on random scripts, with up to 12 plans or 40 named transactions.
+- That waiters are woken, and in order; deadlocks, and when a merge is refused for one; `abandon`;
+  finding a transaction by its name; that a `commit` or an unnamed change keeps its writes and a
+  `rollback` drops them; what a read-only transaction sees; that others see all of a merge or none; a
+  merge's counts; which refusal comes first; that a cleanup frees space; and the text of `blockers`.
+  These are compared with a plain model on random scripts, with up to 12 plans or 40 named
+  transactions. Those with closes and merges have up to 4 plans and 7 named transactions.
 - That the file brings back the same database, and recovery: with a simulated kill, power cut or disk
-  failure at each file operation, and with real kills among sign-ups, commits, rollbacks, renumbers
-  and woken waiters.
+  failure at each file operation, and with real kills among sign-ups, commits, rollbacks, renumbers,
+  closes, merges and woken waiters. One test opens a file that the older program left at a kill.
 - That recovery says what it drops, with a cut at every byte of a log, and with those same simulated
   failures during recovery.
 - That a line which was cut short isn't run, with a cut at every byte of a script.
 - That runs which share a folder lose nothing, and that one which is waiting lets the others in.
-- That 100,000 holders and as many waiters don't slow other statements down.
+- That 100,000 holders and as many waiters don't slow other statements down, and the time that
+  a merge of 50,000 takes.
 - Reusing groups, reading scripts, and the other reports.
