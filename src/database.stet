@@ -60,7 +60,7 @@ pub fn Database.details(self, number: PlanNumber, view: View) -> read Details? {
   (try @plans.get(number)).details(view)
 }
 
-pub fn Database.has_signup(self, number: PlanNumber, person: Str, view: View) -> Bool {
+pub fn Database.is_member(self, number: PlanNumber, person: Str, view: View) -> Bool {
   @plans.get(number) is some(plan) and plan.has_signup(person, view)
 }
 

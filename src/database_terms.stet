@@ -5,6 +5,10 @@ pub spec fn Database.has_plan(self, number: PlanNumber, view: View) -> Bool {
   @details(number, view) is not none
 }
 
+pub spec fn Database.has_signup(self, number: PlanNumber, person: Str, view: View) -> Bool {
+  has_signup_in(@plans, number, person, view)
+}
+
 pub spec fn Database.plan_head(self, number: PlanNumber) -> Head<Details?> {
   plan_head_in(@plans, number)
 }

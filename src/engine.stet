@@ -388,7 +388,7 @@ fn Engine.proceed(edit self, tx: TxId, action: Action, take changes: List<Change
 fn success(database: Database, tx: TxId, action: Action) -> Outcome {
   :merge(from, to) = action else return :done
   members = database.members(from, :own(tx))
-  duplicates = members.count(person => database.has_signup(to, person, :own(tx)))
+  duplicates = members.count(person => database.is_member(to, person, :own(tx)))
   :merged(members.size - duplicates, duplicates)
 }
 

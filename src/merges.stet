@@ -106,7 +106,7 @@ pub fn Merges.note_commit(edit self, database: Database, tx: TxId) {
   for number, people in database.transactions.get(tx).written {
     for id in @watching(:source(number)) {
       for person in people {
-        if database.has_signup(number, person, :own(tx)) {
+        if database.is_member(number, person, :own(tx)) {
           @add_member(database, id, person)
         } else {
           @remove_member(database, id, person)
