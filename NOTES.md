@@ -1,5 +1,11 @@
 # Notes
 
+## Open questions
+- **Should a purge say which plans it had to leave?** `plans` can show `0 sign-ups, closed` for a plan
+  that an open transaction holds, as with a sign-up from before the close. Deleting it would break
+  rule 1, 2 or 4, and a purge can't wait or end that transaction. So the plan stays for a later purge,
+  and the answer doesn't mention it. `inspect` shows who holds it.
+
 ## Rules that must always hold
 1. No committed sign-up refers to a missing plan.
 2. Editing a plan's description, closing it or reopening it never waits for sign-ups. Deleting the
@@ -14,6 +20,9 @@
 9. A merge loses nobody and invents nobody. Everyone, even a read-only transaction, sees all of it or
    none, whatever is rolled back, cleaned up or killed.
 10. No `signup` or `merge` puts anyone on a plan that its transaction sees as closed.
+11. A purge deletes no plan but those that `plans` showed as `0 sign-ups, closed` just before it.
+12. A purge never waits, and never ends anyone's transaction.
+13. Everyone sees all of a purge or none of it, even after a kill.
 
 ## Other rules
 - Open transactions outlast a kill. Each keeps its locks until someone commits it or rolls it back.
@@ -32,6 +41,10 @@
   waiter may free it first. Of the merges in a circle, the one that gained the blocker is refused, or
   if several gained one at once, the one that came first.
 - In any other deadlock, the transaction whose new wait would close the circle is rolled back.
+- A purge leaves just the empty, closed plans that a `delete` would wait for: those with any holder.
+  A change that's only waiting doesn't hold a plan. It goes on waiting, and then finds the plan gone.
+- A purge that deletes anything makes one commit and uses one `@` number. One that deletes nothing
+  uses neither, and isn't a refusal.
 - A person can sign up for several plans, but for each only once.
 - A refused statement changes nothing and takes no lock. Its transaction and the script go on.
 - A waiting transaction can read or roll back, but its other statements are refused, even `commit`.
