@@ -40,6 +40,7 @@ own, such as `@4`, which commits as soon as the change is done.
 | `close PLAN`, `reopen PLAN` | Stops new sign-ups, or allows them again | edit |
 | `create PLAN DESCRIPTION`, `delete PLAN`, `renumber PLAN NEW-NUMBER` | Adds, removes or moves a plan | exclusive |
 | `merge PLAN TARGET` | Moves a plan's members to the target, and deletes the plan | exclusive, and key-share on the target |
+| `purge` | Deletes every closed plan that has no sign-ups and no holders. It never waits | exclusive |
 | `plans`, `signups PLAN` | Lists what's committed, or with a name, what that transaction sees | |
 | `blockers` | Lists each waiting change, and everyone who blocks it | |
 | `inspect PLAN` | Lists a plan's versions, their stamps and its holders | |
@@ -86,6 +87,17 @@ A plan with members can't be renumbered. To give plan 7 the number 70, create th
     staff: commit
 
 If the merge has to wait, commit once it has run. The new plan is open.
+
+## Clearing out empty plans
+`purge` deletes the plans that `plans` shows as `0 sign-ups, closed`, all in one commit, and lists them:
+
+    purge -> deleted 2 plans
+      9    Legal
+      120  Pet care
+
+**It leaves a plan that an open transaction holds,** as with an unfinished sign-up, edit or reopen.
+Such a plan is still in `plans` afterward, and `inspect` shows its holders. Purge again once they've
+ended. Like `cleanup`, a purge can't be part of a transaction.
 
 ## Recovery
 A killed or open run's file ends in a log, with a batch of changes for each write. If the log's end is

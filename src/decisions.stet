@@ -203,6 +203,18 @@ fn signup_blockers(database: Database, tx: TxId, number: PlanNumber, person: Str
   if writer == tx { [] } else { [Blocker { tx: writer, number, obstacle: :signup(person) }] }
 }
 
+// The plans that a purge deletes, lowest number first. It can't wait, so it leaves any that's held:
+// the holder may yet commit a sign-up for it, or reopen it.
+pub fn plans_to_purge(database: Database) -> List<PlanNumber> {
+  database.plans.keys().filter(number => can_purge(database, number)).sorted()
+}
+
+fn can_purge(database: Database, number: PlanNumber) -> Bool {
+  database.details(number, :latest)?.is_closed == true
+    and database.count_signups(number, :latest) == 0
+    and database.holders(number).is_empty()
+}
+
 // Fails with a Refusal. Nobody blocks the action by now, so what it sees can't change under it.
 fn changes_for(database: Database, tx: TxId, action: Action) -> List<Change> {
   match action {

@@ -7,6 +7,7 @@ import ./database {
 }
 import ./deadlocks
 import ./decisions { Blocker }
+import ./groups { Holder }
 import ./plans { PlanNumber }
 import ./rules {
   changes_nothing, keeps_other_locks, leaves_others_alone, loses_no_lock, only_wakes,
@@ -128,11 +129,34 @@ fn Engine.perform_single(edit self, action: Action) -> Event {
     @database.transactions.is_open(id) == (result.outcome is :waits(_))
   }
 
-  name = "@{Int(@database.transactions.next_id())}"
+  name = @next_single_name()
   tx = @begin(name, :single)
   outcome = @start(tx, action)
   @clean_up_if_due()
   Event { name, request: :act(action), outcome }
+}
+
+fn Engine.next_single_name(self) -> Text { "@{Int(@database.transactions.next_id())}" }
+
+// Deletes the empty, closed plans in one transaction, and returns their numbers and descriptions.
+// They have no holders and no members, so no waiter's blockers change, and there's nobody to wake.
+pub fn Engine.purge(edit self) -> List<(PlanNumber, Text)> {
+  numbers = decisions.plans_to_purge(@database)
+  if numbers.is_empty() { return [] }
+  purged = numbers.map(number => {
+    details = @database.details(number, :latest) else panic("only a plan that exists is purged")
+    (number, copy details.description)
+  })
+
+  tx = @begin(@next_single_name(), :single)
+  for number in numbers {
+    @apply(:lock(number, Holder { tx, strength: :exclusive }))
+    @apply(:write_plan(tx, number, none))
+  }
+
+  @apply(:commit(tx))
+  @clean_up_if_due()
+  purged
 }
 
 // Rolls back every open transaction, and returns how many there were. No waiting action runs.

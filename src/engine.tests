@@ -245,3 +245,31 @@ test "it's found too if the one whom a blocker waits for has begun to wait since
   expect engine.run("bob", :act(:delete(9)))[0].outcome == :waits(["staff"])
   expect engine.end_with("web", :roll_back) == [("staff", :refused(:would_deadlock))]
 }
+
+test "a purge leaves a plan that has any kind of unfinished change, until that's rolled back" {
+  var engine = with_plans()
+  action = each(
+    Action.describe(7, "Dental"),
+    Action.reopen(7),
+    Action.delete(7),
+    Action.renumber(7, 9),
+    Action.merge(7, 8),
+  )
+
+  _ = engine.run_single(:close(7))
+  expect engine.open_with("staff", action).is_success()
+  before = copy engine.database
+  expect engine.purge().is_empty() and engine.database == before
+  expect engine.end_with("staff", :roll_back).is_empty()
+  expect engine.purge() == [(7, "A plan")]
+}
+
+test "a purge leaves the target of an unfinished merge" {
+  var engine = with_plans()
+  _ = engine.run_single(:sign_up("ann", 7))
+  expect engine.open_with("staff", :merge(7, 8)) == :merged(1, 0)
+  expect engine.run_single(:close(8))[0].outcome == :done
+  expect engine.purge().is_empty()
+  expect engine.end_with("staff", :commit).is_empty()
+  expect engine.database.members(8, :latest) == ["ann"]
+}

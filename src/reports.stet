@@ -32,6 +32,12 @@ fn list_plans(database: Database, view: View) -> Text {
   section(counted(lines.size, "plan"), lines)
 }
 
+// A purge's answer is laid out like `plans`.
+pub fn list_purged(purged: [(PlanNumber, Text)]) -> Text {
+  lines = purged.map(((number, description)) => cells(["{number}", description]))
+  section("deleted {counted(lines.size, "plan")}", lines)
+}
+
 fn list_signups(database: Database, number: PlanNumber, view: View) -> Text {
   if database.details(number, view) is none { return "there's no plan {number}\n" }
   people = database.members(number, view).sorted()

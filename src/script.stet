@@ -7,6 +7,7 @@ pub type Statement =
   | request(name: Text, request: Request)
   | single(Action)
   | report(name: Text?, report: Report)
+  | purge
   | clean_up
   | abandon
 
@@ -39,6 +40,7 @@ table Verb     | operands: Str {
   groups       | ""
   transactions | ""
   blockers     | ""
+  purge        | ""
   cleanup      | ""
   abandon      | ""
 }
@@ -89,6 +91,7 @@ fn parse_statement(name: Str?, text: Str) -> Statement {
     (:groups, []) => unnamed(name, verb, :report(none, :groups))
     (:transactions, []) => unnamed(name, verb, :report(none, :transactions))
     (:blockers, []) => unnamed(name, verb, :report(none, :blockers))
+    (:purge, []) => unnamed(name, verb, :purge)
     (:cleanup, []) => unnamed(name, verb, :clean_up)
     (:abandon, []) => unnamed(name, verb, :abandon)
     else => fail syntax_error("expected \"{verb.name}{verb.operands}\"")

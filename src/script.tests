@@ -29,6 +29,7 @@ expect parse("  # a comment") is none and parse(" \r") is none
 expect parse("\tann:signup\t ann  7 \r") == :request("ann", :act(:sign_up("ann", 7)))
 expect parse("create 7 Note: new") == :single(:create(7, "Note: new"))
 expect parse("@3: rollback") == :request("@3", :roll_back)
+expect parse("purge") == :purge and parse("purge: begin") == :request("purge", :begin)
 expect parse("cleanup") == :clean_up and parse("abandon") == :abandon
 
 test "a mistake says what was expected" {

@@ -15,6 +15,7 @@ pub fn Session.run(edit self, statement: Statement) {
     :request(name, request) => for event in @engine.run(name, request) { @tell(event) }
     :single(action) => for event in @engine.run_single(action) { @tell(event) }
     :report(name, report) => @show(name, report)
+    :purge => @output.add("purge -> {reports.list_purged(@engine.purge())}")
     :clean_up => @clean_up()
     :abandon => {
       @output.add(
