@@ -231,6 +231,19 @@ pub fn Model.run_single(edit self, action: Action) -> List<Event> {
   @run(name, :act(action))
 }
 
+pub fn Model.purge(edit self) -> List<(Int, Text)> {
+  var purged = List<(Int, Text)>()
+  for number in @committed.closed.keys().sorted() {
+    is_held = @sessions.any(session => session.lock_on(number) is not none)
+    if is_held or not @committed.members(number).is_empty() { continue }
+    purged.push((number, @committed.plans[number]))
+    @committed.change(:delete(number))
+  }
+
+  if not purged.is_empty() { @begun += 1 }
+  purged
+}
+
 pub fn Model.abandon(edit self) -> Int {
   @queue.clear()
   replace(edit @sessions, []).size

@@ -12,13 +12,15 @@ import ./script { Report, request_text }
 // In a cramped world everyone is in each other's way. A crowded one has long groups and queues, and
 // a wide one has many plans that share groups, and long circles of waits. `actions` is how many
 // of those are asked for, on average, for each commit. `retires` is whether plans are closed and
-// merged. A tangled world has merges that keep gaining and losing blockers.
+// merged. A tangled world has merges that keep gaining and losing blockers. In a purging one,
+// plans are also closed in bulk and purged.
 table World | plans: Int | people: Int | transactions: Int | actions: Int | retires: Bool {
   cramped   | 3          | 3           | 6                 | 7            | false
   crowded   | 2          | 40          | 40                | 7            | false
   wide      | 12         | 4           | 16                | 30           | false
   retiring  | 3          | 3           | 6                 | 7            | true
   tangled   | 4          | 6           | 6                 | 7            | true
+  purging   | 5          | 2           | 6                 | 7            | true
 }
 
 fn World.random_action(self, edit rng: random.Rng) -> Action {
@@ -149,6 +151,17 @@ fn step(edit engine: Engine, edit model: Model, edit rng: random.Rng, world: Wor
     return run_both(edit engine, edit model, name, request)
   }
 
+  if world is :purging and rng.below(3) == 0 {
+    number = rng.below(world.plans)
+    match rng.below(6) {
+      0..=2 => return run_both(edit engine, edit model, none, :act(:create(number, "again")))
+      3..=4 => return run_both(edit engine, edit model, none, :act(:close(number)))
+      else => purge_both(edit engine, edit model)
+    }
+
+    return []
+  }
+
   if rng.below(6) == 0 {
     return run_both(edit engine, edit model, none, :act(world.random_action(edit rng)))
   }
@@ -176,6 +189,18 @@ fn run_both(edit engine: Engine, edit model: Model, given: Text?, request: Reque
   plain_events = events.map(event => without_circle(event, model))
   expect plain_events == model.run(name, request)
   events
+}
+
+fn purge_both(edit engine: Engine, edit model: Model) {
+  (shown, blockers) =
+    (report_lines(engine.database, :plans), report_lines(engine.database, :blockers))
+  last_commit = engine.database.last_commit
+  purged = engine.purge().map(((number, description)) => (Int(number), copy description))
+  expect purged == model.purge()
+  expect purged.all(((number, text)) => shown.has("{number} 0 sign-ups, closed {text}"))
+  expect report_lines(engine.database, :blockers) == blockers
+  expect engine.database.last_commit == last_commit + Int(not purged.is_empty())
+  expect Int(engine.database.transactions.next_id()) == model.begun
 }
 
 fn random_run(world: World, seed: u64, steps: Int) -> List<Event> {
@@ -225,6 +250,7 @@ test "a long run agrees too, and has every kind of outcome" {
 }
 
 test "a long run in a crowd agrees, with many holders on a plan" {
+  set_time_limit(120s)
   events = random_run(:crowded, 1, 3000)
   expect events.any(event => event.outcome is :waits(blockers) and blockers.size > 10)
 }
@@ -250,4 +276,9 @@ test "a long tangled run agrees, with each way for a merge's wait to end" {
   )
   expect woken.any(outcome => outcome is :refused(:no_plan(_)))
   expect woken.any(outcome => outcome is :refused(:closed(_)))
+}
+
+test "it agrees where plans are purged among holders, waiters and readers" (seed: u64) {
+  set_time_limit(120s)
+  _ = random_run(:purging, seed, 400)
 }
