@@ -991,6 +991,42 @@ test "a merge and another run's sign-ups act as if one ran after the other" with
   })
 }
 
+// Plans 7, 8 and 9 are closed and empty, but plan 7 is held.
+fn with_closed_plans(scene: fn()) {
+  with_enrollment(() => {
+    closing = "staff: commit\ncreate 8 Vision\ncreate 9 Legal\nclose 7\nclose 8\nclose 9"
+    expect run_script(closing).exit_code == 0
+    write_file("purge", "purge\n")
+    scene()
+  })
+}
+
+test "whatever fails, a purge happens completely or not at all" with scenarios {
+  with_closed_plans(() => check_all_or_nothing("db purge", reads: ["db show"]))
+}
+
+test "a purge outlasts a kill, unless its end is cut off, and then none of it does" with scenarios {
+  lost_bytes = each(0, 1, 20)
+  with_closed_plans(() => {
+    before = run_script("plans").stdout
+    process = start_command("db")
+    send(process, "purge -> deleted 2 plans\n  8  Vision\n  9  Legal")
+    kill(process)
+    power_loss()
+    file = saved_file()
+    write_file("db/database", file[..file.size - lost_bytes])
+    after = "plans -> 1 plan\n  7  0 sign-ups, closed  Dental\n"
+    expect run_script("plans").stdout == if lost_bytes == 0 { after } else { before }
+  })
+}
+
+test "a purge and another run's sign-up act as if one ran after the other" with scenarios {
+  with_closed_plans(() => {
+    write_file("rejoin", "reopen 8\ncy: begin\ncy: signup cy 8\nclose 8\n")
+    check_concurrent("db purge", "db rejoin", reads: ["db show"])
+  })
+}
+
 test "two runs at once act as if one ran after the other" with scenarios {
   (first, second) = (each(Work.all), each(Work.all))
   with_enrollment(() => check_concurrent("db {first.name}", "db {second.name}", reads: ["db show"]))
