@@ -132,6 +132,8 @@ all. But a search for a deadlock goes through all that its transaction has chang
 for that. So it's slow if those are many and it also gains thousands of blockers who are themselves
 waiting, one at a time.
 
+A purge looks at every plan. Deleting 10,000 takes about 0.02 s, and 1,000,000 about a second.
+
 ## How sure this is
 **Proved,** for any database that the engine can reach from an empty one:
 - No committed sign-up refers to a missing plan. The locks alone see to that, so no commit ever has
@@ -151,6 +153,11 @@ waiting, one at a time.
 - A rollback releases its own locks, and leaves every other holder's lock on every plan exactly as
   it was, except that a waiter which it wakes may gain some. No other statement takes away another
   transaction's lock either, apart from `abandon`.
+- A purge isn't a change in the sense above, and has its own rules. It deletes just the plans that are
+  committed as closed, with no sign-ups and no holders, and returns just their numbers. When it
+  returns, they're gone for everyone but earlier read-only transactions, and every other plan, sign-up
+  and lock is as it was. It starts no wait, and ends nobody's transaction or wait. Nobody loses a plan
+  that their unfinished work has reopened or signed someone up for.
 - A cleanup changes no lock, and no plan or sign-up that anyone sees, even a read-only transaction.
 - The list behind `blockers` has everyone who blocks a change, and nobody else.
 - A batch is printed only after the engine's list of unsaved changes has gone to the log, in a write
@@ -173,6 +180,10 @@ write, a run checks that the file is as it left it.
   merge's counts; which refusal comes first; that a cleanup frees space; and the text of `blockers`.
   These are compared with a plain model on random scripts, with up to 12 plans or 40 named
   transactions. Those with closes and merges have up to 4 plans and 7 named transactions.
+- That a purge is one commit with one `@` number; its answer's order and descriptions; that `plans`
+  showed those plans as empty and closed; that it frees no waiter; and that an earlier reader still
+  sees them. These are compared with the model too, with 5 plans. A purge is also tested with simulated
+  kills, power cuts and disk failures, beside another run, and for its time with 10,000 plans.
 - That the file brings back the same database, and recovery: with a simulated kill, power cut or disk
   failure at each file operation, and with real kills among sign-ups, commits, rollbacks, renumbers,
   closes, merges and woken waiters. One test opens a file that the older program left at a kill.

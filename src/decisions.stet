@@ -206,10 +206,14 @@ fn signup_blockers(database: Database, tx: TxId, number: PlanNumber, person: Str
 // The plans that a purge deletes, lowest number first. It can't wait, so it leaves any that's held:
 // the holder may yet commit a sign-up for it, or reopen it.
 pub fn plans_to_purge(database: Database) -> List<PlanNumber> {
+  claim every number: PlanNumber { result.has(number) == rules.is_purgeable(database, number) }
+
   database.plans.keys().filter(number => can_purge(database, number)).sorted()
 }
 
 fn can_purge(database: Database, number: PlanNumber) -> Bool {
+  claim result == rules.is_purgeable(database, number)
+
   database.details(number, :latest)?.is_closed == true
     and database.count_signups(number, :latest) == 0
     and database.holders(number).is_empty()

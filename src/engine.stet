@@ -141,6 +141,29 @@ fn Engine.next_single_name(self) -> Text { "@{Int(@database.transactions.next_id
 // Deletes the empty, closed plans in one transaction, and returns their numbers and descriptions.
 // They have no holders and no members, so no waiter's blockers change, and there's nobody to wake.
 pub fn Engine.purge(edit self) -> List<(PlanNumber, Text)> {
+  claim if is_settled(old @database) { rules.is_purged(old @database, @database) }
+
+  // The answer lists just those plans.
+  claim every number: PlanNumber {
+    result.any(entry => entry.0 == number) == rules.is_purgeable(old @database, number)
+  }
+
+  claim if result.is_empty() { identical(self, old self) }
+
+  // It ends nobody's transaction or wait, and leaves none of its own.
+  claim rules.has_same_transactions(old @database, @database)
+  claim if is_settled(old @database) { leaves_others_alone(old @database, @database, none) }
+
+  // Nobody loses a plan on which they see a sign-up, or that they see as open, even unfinished.
+  claim if is_settled(old @database) {
+    every number: PlanNumber, person: Text, tx: TxId {
+      seen = (old @database).plan_head(number).seen_by(tx)
+      if seen?.is_closed == false or (old @database).signup_head(number, person).seen_by(tx) {
+        @database.plan_head(number).seen_by(tx) == seen
+      }
+    }
+  }
+
   numbers = decisions.plans_to_purge(@database)
   if numbers.is_empty() { return [] }
   purged = numbers.map(number => {
@@ -148,15 +171,46 @@ pub fn Engine.purge(edit self) -> List<(PlanNumber, Text)> {
     (number, copy details.description)
   })
 
+  @delete_together(numbers)
+  @clean_up_if_due()
+  purged
+}
+
+fn Engine.delete_together(edit self, numbers: [PlanNumber]) {
+  proved require every number: PlanNumber {
+    numbers.has(number) == rules.is_purgeable(@database, number)
+  }
+
+  claim if is_settled(old @database) { rules.is_purged(old @database, @database) }
+  claim if is_settled(old @database) { leaves_others_alone(old @database, @database, none) }
+  claim rules.has_same_transactions(old @database, @database)
+
   tx = @begin(@next_single_name(), :single)
-  for number in numbers {
-    @apply(:lock(number, Holder { tx, strength: :exclusive }))
+  spec begun = @database
+  for at, number in numbers {
+    invariant rules.has_same_transactions(begun, @database)
+    invariant if is_settled(old @database) { is_sound(@database) }
+    invariant if is_settled(old @database) { leaves_others_alone(old @database, @database, tx) }
+    invariant if is_settled(old @database) { rules.has_same_signups(old @database, @database) }
+    invariant if is_settled(old @database) {
+      every other: PlanNumber {
+        head = (old @database).plan_head(other)
+        @database.plan_head(other)
+          == if numbers[..at].has(other) { head.after_write(tx, none) } else { head }
+      }
+    }
+
+    prove rules.is_purgeable(old @database, number)
+    lock = Change.lock(number, Holder { tx, strength: :exclusive })
+    prove if is_settled(old @database) { permits(@database, lock) }
+    @apply(lock)
+    prove if is_settled(old @database) { is_sound(@database) }
+    prove if is_settled(old @database) { rules.has_same_signups(old @database, @database) }
+    prove if is_settled(old @database) { permits(@database, :write_plan(tx, number, none)) }
     @apply(:write_plan(tx, number, none))
   }
 
   @apply(:commit(tx))
-  @clean_up_if_due()
-  purged
 }
 
 // Rolls back every open transaction, and returns how many there were. No waiting action runs.

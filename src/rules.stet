@@ -78,6 +78,13 @@ spec fn is_removable(database: Database, view: View, number: PlanNumber) -> Bool
   database.has_plan(number, view) and database.count_signups(number, view) == 0
 }
 
+// A purge is for the plans that are committed as closed and empty, and that nobody holds.
+pub spec fn is_purgeable(database: Database, number: PlanNumber) -> Bool {
+  is_closed(database, :latest, number)
+    and (every person: Text { not database.signup_head(number, person).committed })
+    and every tx: TxId { database.lock_of(number, tx) is none }
+}
+
 // Whether what a refusal says about the data is so.
 pub spec fn is_true(database: Database, view: View, refusal: Refusal) -> Bool {
   match refusal {
@@ -188,6 +195,30 @@ pub spec fn shows(database: Database, change: Change) -> Bool {
 // No lock was taken or released, and no row was written.
 pub spec fn changes_nothing(earlier: Database, later: Database) -> Bool {
   has_same_locks(earlier, later) and has_same_rows(earlier.plans, later.plans)
+}
+
+// Just the purgeable plans have gone, and for everyone. No other plan and no sign-up has changed.
+pub spec fn is_purged(earlier: Database, later: Database) -> Bool {
+  has_same_signups(earlier, later) and every number: PlanNumber {
+    head = later.plan_head(number)
+    if is_purgeable(earlier, number) {
+      head.committed is none and head.draft is none
+    } else {
+      head == earlier.plan_head(number)
+    }
+  }
+}
+
+pub spec fn has_same_transactions(earlier: Database, later: Database) -> Bool {
+  every tx: TxId {
+    later.transactions.mode_of(tx) == earlier.transactions.mode_of(tx)
+  }
+}
+
+pub spec fn has_same_signups(earlier: Database, later: Database) -> Bool {
+  every number: PlanNumber, person: Text {
+    later.signup_head(number, person) == earlier.signup_head(number, person)
+  }
 }
 
 // Everyone but `actor` has exactly the locks that they had, and still waits if they did.
