@@ -138,30 +138,33 @@ A purge looks at every plan. Deleting 10,000 takes about 0.02 s, and 1,000,000 a
 **Proved,** for any database that the engine can reach from an empty one:
 - No committed sign-up refers to a missing plan. The locks alone see to that, so no commit ever has
   to be stopped for it. Two transactions never hold conflicting locks.
-- A change is held up just when another transaction is in its way. So sign-ups never hold up an
-  edit, a close or a reopen, and always hold up a delete, a renumber or a merge of their plan.
+- A change is held up just when another transaction is in its way. So others' unfinished sign-ups never
+  hold up an edit, a close or a reopen, and always hold up a delete, a renumber or a merge of their plan.
 - Otherwise a valid change is done, and its transaction sees the result. An invalid one, such as a
-  renumber onto a number that's taken, is refused. The same goes for a waiter that's tried again.
+  renumber onto a number that's taken, is refused. The same goes for a waiting change when it's tried
+  again. That it does get tried again is only tested.
 - A merge loses nobody and invents nobody. Its transaction then sees the plan gone, and on the target
   just those whom it saw on either.
 - No `signup` or `merge` goes ahead onto a plan that its transaction sees as closed. `describe` and
   `renumber` keep a plan closed, and `create` makes an open one.
-- The decision to go ahead lists exactly the locks in the table above, and the change's own writes.
-  That the engine adds nothing to that list is only tested.
+- A change that goes ahead asks for exactly its locks in the table above, and its own writes. That it
+  ends up locking and writing nothing else is only tested.
 - A sign-up holds its plan, a merge holds its target, and a transaction keeps its locks until it ends.
-- A statement that's refused or has to wait takes no lock, and writes no plan or sign-up.
+- A statement that's refused or has to wait takes no lock, and writes no plan or sign-up. For one
+  that's refused after waiting, this is proved of the refusal itself, and the rest is only tested.
 - A rollback releases its own locks, and leaves every other holder's lock on every plan exactly as
   it was, except that a waiter which it wakes may gain some. No other statement takes away another
   transaction's lock either, apart from `abandon`.
-- A purge isn't a change in the sense above, and has its own rules. It deletes just the plans that are
-  committed as closed, with no sign-ups and no holders, and returns just their numbers. When it
-  returns, they're gone for everyone but earlier read-only transactions, and every other plan, sign-up
-  and lock is as it was. It starts no wait, and ends nobody's transaction or wait. Nobody loses a plan
-  that their unfinished work has reopened or signed someone up for.
+- A purge has its own rules, in place of those for a change. It deletes just the plans that are
+  committed as closed, with no sign-ups and no holders, and lists just their numbers. The deletes are
+  committed, and every other plan, sign-up and lock is as it was.
+- A purge never waits, and ends nobody's transaction or wait. Nobody loses a plan that their
+  unfinished work has reopened or signed someone up for.
 - A cleanup changes no lock, and no plan or sign-up that anyone sees, even a read-only transaction.
-- The list behind `blockers` has everyone who blocks a change, and nobody else.
-- A batch is printed only after the engine's list of unsaved changes has gone to the log, in a write
-  that's synced. That the list is complete, and what the write holds, are only tested.
+- The list behind `blockers` has everyone who blocks a change now, and nobody else. Someone who's
+  changing a member's sign-up for a merge's target is listed only once no lock is in that merge's way.
+- Results are printed only after a write to the log has been synced, if the engine has listed any
+  changes to save. That it lists them all, and that the write holds them, are only tested.
 
 **Where the proofs stop.** They're about the engine, from a parsed statement to its outcome. They
 don't show that a database read from its file is the one that was saved, and its locks and drafts
