@@ -68,3 +68,73 @@ Each of these was seen. They look deliberate, but could hurt someone.
    free it.
 8. **A long queue is slow.** 20,000 open transactions that edit one plan take 60 s to commit, in line
    with README.md's 4 s for 5,000. As many that sign up one person, and roll back, take over 70 s.
+
+## 2027-01-08, at 3222f1e
+A second look at the same code, where the first didn't go. One new bug, which deletes the wrong plan.
+Bugs 1 and 2 are still open, and the numbers here go on from that review's.
+
+**Tried,** on the built program:
+- 11 million random statements against a new model that covers `blockers`, `inspect`, `transactions`,
+  `groups` after a cleanup, a cleanup's count of versions and a deadlock's names. They were shared among
+  up to three open runs, with kills. All matched. Group ids and counts of stored groups weren't compared.
+- 3,866 of those scripts began on a folder that one of five earlier versions of the program had left,
+  with its open transactions and waits, about half of them at a kill.
+- 2,541 runs with an error or a signal injected at a real system call, on a clean file and a torn one.
+  None lost a reported line, kept half a batch or dropped bytes without saying so.
+- Six runs signing people up, killed 1,801 times, beside merges, purges, cleanups and readers. All
+  31,167 reported sign-ups were kept.
+- Terminals (Ctrl-D, Ctrl-S, Ctrl-Z), sockets and non-blocking pipes. None kept another run out.
+- Every Unicode character but the controls in a name and a description, and 6,000,000 sign-ups, merged.
+- A script file that's emptied, added to or overwritten while its run is open.
+
+Not tried: real power cuts, a network disk, and a user who lacks write permission.
+
+### Bug 3: if a script is overwritten while its run is open, a line that nobody wrote is run
+A one-line job waits for its turn behind a long run. Meanwhile its file is corrected, or is used for
+the next job. Both versions of the file end in a newline.
+
+    printf '%s\n' 'create 7 Dental' 'create 71 Vision' 'create 710 Legal' | tmp/main tmp/bug3
+    seq 1000000 | sed 's/.*/signup m& 7/' > tmp/long.txt
+    tmp/main tmp/bug3 tmp/long.txt > /dev/null &
+    sleep 0.2; echo 'delete 9' > tmp/job.txt
+    { tmp/main tmp/bug3 tmp/job.txt; echo "exit $?"; } &
+    sleep 0.2; echo 'delete 710' > tmp/job.txt
+    wait
+
+- **Right:** it runs `delete 9` or `delete 710`, or it stops with an error, as it does if the file gets
+  shorter. Neither version names plan 71. README.md lets a named file leave out its last newline, but
+  this one didn't, and otherwise "a line is run only once its newline has arrived".
+- **Seen:** `delete 71 -> ok` and `exit 0`, with no warning, in three tries of three. Vision is gone.
+
+It needs no second run if the script is long and its output is read slowly, as in a pager. Here a
+line is made of the start of the old script's and the end of the new one's:
+
+    seq -f 'create %g P' 100000 299999 | tmp/main tmp/bug3b > /dev/null
+    { echo '# Job 11'; seq -f 'delete %g' 100000 199999; } > tmp/job.txt
+    { tmp/main tmp/bug3b tmp/job.txt; echo "exit $?"; } | {
+      sleep 2
+      { echo '# Job 12'; seq -f 'close  %g' 200000 299999; } > tmp/job.txt
+      grep -e 'delete 2' -e exit; }
+
+- **Right:** no plan from 200000 up is deleted, since neither script deletes one.
+- **Seen:** `delete 210824 -> ok` and `exit 0`. The rest of the old script isn't run, and the end of the
+  new one is.
+
+### For the owner to decide
+Each of these was seen. They look deliberate, or the rules allow them, but they could hurt someone.
+
+9. **README.md's way to renumber a plan merges it into the wrong one if the number is taken.** If 70 is
+   Legal already, `staff: create 70 Dental` is refused, but the merge and the commit go ahead. Dental is
+   deleted, and its members are mixed with Legal's. The exit code is 1.
+10. **A cancel that waits for a merge is lost.** After `s: merge 7 8`, another run's `cancel ann 7` waits,
+    and that run exits with 0. At `s: commit` the cancel is refused, which only the staff's run is told,
+    and ann is on plan 8.
+11. **`tmp/main tmp/db /dev/stdin < file` runs a last line that was cut short.** It ran `delete 7` and exited
+    with 0, where plain `< file` exits with 2. README.md's "all standard input" and its "ordinary file
+    that's named as the script" both fit.
+12. **Some lines are skipped without a word, and with exit code 0:** those added to a script file after
+    its run has started, and all of a script that starts with a comment and has only carriage returns.
+13. **A folder that has lost its file `database` opens as a new, empty one,** with no warning.
+14. **Two open runs that alternate are slow on a big database,** as README.md hints. With 200,000 unfinished
+    sign-ups, 100 more take 16 s if two runs take turns, and 0.01 s from one. With eight such runs,
+    a `describe` waited up to 4 s for its turn.
