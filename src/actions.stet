@@ -16,6 +16,7 @@ pub type Request = begin | begin_reader | act(Action) | commit | roll_back
 
 pub type Refusal =
   | no_plan(PlanNumber)
+  | replaced(PlanNumber)
   | number_taken(PlanNumber)
   | has_signups(number: PlanNumber, count: Int)
   | already_signed_up(person: Text, number: PlanNumber)

@@ -18,6 +18,8 @@ pub data Session {
   locks: List<(Int, Strength)> = [],
   changed_signups: Set<(Text, Int)> = Set(),
   waiting_for: Action? = none,
+  meant: List<Int> = [],          // The numbers that had a plan when its latest action was given,
+  gone: List<Int> = [],           // and those of them whose plan has been removed since.
   old_blockers: List<Text> = [],  // They've blocked it ever since its last turn in the queue.
 }
 
@@ -69,26 +71,28 @@ fn Tables.signups_changed_by(self, action: Action) -> List<(Text, Int)> {
   }
 }
 
-fn Tables.outcome(self, action: Action) -> Outcome {
-  if @refusal(action) is some(reason) { return :refused(reason) }
+fn Tables.outcome(self, action: Action, gone: [Int]) -> Outcome {
+  if @refusal(action, gone) is some(reason) { return :refused(reason) }
   :merge(_, to) = action else return :done
   var merged = copy self
   merged.change(action)
   :merged(merged.members(to).size - @members(to).size, @signups.size - merged.signups.size)
 }
 
-fn Tables.refusal(self, action: Action) -> Refusal? {
+fn Tables.refusal(self, action: Action, gone: [Int]) -> Refusal? {
   number = locks_for(action)[0].0
   if action is :create(_, _) {
     return if @plans.has(number) { :number_taken(number) } else { none }
   }
 
   if not @plans.has(number) { return :no_plan(number) }
+  if gone.has(number) { return :replaced(number) }
   count = @signups.count(signup => signup.1 == number)
   match action {
     :delete(_) | :renumber(_, _) if count > 0 => :has_signups(number, count)
     :renumber(_, to) if @plans.has(to) => :number_taken(to)
     :merge(_, to) if not @plans.has(to) => :no_plan(to)
+    :merge(_, to) if gone.has(to) => :replaced(to)
     :merge(from, to) if from == to => :merge_into_itself
     :merge(_, to) if @closed.has(to) => :closed(to)
     :close(_) if @closed.has(number) => :already_closed(number)
@@ -237,7 +241,7 @@ pub fn Model.purge(edit self) -> List<(Int, Text)> {
     is_held = @sessions.any(session => session.lock_on(number) is not none)
     if is_held or not @committed.members(number).is_empty() { continue }
     purged.push((number, @committed.plans[number]))
-    @committed.change(:delete(number))
+    @commit(:delete(number))
   }
 
   if not purged.is_empty() { @begun += 1 }
@@ -285,7 +289,12 @@ fn Model.perform(edit self, name: Str, request: Request) -> Outcome {
   }
 
   if request is :act(action) {
-    return if session.snapshot is none { @act(name, action) } else { :refused(:read_only) }
+    if session.snapshot is not none { return :refused(:read_only) }
+    meant = @seen_by(session).plans.keys()
+    edit actor = @session(name) else panic("it's open")
+    actor.meant = meant
+    actor.gone = []
+    return @act(name, action)
   }
 
   @end(name, keeps_writes: request is :commit)
@@ -308,7 +317,7 @@ fn Model.act(edit self, name: Str, action: Action) -> Outcome {
   }
 
   seen = @seen_by(@sessions[at])
-  outcome = seen.outcome(action)
+  outcome = seen.outcome(action, @sessions[at].gone)
   if outcome is not :refused(_) {
     @sessions[at].changed_signups.extend(seen.signups_changed_by(action))
     @sessions[at].done.push(action)
@@ -326,7 +335,19 @@ fn Model.begin(edit self, take session: Session) {
 
 fn Model.end(edit self, name: Str, keeps_writes: Bool) {
   session = copy (@session(name) else panic("it's open"))
-  if keeps_writes and session.snapshot is none { @committed = @seen_by(session) }
+  if keeps_writes {
+    for action in session.done { @commit(action) }
+  }
+
   @sessions.retain(other => other.name != name)
   @queue.retain(other => other != name)
+}
+
+fn Model.commit(edit self, action: Action) {
+  @committed.change(action)
+  if action is :delete(number) | :renumber(number, _) | :merge(number, _) {
+    for edit session in @sessions {
+      if session.meant.has(number) { session.gone.push(number) }
+    }
+  }
 }

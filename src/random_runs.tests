@@ -13,7 +13,7 @@ import ./script { Report, request_text }
 // a wide one has many plans that share groups, and long circles of waits. `actions` is how many
 // of those are asked for, on average, for each commit. `retires` is whether plans are closed and
 // merged. A tangled world has merges that keep gaining and losing blockers. In a purging one,
-// plans are also closed in bulk and purged.
+// plans are also closed in bulk and purged. In a replacing one, numbers keep getting new plans.
 table World | plans: Int | people: Int | transactions: Int | actions: Int | retires: Bool {
   cramped   | 3          | 3           | 6                 | 7            | false
   crowded   | 2          | 40          | 40                | 7            | false
@@ -21,6 +21,7 @@ table World | plans: Int | people: Int | transactions: Int | actions: Int | reti
   retiring  | 3          | 3           | 6                 | 7            | true
   tangled   | 4          | 6           | 6                 | 7            | true
   purging   | 5          | 2           | 6                 | 7            | true
+  replacing | 3          | 1           | 4                 | 4            | true
 }
 
 fn World.random_action(self, edit rng: random.Rng) -> Action {
@@ -162,6 +163,10 @@ fn step(edit engine: Engine, edit model: Model, edit rng: random.Rng, world: Wor
     return []
   }
 
+  if world is :replacing and rng.below(3) == 0 {
+    return replace_plan(edit engine, edit model, edit rng)
+  }
+
   if rng.below(6) == 0 {
     return run_both(edit engine, edit model, none, :act(world.random_action(edit rng)))
   }
@@ -189,6 +194,24 @@ fn run_both(edit engine: Engine, edit model: Model, given: Text?, request: Reque
   plain_events = events.map(event => without_circle(event, model))
   expect plain_events == model.run(name, request)
   events
+}
+
+// Tries to free a number and give it a plan again, which may look just like the old one, or be it.
+fn replace_plan(edit engine: Engine, edit model: Model, edit rng: random.Rng) -> List<Event> {
+  world = World.replacing
+  (number, other) = (rng.below(world.plans), rng.below(world.plans))
+  removals = [
+    Action.delete(number),
+    :renumber(number, other),
+    :merge(number, other),
+    :close(number),
+  ]
+  removal = removals[rng.below(removals.size)]
+  arrival = if rng.below(3) > 0 { Action.create(number, "again") } else { :renumber(other, number) }
+  name: Text? = if rng.below(3) > 0 { "t{rng.below(world.transactions)}" } else { none }
+  events = run_both(edit engine, edit model, name, :act(removal))
+  if removal is :close(_) { purge_both(edit engine, edit model) }
+  events + run_both(edit engine, edit model, name, :act(arrival))
 }
 
 fn purge_both(edit engine: Engine, edit model: Model) {
@@ -281,4 +304,22 @@ test "a long tangled run agrees, with each way for a merge's wait to end" {
 test "it agrees where plans are purged among holders, waiters and readers" (seed: u64) {
   set_time_limit(120s)
   _ = random_run(:purging, seed, 400)
+}
+
+test "it agrees where plans are replaced under waiting changes" (seed: u64) {
+  set_time_limit(120s)
+  _ = random_run(:replacing, seed, 300)
+}
+
+test "a long run of replacements agrees, and refuses each kind of change that means a plan" {
+  set_time_limit(120s)
+  var refused = Set<Text>()
+  for event in random_run(:replacing, 1, 30_000) {
+    :refused(:replaced(number)) = event.outcome else continue
+    is_target = event.request is :act(:merge(from, _)) and from != number
+    refused.add(if is_target { "target" } else { request_text(event.request).cut(' ').0 })
+  }
+
+  expect refused.keys().sorted().join(" ")
+    == "cancel close delete describe merge renumber reopen signup target"
 }

@@ -89,7 +89,7 @@ pub spec fn is_purgeable(database: Database, number: PlanNumber) -> Bool {
 pub spec fn is_true(database: Database, view: View, refusal: Refusal) -> Bool {
   match refusal {
     :no_plan(number) => not database.has_plan(number, view)
-    :number_taken(number) => database.has_plan(number, view)
+    :replaced(number) | :number_taken(number) => database.has_plan(number, view)
     :has_signups(number, count) => count > 0 and count == database.count_signups(number, view)
     :already_signed_up(person, number) => database.has_signup(number, person, view)
     :not_signed_up(person, number) => not database.has_signup(number, person, view)

@@ -72,6 +72,7 @@ fn outcome_text(outcome: Outcome) -> Text {
 fn refusal_text(refusal: Refusal) -> Text {
   match refusal {
     :no_plan(number) => "there's no plan {number}"
+    :replaced(number) => "plan {number} was replaced"
     :number_taken(number) => "plan {number} exists already"
     :has_signups(number, count) => "plan {number} has {count.with_noun("sign-up", "sign-ups")}"
     :already_signed_up(person, number) => "{person} is signed up for plan {number} already"
