@@ -1,10 +1,7 @@
 # Notes
 
 ## Open questions
-- **Should a purge say which plans it had to leave?** `plans` can show `0 sign-ups, closed` for a plan
-  that an open transaction holds, as with a sign-up from before the close. Deleting it would break
-  rule 1, 2 or 4, and a purge can't wait or end that transaction. So the plan stays for a later purge,
-  and the answer doesn't mention it. `inspect` shows who holds it.
+None.
 
 ## Rules that must always hold
 1. No committed sign-up refers to a missing plan.
@@ -23,6 +20,7 @@
 11. A purge deletes no plan but those that `plans` showed as `0 sign-ups, closed` just before it.
 12. A purge never waits, and never ends anyone's transaction.
 13. Everyone sees all of a purge or none of it, even after a kill.
+14. A waiting change never acts on a plan that took the number of the one it meant.
 
 ## Other rules
 - Open transactions outlast a kill. Each keeps its locks until someone commits it or rolls it back.
@@ -42,7 +40,12 @@
   if several gained one at once, the one that came first.
 - In any other deadlock, the transaction whose new wait would close the circle is rolled back.
 - A purge leaves just the empty, closed plans that a `delete` would wait for: those with any holder.
-  A change that's only waiting doesn't hold a plan. It goes on waiting, and then finds the plan gone.
+  Its answer doesn't name them. A change that's only waiting doesn't hold a plan. It goes on waiting,
+  and then finds the plan gone or replaced.
+- `plan 9 was replaced` has the place of `there's no plan 9` among the reasons, and comes only once
+  the wait is over. Until then, the change waits for whoever holds the new plan.
+- A plan that's renumbered and then given its old number again counts as replaced, even if both
+  happen in one transaction.
 - A purge that deletes anything makes one commit and uses one `@` number. One that deletes nothing
   uses neither, and isn't a refusal.
 - A person can sign up for several plans, but for each only once.
@@ -74,4 +77,5 @@
   for a copy, even to read.
 - An open read-only transaction keeps every version since it began, even those that it can't see.
 - A folder from before plans could be closed opens with every plan open.
+- A change that was waiting in a folder from before `was replaced` may act on any plan with its number.
 - Group ids change at a cleanup.

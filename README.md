@@ -55,6 +55,11 @@ Several runs can be open on one folder, in different terminals or in one pipelin
 for its input or output lets the others in, so scripts that run together need different names for
 their transactions.
 
+A waiting change means the plans that its transaction saw when it was given, a merge's target
+included. Such a plan is gone for good once a delete, purge, merge or renumber of it is committed. If
+its number has a plan again when the change would run, the answer is `refused: plan 9 was replaced`.
+A number that had no plan, and the new number of a `create` or `renumber`, are taken as they are then.
+
 A line is run only once its newline has arrived, and a carriage return alone isn't one. If the input
 ends inside a statement, that line isn't run, the lines before it stand, and the exit code is 2. This
 goes for all standard input, even `< file`, and for a script that's a pipe. Only an ordinary file
@@ -110,8 +115,8 @@ exit code don't change. A torn write was never reported, but a bad copy looks th
 lost lines that were. **A cut that falls exactly between two batches goes unnoticed,** and so does one
 just before the first.
 
-Folders from before `close` and `merge` still open. The older program can't read a plan that this one
-has saved.
+Folders from older versions of the program still open, but those versions can't read a plan that this
+one has saved.
 
 ## How it works
 Each plan row is stamped with the id of a stored holder group (src/groups.stet), and a new version

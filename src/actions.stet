@@ -12,6 +12,16 @@ pub type Action =
   | reopen(number: PlanNumber)
   | merge(from: PlanNumber, to: PlanNumber)
 
+// The numbers of the plans that an action works on, but not a number that it gives to a plan.
+pub fn plans_meant(action: Action) -> List<PlanNumber> {
+  match action {
+    :create(_, _) => []
+    :describe(number, _) | :delete(number) | :renumber(number, _) => [number]
+    :sign_up(_, number) | :cancel(_, number) | :close(number) | :reopen(number) => [number]
+    :merge(from, to) => [from, to]
+  }
+}
+
 pub type Request = begin | begin_reader | act(Action) | commit | roll_back
 
 pub type Refusal =

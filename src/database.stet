@@ -6,7 +6,7 @@ import ./actions { Action }
 import ./groups { Groups, Holder, Stamp }
 import ./heads { Head }
 import ./locks { Strength, upgraded }
-import ./plans { Details, Plan, PlanNumber }
+import ./plans { Details, Plan, PlanId, PlanNumber }
 import ./rows { CommitNumber, View }
 import ./soundness { is_settled, is_sound }
 import ./transactions { Mode, Transaction, Transactions, TxId }
@@ -58,6 +58,16 @@ pub fn Database.view(self, tx: TxId?) -> View {
 
 pub fn Database.details(self, number: PlanNumber, view: View) -> read Details? {
   (try @plans.get(number)).details(view)
+}
+
+fn Database.plan_id(self, number: PlanNumber) -> PlanId? {
+  PlanId { number, created: (try @plans.get(number)).created }
+}
+
+// Whether this transaction is waiting, and the plan that it meant by this number has given way.
+pub fn Database.is_replaced(self, number: PlanNumber, tx: TxId) -> Bool {
+  wait = @transactions.open.get(tx)?.wait else return false
+  wait.meant.any(id => id.number == number and id != @plan_id(number))
 }
 
 pub fn Database.is_member(self, number: PlanNumber, person: Str, view: View) -> Bool {
@@ -122,7 +132,7 @@ pub fn Database.apply(edit self, change: Change) {
     :write_signup(tx, number, person, is_signed_up) =>
       @write_signup(tx, number, person, is_signed_up)
     :merge(tx, from, to, members) => @merge(tx, from, to, members)
-    :start_wait(tx, action) => @transactions.start_wait(tx, action)
+    :start_wait(tx, action) => @start_wait(tx, action)
     :end_wait(tx) => @transactions.end_wait(tx)
     :commit(tx) => @commit(tx)
     :roll_back(tx) => @roll_back(tx)
@@ -205,6 +215,14 @@ fn Database.merge(edit self, tx: TxId, from: PlanNumber, to: PlanNumber, members
   @changes_since_cleanup += 2 * members.size
 }
 
+fn Database.start_wait(edit self, tx: TxId, action: Action) {
+  meant = actions.plans_meant(action)
+    .filter(number => @details(number, :own(tx)) is not none)
+    .filter_map(number => @plan_id(number))
+
+  @transactions.start_wait(tx, action, meant)
+}
+
 fn Database.commit(edit self, tx: TxId) {
   claim releases_only(old self, self, tx)
   claim if (old self).are_drafts_noted() { rows_follow(old @plans, @plans, :commit(tx)) }
@@ -227,7 +245,11 @@ fn Database.commit(edit self, tx: TxId) {
       }
     }
 
-    @plans[number].commit(tx, people, @last_commit)
+    // An exclusive lock is taken only to bring a plan or to remove one. So any plan that's here
+    // after this commit is a new one, even if it looks like the last.
+    edit plan = @plans[number]
+    if @groups.records_exclusive(plan.stamp(), tx) { plan.created = @last_commit }
+    plan.commit(tx, people, @last_commit)
   }
 }
 

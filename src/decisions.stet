@@ -289,7 +289,9 @@ fn signup_change(
 }
 
 fn details_of(database: Database, tx: TxId, number: PlanNumber) -> read Details {
-  database.details(number, :own(tx)) else fail Refusal.no_plan(number)
+  details = database.details(number, :own(tx)) else fail Refusal.no_plan(number)
+  if database.is_replaced(number, tx) { fail Refusal.replaced(number) }
+  details
 }
 
 fn lock(tx: TxId, number: PlanNumber, strength: Strength) -> Change {

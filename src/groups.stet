@@ -143,6 +143,11 @@ pub fn Groups.writer(self, stamp: Stamp, transactions: Transactions) -> Holder? 
   if holder.strength != :key_share and transactions.is_open(holder.tx) { holder } else { none }
 }
 
+// Whether the group has this transaction's exclusive lock, even if that has just ended.
+pub fn Groups.records_exclusive(self, stamp: Stamp, tx: TxId) -> Bool {
+  stamp is some(id) and @stored[id].first == Holder { tx, strength: :exclusive }
+}
+
 // Returns the stamp for a group of the old holders and a new one.
 pub fn Groups.join(edit self, stamp: Stamp, holder: Holder, transactions: Transactions) -> Stamp {
   require holder.strength == :key_share or @blockers(stamp, holder, transactions).is_empty()

@@ -965,6 +965,28 @@ test "a folder that an older program wrote opens as it was, with every plan open
   })
 }
 
+// A run left this before waits noted their plans. In it, s has deleted plan 9 and made another,
+// and has edited plan 8. A sign-up for plan 9 is waiting.
+const old_replacement: [u8] = embed "../test/old_replacement.bin"
+
+test "a new wait notices a replacement that an older program began, but an old wait doesn't"
+    with scenarios {
+  with_tool(() => {
+    write_file("db/database", old_replacement)
+    expect_transcript(
+      """
+        @4: signup bob 9 -> waits for s
+        @5: close 8 -> waits for s
+        s: commit -> ok
+        @3: signup ann 9 -> after waiting, ok
+        @4: signup bob 9 -> after waiting, refused: plan 9 was replaced
+        @5: close 8 -> after waiting, ok
+        """,
+      exit_code: 1,
+    )
+  })
+}
+
 test "a damaged or foreign file is refused" with scenarios {
   with_tool(() => {
     _ = run_script("create 7 Dental")
@@ -1156,6 +1178,29 @@ test "a purge outlasts a kill, unless its end is cut off, and then none of it do
     write_file("db/database", file[..file.size - lost_bytes])
     after = "plans -> 1 plan\n  7  0 sign-ups, closed  Dental\n"
     expect run_script("plans").stdout == if lost_bytes == 0 { after } else { before }
+  })
+}
+
+test "a waiting change knows that its plan was replaced, after a kill and a power cut at any line"
+    with scenarios {
+  lines = [
+    "@0: create 9 Legal -> ok",
+    "s: begin -> ok",
+    "s: create 8 Other -> ok",
+    "@2: merge 9 8 -> waits for s",
+    "@3: delete 9 -> ok",
+    "cleanup -> versions: 3 to 1, groups: 3 to 1",
+    "@4: create 9 Legal -> ok",
+    "s: commit -> ok\n@2: merge 9 8 -> after waiting, refused: plan 9 was replaced",
+  ]
+
+  cut = each(1..lines.size)
+  with_tool(() => {
+    process = start_command("db")
+    send(process, lines[..cut].join("\n"))
+    kill(process)
+    power_loss()
+    expect_transcript(lines[cut..].join("\n"), exit_code: 1)
   })
 }
 

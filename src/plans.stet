@@ -7,6 +7,9 @@ import ./transactions { TxId }
 
 pub type PlanNumber = Int where it >= 0
 
+// Tells a plan from the others that have had its number, or will.
+pub data PlanId { number: PlanNumber, created: CommitNumber }
+
 // A closed plan takes no new sign-ups.
 pub data Details { description: Text, is_closed: Bool = false }
 
@@ -21,8 +24,13 @@ pub data PlanVersion { details: Details?, stamp: Stamp }
 
 pub PlanVersion is Bytes { details as "description" }
 
-// A sign-up's row is keyed by the person, and says whether they're signed up.
-pub type Plan { pub readonly row: Row<PlanVersion>, pub readonly signups: Map<Text, Row<Bool>> }
+pub type Plan {
+  pub readonly row: Row<PlanVersion>,
+  pub readonly signups: Map<Text, Row<Bool>>,  // whether each person is signed up
+
+  // The commit that gave this number its latest plan, or 0 if an older program made that.
+  pub created: CommitNumber = 0,
+}
   // No committed sign-up refers to a missing plan.
   claim @row.current.value.details is not none
     or every _, signup in @signups { not signup.current.value }

@@ -4,7 +4,7 @@
 // one entry releases all of that transaction's locks, without touching any holder group.
 import bytes { Bytes }
 import ./actions { Action }
-import ./plans { PlanNumber }
+import ./plans { PlanId, PlanNumber }
 import ./rows { CommitNumber }
 
 pub type TxId = distinct Int
@@ -14,8 +14,9 @@ pub type Mode =
   | single                // It ends with its one action.
   | reader(CommitNumber)  // It changes nothing, and sees this commit for as long as it's open.
 
-// Waiting actions are tried again in the order of their tickets.
-pub data Wait { action: Action, ticket: Int }
+// Waiting actions are tried again in the order of their tickets. `meant` has those of the
+// action's plans that its transaction saw when it was given.
+pub data Wait { action: Action, ticket: Int, meant: List<PlanId> = [] }
 
 pub data Transaction {
   name: Text,
@@ -75,8 +76,8 @@ pub fn Transactions.note_draft(edit self, id: TxId, number: PlanNumber, person: 
   if person is some(name) { people.add(name) }
 }
 
-pub fn Transactions.start_wait(edit self, id: TxId, action: Action) {
-  @open[id].wait = Wait { action, ticket: @tickets }
+pub fn Transactions.start_wait(edit self, id: TxId, action: Action, take meant: List<PlanId>) {
+  @open[id].wait = Wait { action, ticket: @tickets, meant }
   @tickets += 1
 }
 
