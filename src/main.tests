@@ -884,6 +884,21 @@ test "an ordinary file that's named as the script needs no last newline" with sc
   })
 }
 
+test "a script that's overwritten while it waits for its turn is run as it was" with scenarios {
+  with_tool(() => {
+    other = start_command("db")
+    other.type_text("create 9 Dental\ncreate 71 Vision\ncreate 710 Legal\n")
+    write_file("job", "delete 9\n")
+    scenarios.wait(10ms)
+    job = start_command("db job")
+    scenarios.wait(10ms)
+    expect job.stdout() == ""
+
+    write_file("job", "delete 710\n")
+    expect job.wait_for_exit(1s) == 0 and job.stdout() == "@3: delete 9 -> ok\n"
+  })
+}
+
 test "a line that comes in pieces is run at its newline, and keeps nobody out until then"
     with scenarios {
   with_tool(() => {
