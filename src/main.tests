@@ -899,6 +899,33 @@ test "a script that's overwritten while it waits for its turn is run as it was" 
   })
 }
 
+// A script that takes several reads. Versions with plans of as many digits have the same size.
+fn script_version(plan: Int) -> Text {
+  List.filled_by(4, n => "#{" ".repeat(4080)}\ncreate {plan}{n} Plan {plan}\n").join("")
+}
+
+test "a script that's overwritten at any point of a run is run as one version, or stops"
+    with scenarios {
+  (operation, old_plan, new_plan) = (each(1..=60), 55, each(7, 77, 777))
+  with_tool(() => {
+    whole_runs = [old_plan, new_plan].map(plan => run_command("{plan}", script_version(plan)))
+    write_file("job", script_version(old_plan))
+    scenarios.wait(1s)
+    (result, overwrite) = sim.pause_at_file_operation(
+      operation,
+      1m,
+      () => run_command("db job"),
+      _ => write_file("job", script_version(new_plan)),
+    )
+
+    if operation == 60 { expect overwrite is none }  // So no operation was left out.
+    has_stopped_in_time =
+      result.exit_code == 2 and whole_runs.any(whole => whole.stdout.starts_with(result.stdout))
+
+    expect whole_runs.has(result) or (has_stopped_in_time and overwrite is not none)
+  })
+}
+
 test "a line that comes in pieces is run at its newline, and keeps nobody out until then"
     with scenarios {
   with_tool(() => {
