@@ -21,6 +21,7 @@ None.
 12. A purge never waits, and never ends anyone's transaction.
 13. Everyone sees all of a purge or none of it, even after a kill.
 14. A waiting change never acts on a plan that took the number of the one it meant.
+15. No line is run that's pieced together from two versions of a script, within README.md's limit.
 
 ## Other rules
 - Open transactions outlast a kill. Each keeps its locks until someone commits it or rolls it back.

@@ -65,6 +65,15 @@ ends inside a statement, that line isn't run, the lines before it stand, and the
 goes for all standard input, even `< file`, and for a script that's a pipe. Only an ordinary file
 that's named as the script needs no last newline.
 
+A script that's an ordinary file, named or given by `< file`, is read whole into memory as the run
+starts, before it waits for its turn. What happens to the file after that makes no difference. If it
+changes while it's being read, no line is run, and the exit code is 2.
+
+**A file that's caught half written can't be told from a finished one,** and is run as it stands: empty,
+cut short, or part old and part new. And a change during the reading is seen only by the file's size and
+time. So one that keeps both is missed, as within a tick of the disk's clock, and so is any change to
+`< file` on a system with no /dev/stdin. To be safe, write a script under another name, and then rename it.
+
 The exit code is 0, or 1 if a statement was refused or deadlocked, 2 for a bad command line or
 script, and 3 if the database or the output failed.
 

@@ -11,7 +11,9 @@ import ./script
 import ./session { Session }
 import ./storage { BadFile, Storage }
 
-// A batch ends early once it has this much output, to keep that from filling the memory.
+// A batch ends early once it has this much input, so that a long script is answered as it goes, or
+// this much output, to keep that from filling the memory.
+const max_batch_input = 1 << 16
 const max_batch_output = 1 << 20
 
 // Runs a script of plan changes and sign-ups on a database.
@@ -33,7 +35,7 @@ type Failure = bad_script(Text) | storage_failed(Text) | output_lost(Text)
 
 // Returns whether any statement was refused.
 fn run(options: Options) -> Bool {
-  var input = io.reader_or_stdin(options.script?.path()) catch e { fail Failure.bad_script("{e}") }
+  var input = open_script(options.script?.path()) catch e { fail Failure.bad_script("{e}") }
   (opened, database) = storage.open(options.folder.path()) catch e {
     fail Failure.storage_failed("{e}")
   }
@@ -41,7 +43,7 @@ fn run(options: Options) -> Bool {
   // Editors often leave a file's last newline out. Anywhere else, the writer may have died.
   needs_newline = options.script is none or input.size() is none
   var store = opened, session = Session { engine: Engine(database) }
-  var line_number = 0, problem: Text? = none
+  var line_number = 0, batch_start = 0, problem: Text? = none
   loop {
     (line, has_newline) = next_line(edit store, edit input) catch e {
       problem = "{e}"
@@ -60,8 +62,12 @@ fn run(options: Options) -> Bool {
       session.run(parsed)
     }
 
-    if not input.buffered().has('\n') or session.output.size >= max_batch_output {
+    is_full =
+      input.position() - batch_start >= max_batch_input or session.output.size >= max_batch_output
+
+    if is_full or not input.buffered().has('\n') {
       end_batch(edit store, edit session)
+      batch_start = input.position()
     }
   }
 
@@ -69,6 +75,28 @@ fn run(options: Options) -> Bool {
   close(edit store, edit session)
   if problem is some(message) { fail Failure.bad_script(message) }
   session.has_refusals
+}
+
+// An ordinary file is read whole, since it may be overwritten while the run goes on. This fails if
+// that happens as it's read.
+fn open_script(path: Path?) -> io.Reader {
+  name = path else "/dev/stdin"
+  before = stat_if_possible(name)
+  var input = io.reader_or_stdin(path)
+
+  // A Reader takes standard input for a pipe if it's partly read, or open for writing too.
+  file_size = if before is some(stat) and stat.kind is :file { some(stat.size) } else { none }
+  if (input.size() else file_size) is some(size) {
+    _ = input.fill(size + 1)  // Asking for more finds the end, so the file is never read again.
+    if stat_if_possible(name) != before { fail io.Error { path: input.name, reason: :changed } }
+  }
+
+  input
+}
+
+// Input can be readable without this. If it isn't, opening or reading it says why.
+fn stat_if_possible(name: Path) -> io.Stat? {
+  io.stat(name) catch _ { none }
 }
 
 // Also returns whether the line had a newline. This only waits between batches, when there's
