@@ -4,6 +4,7 @@ import ./database { Database }
 import ./decisions
 import ./groups { Holder }
 import ./plans { PlanNumber }
+import ./set_map { SetMap }
 import ./transactions { TxId }
 
 type Merge {
@@ -26,7 +27,7 @@ type Interest = source(PlanNumber) | target(PlanNumber) | signup(PlanNumber, per
 // A merge goes by the id of its transaction.
 pub type Merges {
   waiting: Map<TxId, Merge> = Map(),
-  by_interest: Map<Interest, Set<TxId>> = Map(),
+  by_interest: SetMap<Interest, TxId> = SetMap(),
 
   // None of this merge's writers was waiting for it at its last check, and nothing since could have
   // changed that. So holders can come and go without another search.
@@ -71,8 +72,8 @@ pub fn Merges.blocked_by(self, database: Database, tx: TxId) -> List<TxId> {
 pub fn Merges.add(edit self, database: Database, id: TxId, from: PlanNumber, to: PlanNumber) {
   holders = Set.of(decisions.move_blockers(database, id, from, to).map(blocker => blocker.tx))
   @waiting[id] = Merge { from, to, holders }
-  @watch(id, :source(from))
-  @watch(id, :target(to))
+  @by_interest.add(:source(from), id)
+  @by_interest.add(:target(to), id)
   for person in database.members(from, :own(id)) { @add_member(database, id, person) }
   @mark_checked(id)  // A wait doesn't begin if it would close a circle.
 }
@@ -80,9 +81,9 @@ pub fn Merges.add(edit self, database: Database, id: TxId, from: PlanNumber, to:
 pub fn Merges.remove(edit self, id: TxId) {
   merge = @waiting.swap_remove(id) else return
   if @cleared == id { @cleared = none }
-  @unwatch(id, :source(merge.from))
-  @unwatch(id, :target(merge.to))
-  for person in merge.members { @unwatch(id, :signup(merge.to, person)) }
+  @by_interest.remove(:source(merge.from), id)
+  @by_interest.remove(:target(merge.to), id)
+  for person in merge.members { @by_interest.remove(:signup(merge.to, person), id) }
 }
 
 pub fn Merges.has_writer(self, id: TxId, tx: TxId) -> Bool { @waiting[id].writers.has(tx) }
@@ -97,14 +98,14 @@ pub fn Merges.note_lock(edit self, number: PlanNumber, holder: Holder) {
 
 pub fn Merges.note_draft(edit self, tx: TxId, number: PlanNumber, person: Str) {
   if @waiting.is_empty() { return }
-  for id in @watching(:signup(number, person)) { @add_writer(id, tx, person) }
+  for id in @by_interest.get(:signup(number, person)) { @add_writer(id, tx, person) }
 }
 
 // Keeps up with those who join or leave a plan, in a transaction that's about to commit.
 pub fn Merges.note_commit(edit self, database: Database, tx: TxId) {
   if @waiting.is_empty() { return }
   for number, people in database.transactions.get(tx).written {
-    for id in @watching(:source(number)) {
+    for id in @by_interest.get(:source(number)) {
       for person in people {
         if database.is_member(number, person, :own(tx)) {
           @add_member(database, id, person)
@@ -146,7 +147,7 @@ fn Merges.affected_by(self, database: Database, tx: TxId) -> List<TxId> {
   for number, people in database.transactions.get(tx).written {
     is_exclusive = database.writer(number) == Holder { tx, strength: :exclusive }
     found.extend(@locked_out(number, is_exclusive))
-    for person in people { found.extend(@watching(:signup(number, person))) }
+    for person in people { found.extend(@by_interest.get(:signup(number, person))) }
   }
 
   found.keys()
@@ -154,14 +155,14 @@ fn Merges.affected_by(self, database: Database, tx: TxId) -> List<TxId> {
 
 // Returns the merges that a lock on this plan conflicts with.
 fn Merges.locked_out(self, number: PlanNumber, is_exclusive: Bool) -> List<TxId> {
-  from_it = @watching(:source(number))
-  if is_exclusive { from_it + @watching(:target(number)) } else { from_it }
+  from_it = @by_interest.get(:source(number))
+  if is_exclusive { from_it + @by_interest.get(:target(number)) } else { from_it }
 }
 
 fn Merges.add_member(edit self, database: Database, id: TxId, person: Str) {
   to = @waiting[id].to
   @waiting[id].members.add(person)
-  @watch(id, :signup(to, person))
+  @by_interest.add(:signup(to, person), id)
   writer = database.signup_writer(to, person) else return
   if database.transactions.is_waiting(writer) and not @waiting[id].writers.has(writer) {
     if edit @waiting[id].unchecked is :only(writers) { writers.add(writer) }
@@ -173,7 +174,7 @@ fn Merges.add_member(edit self, database: Database, id: TxId, person: Str) {
 
 fn Merges.remove_member(edit self, database: Database, id: TxId, person: Str) {
   if not @waiting[id].members.has(person) { return }
-  @unwatch(id, :signup(@waiting[id].to, person))
+  @by_interest.remove(:signup(@waiting[id].to, person), id)
   edit merge = @waiting[id]
   merge.members.swap_remove(person)
   if database.signup_writer(merge.to, person) is some(writer) and writer != id {
@@ -186,17 +187,4 @@ fn Merges.add_writer(edit self, id: TxId, writer: TxId, person: Str) {
   if writer != id {
     @waiting[id].writers.get_or_insert(writer, Set()).add(person)
   }
-}
-
-fn Merges.watching(self, interest: Interest) -> List<TxId> {
-  if @by_interest.get(interest) is some(ids) { ids.keys() } else { [] }
-}
-
-fn Merges.watch(edit self, id: TxId, interest: Interest) {
-  @by_interest.get_or_insert(interest, Set()).add(id)
-}
-
-fn Merges.unwatch(edit self, id: TxId, interest: Interest) {
-  @by_interest[interest].swap_remove(id)
-  if @by_interest[interest].is_empty() { @by_interest.swap_remove(interest) }
 }

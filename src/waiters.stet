@@ -6,6 +6,7 @@ import ./database { Change, Database }
 import ./locks { Strength, conflicts }
 import ./merges { Merges }
 import ./plans { PlanNumber }
+import ./set_map { SetMap }
 import ./transactions { TxId }
 
 // Finding who waits for a transaction with more drafts than this may cost more than it saves.
@@ -14,7 +15,7 @@ const max_drafts_to_scan = 100
 type Need = lock(PlanNumber, Strength) | signup(PlanNumber, person: Text)
 
 pub type Waiters {
-  by_need: Map<Need, Set<TxId>> = Map(),
+  by_need: SetMap<Need, TxId> = SetMap(),
 
   // A blocker stays one until it ends, so there's no need to try again while a waiter has any here.
   // Without this, each of a plan's holders would walk the whole group as it ended.
@@ -65,10 +66,10 @@ fn Waiters.in_need_of(self, database: Database, tx: TxId) -> List<TxId> {
     writer = database.writer(number)
     held = if writer is some(holder) and holder.tx == tx { holder.strength } else { :key_share }
     for wanted in Strength.all {
-      if conflicts(held, wanted) { found += @needing(:lock(number, wanted)) }
+      if conflicts(held, wanted) { found += @by_need.get(:lock(number, wanted)) }
     }
 
-    for person in people { found += @needing(:signup(number, person)) }
+    for person in people { found += @by_need.get(:signup(number, person)) }
   }
 
   found.retain(other => other != tx)
@@ -85,7 +86,7 @@ pub fn Waiters.follow(edit self, database: Database, change: Change) {
     :end_wait(tx) => @remove(database, tx)
     :lock(number, holder) => if can_block(database, holder.tx) {
       // A new holder passes a waiting delete or renumber, which then waits for it too.
-      for waiter in @needing(:lock(number, :exclusive)) {
+      for waiter in @by_need.get(:lock(number, :exclusive)) {
         if waiter != holder.tx { @known_blockers[waiter].add(holder.tx) }
       }
 
@@ -135,23 +136,15 @@ fn can_block(database: Database, tx: TxId) -> Bool {
   database.transactions.get(tx).mode is :explicit
 }
 
-fn Waiters.needing(self, need: Need) -> List<TxId> {
-  if @by_need.get(need) is some(waiters) { waiters.keys() } else { [] }
-}
-
 fn Waiters.add(edit self, database: Database, tx: TxId, action: Action) {
   if action is :merge(from, to) { return @merges.add(database, tx, from, to) }
-  for need in needs(action) { @by_need.get_or_insert(need, Set()).add(tx) }
+  for need in needs(action) { @by_need.add(need, tx) }
   @known_blockers[tx] = Set()
 }
 
 fn Waiters.remove(edit self, database: Database, tx: TxId) {
   wait = database.transactions.get(tx).wait else return
-  for need in needs(wait.action) {
-    @by_need[need].swap_remove(tx)
-    if @by_need[need].is_empty() { @by_need.swap_remove(need) }
-  }
-
+  for need in needs(wait.action) { @by_need.remove(need, tx) }
   @known_blockers.swap_remove(tx)
   @merges.remove(tx)
   _ = @ready.remove(wait.ticket)
