@@ -12,28 +12,23 @@ import ./waiters { Waiters }
 pub fn circle(database: Database, waiters: Waiters, tx: TxId, blockers: [TxId]) -> List<TxId>? {
   goals = Set.of(blockers.filter(blocker => database.transactions.is_waiting(blocker)))
   if goals.is_empty() { return none }
-  search(database, waiters, tx, other => goals.has(other))
+  search(waiters, tx, other => goals.has(other))
 }
 
 // Whether this waiter is a merge that has just gained a blocker who is waiting for it.
-pub fn has_gained_circle(database: Database, waiters: Waiters, tx: TxId) -> Bool {
+pub fn has_gained_circle(waiters: Waiters, tx: TxId) -> Bool {
   waiters.merges.needs_check(tx)
-    and search(database, waiters, tx, other => waiters.merges.has_gained(tx, other)) is not none
+    and search(waiters, tx, other => waiters.merges.has_gained(tx, other)) is not none
 }
 
 // A breadth-first search of those who wait for `tx`. Going the other way would visit all of a
 // plan's holders whenever it met a delete. The map's order serves as the queue.
-fn search(
-  database: Database,
-  waiters: Waiters,
-  tx: TxId,
-  is_goal: fn(TxId) -> Bool,
-) -> List<TxId>? {
+fn search(waiters: Waiters, tx: TxId, is_goal: fn(TxId) -> Bool) -> List<TxId>? {
   var waits_for = Map.of_pairs([(tx, tx)]), next = 0
   while next < waits_for.size {
     blocker = copy waits_for.key_at(next)
     next += 1
-    for waiter in waiters.blocked_by(database, blocker) {
+    for waiter in waiters.blocked_by(blocker) {
       if not waits_for.has(waiter) { waits_for[waiter] = blocker }
       if is_goal(waiter) { return path(waiter, tx, waits_for) }
     }

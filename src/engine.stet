@@ -339,7 +339,7 @@ fn Engine.wake_waiters(edit self) -> List<Event> {
       is_settled(@database) and only_wakes(old @database, @database)
     }
 
-    if deadlocks.has_gained_circle(@database, @waiters, tx) {
+    if deadlocks.has_gained_circle(@waiters, tx) {
       events.push(@refuse_deadlocked(tx))
     } else if @waiters.merges.is_blocked(tx) {
       @waiters.mark_checked(tx)

@@ -3,6 +3,7 @@
 import ./database { Database }
 import ./decisions
 import ./groups { Holder }
+import ./holdups { can_be_in_circle }
 import ./plans { PlanNumber }
 import ./set_map { SetMap }
 import ./transactions { TxId }
@@ -10,7 +11,8 @@ import ./transactions { TxId }
 type Merge {
   from: PlanNumber,
   to: PlanNumber,
-  holders: Set<TxId>,  // Their locks block it.
+  can_be_in_circle: Bool,
+  holders: Set<TxId> = Set(),  // Their locks block it.
   members: Set<Text> = Set(),
 
   // Who is changing which members' sign-ups for the target. They block it while no holder does.
@@ -28,6 +30,9 @@ type Interest = source(PlanNumber) | target(PlanNumber) | signup(PlanNumber, per
 pub type Merges {
   waiting: Map<TxId, Merge> = Map(),
   by_interest: SetMap<Interest, TxId> = SetMap(),
+
+  // For each holder or writer, those of its merges that could be part of a circle.
+  by_blocker: SetMap<TxId, TxId> = SetMap(),
 
   // None of this merge's writers was waiting for it at its last check, and nothing since could have
   // changed that. So holders can come and go without another search.
@@ -62,16 +67,17 @@ pub fn Merges.mark_checked(edit self, id: TxId) {
   @waiting[id].unchecked = :only(Set())
 }
 
-pub fn Merges.blocked_by(self, database: Database, tx: TxId) -> List<TxId> {
-  @affected_by(database, tx).filter(id => {
-    merge = @waiting[id]
-    if merge.holders.is_empty() { merge.writers.has(tx) } else { merge.holders.has(tx) }
-  })
+pub fn Merges.blocked_by(self, tx: TxId) -> List<TxId> {
+  @by_blocker.get(tx).filter(id => @waiting[id].is_blocked_by(tx))
+}
+
+fn Merge.is_blocked_by(self, tx: TxId) -> Bool {
+  if @holders.is_empty() { @writers.has(tx) } else { @holders.has(tx) }
 }
 
 pub fn Merges.add(edit self, database: Database, id: TxId, from: PlanNumber, to: PlanNumber) {
-  holders = Set.of(decisions.move_blockers(database, id, from, to).map(blocker => blocker.tx))
-  @waiting[id] = Merge { from, to, holders }
+  @waiting[id] = Merge { from, to, can_be_in_circle: can_be_in_circle(database, id) }
+  for blocker in decisions.move_blockers(database, id, from, to) { @add_holder(id, blocker.tx) }
   @by_interest.add(:source(from), id)
   @by_interest.add(:target(to), id)
   for person in database.members(from, :own(id)) { @add_member(database, id, person) }
@@ -84,6 +90,7 @@ pub fn Merges.remove(edit self, id: TxId) {
   @by_interest.remove(:source(merge.from), id)
   @by_interest.remove(:target(merge.to), id)
   for person in merge.members { @by_interest.remove(:signup(merge.to, person), id) }
+  for tx in merge.holders.keys() + merge.writers.keys() { @by_blocker.remove(tx, id) }
 }
 
 pub fn Merges.has_writer(self, id: TxId, tx: TxId) -> Bool { @waiting[id].writers.has(tx) }
@@ -92,7 +99,7 @@ pub fn Merges.forget_cleared(edit self) { @cleared = none }
 
 pub fn Merges.note_lock(edit self, number: PlanNumber, holder: Holder) {
   for id in @locked_out(number, is_exclusive: holder.strength == :exclusive) {
-    if id != holder.tx { @waiting[id].holders.add(holder.tx) }
+    if id != holder.tx { @add_holder(id, holder.tx) }
   }
 }
 
@@ -123,7 +130,7 @@ pub fn Merges.release(edit self, database: Database, tx: TxId) -> List<TxId> {
   for id in affected {
     edit merge = @waiting[id]
     is_last_holder = merge.holders.size == 1 and merge.holders.has(tx)
-    if is_last_holder and @cleared != id and holds_any(database, id) {
+    if is_last_holder and @cleared != id and merge.can_be_in_circle {
       merge.unchecked = :all
       @cleared = none
     }
@@ -132,12 +139,8 @@ pub fn Merges.release(edit self, database: Database, tx: TxId) -> List<TxId> {
     merge.writers.swap_remove(tx)
   }
 
+  @by_blocker.remove_all(tx)
   affected.filter(id => not @is_blocked(id) or @needs_check(id))
-}
-
-// A transaction that holds no plan can't be part of a circle.
-fn holds_any(database: Database, tx: TxId) -> Bool {
-  not database.transactions.get(tx).written.is_empty()
 }
 
 // Returns the merges that have an interest in one of this transaction's locks or drafts.
@@ -179,12 +182,22 @@ fn Merges.remove_member(edit self, database: Database, id: TxId, person: Str) {
   merge.members.swap_remove(person)
   if database.signup_writer(merge.to, person) is some(writer) and writer != id {
     merge.writers[writer].swap_remove(person)
-    if merge.writers[writer].is_empty() { merge.writers.swap_remove(writer) }
+    if merge.writers[writer].is_empty() {
+      merge.writers.swap_remove(writer)
+      if not merge.holders.has(writer) { @by_blocker.remove(writer, id) }
+    }
   }
 }
 
+fn Merges.add_holder(edit self, id: TxId, holder: TxId) {
+  edit merge = @waiting[id]
+  merge.holders.add(holder)
+  if merge.can_be_in_circle { @by_blocker.add(holder, id) }
+}
+
 fn Merges.add_writer(edit self, id: TxId, writer: TxId, person: Str) {
-  if writer != id {
-    @waiting[id].writers.get_or_insert(writer, Set()).add(person)
-  }
+  if writer == id { return }
+  edit merge = @waiting[id]
+  merge.writers.get_or_insert(writer, Set()).add(person)
+  if merge.can_be_in_circle { @by_blocker.add(writer, id) }
 }

@@ -3,16 +3,14 @@
 import sorted { SortedMap }
 import ./actions { Action }
 import ./database { Change, Database }
+import ./holdups { Holdups }
 import ./locks { Strength, conflicts }
 import ./merges { Merges }
 import ./plans { PlanNumber }
 import ./set_map { SetMap }
 import ./transactions { TxId }
 
-// Finding who waits for a transaction with more drafts than this may cost more than it saves.
-const max_drafts_to_scan = 100
-
-type Need = lock(PlanNumber, Strength) | signup(PlanNumber, person: Text)
+pub type Need = lock(PlanNumber, Strength) | signup(PlanNumber, person: Text)
 
 pub type Waiters {
   by_need: SetMap<Need, TxId> = SetMap(),
@@ -21,6 +19,7 @@ pub type Waiters {
   // Without this, each of a plan's holders would walk the whole group as it ended.
   known_blockers: Map<TxId, Set<TxId>> = Map(),
   pub readonly merges: Merges = Merges(),  // They're kept apart, since their blockers come and go.
+  holdups: Holdups = Holdups(),
   ready: SortedMap<Int, TxId> = SortedMap(),  // Those to look at again, by their tickets.
 }
 
@@ -48,15 +47,17 @@ fn needs(action: Action) -> List<Need> {
   }
 }
 
-// Returns the others who are waiting for this transaction, the oldest first.
-pub fn Waiters.blocked_by(self, database: Database, tx: TxId) -> List<TxId> {
-  var found = @in_need_of(database, tx) + @merges.blocked_by(database, tx)
+// Returns the others who are waiting for this transaction and could be part of a circle, the oldest
+// first.
+pub fn Waiters.blocked_by(self, tx: TxId) -> List<TxId> {
+  var found = @holdups.blocked_by(tx) + @merges.blocked_by(tx)
   found.sort_by_int(other => Int(other))
   found.dedup()
   found
 }
 
-// The same without the merges, in no order, and perhaps with repeats.
+// Returns all who are waiting for it but the merges, in no order, and perhaps with repeats. This
+// goes through its drafts, so it's only for a transaction that's ending.
 fn Waiters.in_need_of(self, database: Database, tx: TxId) -> List<TxId> {
   var found = List<TxId>()
   if @by_need.is_empty() { return found }
@@ -78,10 +79,11 @@ fn Waiters.in_need_of(self, database: Database, tx: TxId) -> List<TxId> {
 
 // Keeps up with a change that's about to be applied to the database.
 pub fn Waiters.follow(edit self, database: Database, change: Change) {
+  @holdups.follow(change)
   match change {
     :start_wait(tx, action) => {
       @add(database, tx, action)
-      if @may_link_cleared_merge(database, tx) { @merges.forget_cleared() }
+      if @may_link_cleared_merge(tx) { @merges.forget_cleared() }
     }
     :end_wait(tx) => @remove(database, tx)
     :lock(number, holder) => if can_block(database, holder.tx) {
@@ -122,13 +124,9 @@ fn Waiters.make_ready(edit self, database: Database, tx: TxId) {
 
 // Whether a new wait by `tx` may leave one of the cleared merge's writers waiting for that merge.
 // It would have to be the writer's own wait, or have others behind it.
-fn Waiters.may_link_cleared_merge(self, database: Database, tx: TxId) -> Bool {
+fn Waiters.may_link_cleared_merge(self, tx: TxId) -> Bool {
   merge = @merges.cleared else return false
-  written = database.transactions.get(tx).written
-  written.size > max_drafts_to_scan
-    or written.any((_, people) => people.size > max_drafts_to_scan)
-    or @merges.has_writer(merge, tx)
-    or @blocked_by(database, tx).any(other => other != merge)
+  @merges.has_writer(merge, tx) or @blocked_by(tx).any(other => other != merge)
 }
 
 // A single action has ended before anyone can wait for its locks.
@@ -138,13 +136,21 @@ fn can_block(database: Database, tx: TxId) -> Bool {
 
 fn Waiters.add(edit self, database: Database, tx: TxId, action: Action) {
   if action is :merge(from, to) { return @merges.add(database, tx, from, to) }
-  for need in needs(action) { @by_need.add(need, tx) }
+  for need in needs(action) {
+    @by_need.add(need, tx)
+    @holdups.add(database, tx, need)
+  }
+
   @known_blockers[tx] = Set()
 }
 
 fn Waiters.remove(edit self, database: Database, tx: TxId) {
   wait = database.transactions.get(tx).wait else return
-  for need in needs(wait.action) { @by_need.remove(need, tx) }
+  for need in needs(wait.action) {
+    @by_need.remove(need, tx)
+    @holdups.remove(database, tx, need)
+  }
+
   @known_blockers.swap_remove(tx)
   @merges.remove(tx)
   _ = @ready.remove(wait.ticket)
