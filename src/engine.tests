@@ -222,6 +222,36 @@ test "it's found too if another merge has closed the rest of the circle since th
   expect engine.end_with("web", :roll_back) == [("staff", :refused(:would_deadlock))]
 }
 
+test "of two merges that gain a circle at once, the first is refused, whatever was searched before" {
+  var engine = Engine(Database())
+  for (name, plan) in [("first", 10), ("second", 20)] {
+    for action in [Action.create(plan, "Old"), :create(plan + 1, "New"), :sign_up("ann", plan)] {
+      _ = engine.run_single(action)
+    }
+
+    _ = engine.open_with(name, :create(plan + 2, "Held"))
+    _ = engine.open_with("writer{plan}", :sign_up("ann", plan + 1))
+  }
+
+  // Each merge's writer waits for the other merge. But one merge has a holder, so that's no circle.
+  (held, free) = each((10, 20), (20, 10))
+  _ = engine.open_with("early", :sign_up("early", held))
+  _ = engine.run("first", :act(:merge(10, 11)))
+  _ = engine.run("second", :act(:merge(20, 21)))
+  expect engine.run("writer10", :act(:delete(22)))[0].outcome == :waits(["second"])
+  expect engine.run("writer20", :act(:delete(12)))[0].outcome == :waits(["first"])
+  for _ in 0..each(0, 1) {
+    _ = engine.open_with("passer", :sign_up("passer", free))
+    expect engine.end_with("passer", :roll_back).is_empty()
+  }
+
+  _ = engine.run("last", :begin)
+  for plan in each([10, 20], [20, 10]) { _ = engine.run("last", :act(:sign_up("last", plan))) }
+  expect engine.end_with("early", :roll_back).is_empty()
+  if each(true, false) { engine = Engine(copy engine.database) }
+  expect engine.end_with("last", :commit) == [("first", :refused(:would_deadlock))]
+}
+
 test "a waiting merge's member can leave in the transaction that merges its target away" {
   var engine = with_plans()
   for action in [Action.create(9, "Legal"), :sign_up("ann", 7), :sign_up("ann", 8)] {
