@@ -18,6 +18,7 @@ pub fn circle(database: Database, waiters: Waiters, tx: TxId, blockers: [TxId]) 
 // Whether this waiter is a merge that has just gained a blocker who is waiting for it.
 pub fn has_gained_circle(waiters: Waiters, tx: TxId) -> Bool {
   waiters.merges.needs_check(tx)
+    and waiters.merges.cleared != tx
     and search(waiters, tx, other => waiters.merges.has_gained(tx, other)) is not none
 }
 

@@ -130,9 +130,9 @@ pub fn Merges.release(edit self, database: Database, tx: TxId) -> List<TxId> {
   for id in affected {
     edit merge = @waiting[id]
     is_last_holder = merge.holders.size == 1 and merge.holders.has(tx)
-    if is_last_holder and @cleared != id and merge.can_be_in_circle {
+    if is_last_holder and merge.can_be_in_circle {
       merge.unchecked = :all
-      @cleared = none
+      if @cleared != id { @cleared = none }
     }
 
     merge.holders.swap_remove(tx)
