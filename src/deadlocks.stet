@@ -10,7 +10,10 @@ import ./waiters { Waiters }
 // If waiting for `blockers` would put `tx` in a circle, returns the others in a shortest one. Each
 // waits for the next, and the last waits for `tx`.
 pub fn circle(database: Database, waiters: Waiters, tx: TxId, blockers: [TxId]) -> List<TxId>? {
-  goals = Set.of(blockers.filter(blocker => database.transactions.is_waiting(blocker)))
+  goals = Set.of(blockers.filter(blocker => {
+    database.transactions.is_waiting(blocker) and not waiters.merges.is_clear_of(blocker, tx)
+  }))
+
   if goals.is_empty() { return none }
   search(waiters, tx, other => goals.has(other))
 }

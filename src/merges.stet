@@ -18,6 +18,9 @@ type Merge {
   // Who is changing which members' sign-ups for the target. They block it while no holder does.
   writers: Map<TxId, Set<Text>> = Map(),
   unchecked: Unchecked = :only(Set()),
+
+  // The holders and writers through whom a circle could go: those who are waiting too.
+  waiting_blockers: Set<TxId> = Set(),
 }
 
 // The writers that may have been waiting already when they came to block a merge. They all come to
@@ -71,13 +74,24 @@ pub fn Merges.blocked_by(self, tx: TxId) -> List<TxId> {
   @by_blocker.get(tx).filter(id => @waiting[id].is_blocked_by(tx))
 }
 
+// Whether this is a waiting merge that isn't waiting for `tx`, or for anyone who could be.
+pub fn Merges.is_clear_of(self, id: TxId, tx: TxId) -> Bool {
+  @waiting.get(id) is some(merge)
+    and merge.waiting_blockers.is_empty()
+    and not merge.is_blocked_by(tx)
+}
+
 fn Merge.is_blocked_by(self, tx: TxId) -> Bool {
   if @holders.is_empty() { @writers.has(tx) } else { @holders.has(tx) }
 }
 
 pub fn Merges.add(edit self, database: Database, id: TxId, from: PlanNumber, to: PlanNumber) {
   @waiting[id] = Merge { from, to, can_be_in_circle: can_be_in_circle(database, id) }
-  for blocker in decisions.move_blockers(database, id, from, to) { @add_holder(id, blocker.tx) }
+  for blocker in decisions.move_blockers(database, id, from, to) {
+    @add_holder(id, blocker.tx)
+    if database.transactions.is_waiting(blocker.tx) { @note_waiting_blocker(id, blocker.tx) }
+  }
+
   @by_interest.add(:source(from), id)
   @by_interest.add(:target(to), id)
   for person in database.members(from, :own(id)) { @add_member(database, id, person) }
@@ -101,6 +115,14 @@ pub fn Merges.note_lock(edit self, number: PlanNumber, holder: Holder) {
   for id in @locked_out(number, is_exclusive: holder.strength == :exclusive) {
     if id != holder.tx { @add_holder(id, holder.tx) }
   }
+}
+
+pub fn Merges.note_wait(edit self, tx: TxId) {
+  for id in @by_blocker.get(tx) { @note_waiting_blocker(id, tx) }
+}
+
+pub fn Merges.note_end_of_wait(edit self, tx: TxId) {
+  for id in @by_blocker.get(tx) { @waiting[id].waiting_blockers.swap_remove(tx) }
 }
 
 pub fn Merges.note_draft(edit self, tx: TxId, number: PlanNumber, person: Str) {
@@ -130,13 +152,13 @@ pub fn Merges.release(edit self, database: Database, tx: TxId) -> List<TxId> {
   for id in affected {
     edit merge = @waiting[id]
     is_last_holder = merge.holders.size == 1 and merge.holders.has(tx)
-    if is_last_holder and merge.can_be_in_circle {
+    merge.holders.swap_remove(tx)
+    merge.writers.swap_remove(tx)
+    merge.waiting_blockers.swap_remove(tx)
+    if is_last_holder and not merge.waiting_blockers.is_empty() {
       merge.unchecked = :all
       if @cleared != id { @cleared = none }
     }
-
-    merge.holders.swap_remove(tx)
-    merge.writers.swap_remove(tx)
   }
 
   @by_blocker.remove_all(tx)
@@ -169,6 +191,7 @@ fn Merges.add_member(edit self, database: Database, id: TxId, person: Str) {
   writer = database.signup_writer(to, person) else return
   if database.transactions.is_waiting(writer) and not @waiting[id].writers.has(writer) {
     if edit @waiting[id].unchecked is :only(writers) { writers.add(writer) }
+    @note_waiting_blocker(id, writer)
     @cleared = none
   }
 
@@ -184,7 +207,10 @@ fn Merges.remove_member(edit self, database: Database, id: TxId, person: Str) {
     merge.writers[writer].swap_remove(person)
     if merge.writers[writer].is_empty() {
       merge.writers.swap_remove(writer)
-      if not merge.holders.has(writer) { @by_blocker.remove(writer, id) }
+      if not merge.holders.has(writer) {
+        merge.waiting_blockers.swap_remove(writer)
+        @by_blocker.remove(writer, id)
+      }
     }
   }
 }
@@ -200,4 +226,9 @@ fn Merges.add_writer(edit self, id: TxId, writer: TxId, person: Str) {
   edit merge = @waiting[id]
   merge.writers.get_or_insert(writer, Set()).add(person)
   if merge.can_be_in_circle { @by_blocker.add(writer, id) }
+}
+
+fn Merges.note_waiting_blocker(edit self, id: TxId, blocker: TxId) {
+  edit merge = @waiting[id]
+  if merge.can_be_in_circle and blocker != id { merge.waiting_blockers.add(blocker) }
 }

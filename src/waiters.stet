@@ -83,6 +83,7 @@ pub fn Waiters.follow(edit self, database: Database, change: Change) {
   match change {
     :start_wait(tx, action) => {
       @add(database, tx, action)
+      @merges.note_wait(tx)
       if @may_link_cleared_merge(tx) { @merges.forget_cleared() }
     }
     :end_wait(tx) => @remove(database, tx)
@@ -153,6 +154,7 @@ fn Waiters.remove(edit self, database: Database, tx: TxId) {
 
   @known_blockers.swap_remove(tx)
   @merges.remove(tx)
+  @merges.note_end_of_wait(tx)
   _ = @ready.remove(wait.ticket)
 }
 
