@@ -1493,3 +1493,30 @@ test "a recovery that has no room for its copy doesn't say that it dropped anyth
     expect run_script("plans") == CommandResult { stdout: plans_with(1), stderr: message }
   })
 }
+
+fn limit_file_size(bytes: Int) -> Int {
+  scenarios.main_host().edit_disk(disk => replace(edit disk.max_file_size, bytes))
+}
+
+test "a recovery that fails as a run ends is an error, and a last checkpoint is a warning"
+    with scenarios {
+  is_cut = each(true, false)
+  with_tool(() => {
+    (process, file, sizes) = start_with_log(2)
+    scenarios.wait(1s)
+    if is_cut { write_file("db/database", file[..file.size - 5]) }
+    limit = limit_file_size(20)
+    process.close_input()
+    expect process.wait_for_exit(1s) == if is_cut { 3 } else { 0 }
+    warning = if is_cut { "" } else { "everything is saved, but the last checkpoint failed: " }
+    expect process.stderr() == "holdplan: {warning}\"db/database\": it's too large\n"
+
+    _ = limit_file_size(limit)
+    expect run_script("plans")
+      == if is_cut {
+        CommandResult { stdout: plans_with(1), stderr: dropped_message(sizes[1], file.size - 5) }
+      } else {
+        CommandResult { stdout: plans_with(2) }
+      }
+  })
+}
