@@ -35,6 +35,9 @@ type Failure = bad_script(Text) | storage_failed(Text) | output_lost(Text)
 
 // Returns whether any statement was refused.
 fn run(options: Options) -> Bool {
+  // Whenever reading or recovering the file fails, so does the run.
+  claim if succeeds { storage.load never failed }
+
   var input = open_script(options.script?.path()) catch e { fail Failure.bad_script("{e}") }
   (opened, database) = storage.open(options.folder.path()) catch e {
     fail Failure.storage_failed("{e}")

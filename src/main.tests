@@ -1494,6 +1494,24 @@ test "a recovery that has no room for its copy doesn't say that it dropped anyth
   })
 }
 
+test "whatever fails, a run that finds its log torn says what's dropped, or else fails"
+    with scenarios {
+  when = each(Discovery.at_later_turn, Discovery.at_close)
+  with_tool(() => {
+    (process, file, sizes) = start_with_log(2)
+    scenarios.wait(1s)
+    write_file("db/database", file[..file.size - 1])
+    exit_code = simulate(() => {
+      if when is :at_later_turn { process.type_text("plans\n") }
+      process.close_input()
+      process.wait_for_exit(10m) else panic("it's still running")
+    })
+
+    has_warned = process.stderr().starts_with(dropped_message(sizes[1], file.size - 1))
+    expect has_warned or (exit_code != 0 and not process.stderr().contains("everything is saved"))
+  })
+}
+
 fn limit_file_size(bytes: Int) -> Int {
   scenarios.main_host().edit_disk(disk => replace(edit disk.max_file_size, bytes))
 }
