@@ -124,6 +124,9 @@ exit code don't change. A torn write was never reported, but a bad copy looks th
 lost lines that were. **A cut that falls exactly between two batches goes unnoticed,** and so does one
 just before the first.
 
+A recovery that fails gives its error and exit code 3, even as a run ends. If only a run's last
+checkpoint fails, the log still has everything. That's a warning, and the exit code doesn't change.
+
 Folders from older versions of the program still open, but those versions can't read a plan that this
 one has saved.
 

@@ -9,7 +9,7 @@ import ./database { Database }
 import ./engine { Engine }
 import ./script
 import ./session { Session }
-import ./storage { BadFile, Storage }
+import ./storage { Storage }
 
 // A batch ends early once it has this much input, so that a long script is answered as it goes, or
 // this much output, to keep that from filling the memory.
@@ -61,7 +61,7 @@ fn run(options: Options) -> Bool {
     }
 
     if statement is some(parsed) {
-      resume(edit store, edit session) catch e { fail Failure.storage_failed("{e}") }
+      resume(edit store, edit session)
       session.run(parsed)
     }
 
@@ -124,11 +124,11 @@ fn wait_for_newline(edit input: io.Reader) -> Bool {
 }
 
 fn resume(edit store: Storage, edit session: Session) {
-  if store.resume() is some(database) { session.engine = Engine(database) }
+  changed = store.resume() catch e { fail Failure.storage_failed("{e}") }
+  if changed is some(database) { session.engine = Engine(database) }
 }
 
-fn checkpoint(edit store: Storage, edit session: Session) {
-  resume(edit store, edit session)
+fn checkpoint(edit store: Storage, session: Session) {
   if store.has_log() { store.checkpoint(session.engine.database) }
 }
 
@@ -145,19 +145,19 @@ fn end_batch(edit store: Storage, edit session: Session) {
 
   session.output.clear()
   if store.is_checkpoint_due() {
-    checkpoint(edit store, edit session) catch e { fail Failure.storage_failed("{e}") }
+    resume(edit store, edit session)
+    checkpoint(edit store, session) catch e { fail Failure.storage_failed("{e}") }
   }
 }
 
-// Leaves a file with no log, in which damage can't be mistaken for a torn write. All of the work is
-// in the log already, so a failure here doesn't fail the run, unless it shows that the log is gone.
+// Leaves a file with no log, in which damage can't be mistaken for a torn write. Once the run has
+// its turn back, all of the work is in the log. So a failed checkpoint doesn't fail the run, unless
+// it shows that the log is gone.
 fn close(edit store: Storage, edit session: Session) {
   if not store.has_log() { return }
-  checkpoint(edit store, edit session) catch e {
-    if e is BadFile(_) | io.Error { reason: :changed | :missing, .. } {
-      fail Failure.storage_failed("{e}")
-    }
-
+  resume(edit store, edit session)
+  checkpoint(edit store, session) catch e {
+    if e.reason is :changed | :missing { fail Failure.storage_failed("{e}") }
     Log.line("holdplan: everything is saved, but the last checkpoint failed: {e}")
   }
 }
