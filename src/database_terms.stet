@@ -17,6 +17,12 @@ pub spec fn Database.signup_head(self, number: PlanNumber, person: Text) -> Head
   signup_head_in(@plans, number, person)
 }
 
+pub spec fn Database.created(self, number: PlanNumber) -> CommitNumber? {
+  created_in(@plans, number)
+}
+
+spec fn created_in(all: Plans, number: PlanNumber) -> CommitNumber? { all.get(number)?.created }
+
 // The heads are what statements really read.
 pub proof fn heads_are_read(database: Database, number: PlanNumber, person: Text, tx: TxId) {
   spec plan = database.plan_head(number)

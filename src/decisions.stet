@@ -22,18 +22,18 @@ pub fn decide(database: Database, tx: TxId, action: Action) -> Decision {
   // An action waits just when someone blocks it. Otherwise it goes ahead just when it's valid.
   claim (result is :wait(_)) == rules.is_blocked(database, tx, action)
   claim if result is :refuse(refusal) {
-    not rules.is_valid(database, :own(tx), action) and rules.is_true(database, :own(tx), refusal)
+    not rules.can_go_ahead(database, tx, action) and rules.is_true(database, tx, refusal)
   }
 
   claim if result is :proceed(changes) {
-    rules.is_valid(database, :own(tx), action) and rules.carries_out(database, tx, action, changes)
+    rules.can_go_ahead(database, tx, action) and rules.carries_out(database, tx, action, changes)
   }
 
   claim if is_sound(database) and result is :proceed(changes) { permits_all(database, tx, changes) }
 
   // An edit of a plan that exists goes ahead, however many sign-ups hold the plan.
   claim if action is :describe(number, _) and only_sharers_besides(database, number, tx) {
-    if database.details(number, :own(tx)) is none {
+    if database.details(number, :own(tx)) is none or rules.meant_another(database, tx, number) {
       result is :refuse(_)
     } else {
       result is :proceed(_)
@@ -62,6 +62,7 @@ pub fn decide(database: Database, tx: TxId, action: Action) -> Decision {
       and every other: TxId { other == tx or database.lock_of(number, other) is none } {
     (result is :proceed(_))
       == (database.details(number, :own(tx)) is not none
+        and not rules.meant_another(database, tx, number)
         and database.count_signups(number, :own(tx)) == 0)
   }
 

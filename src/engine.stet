@@ -507,7 +507,7 @@ spec fn can_act(database: Database, tx: TxId) -> Bool {
 // An action is held up just when it's blocked. Otherwise it's done if it's valid, or else refused.
 spec fn fits(database: Database, tx: TxId, action: Action, outcome: Outcome) -> Bool {
   is_blocked = rules.is_blocked(database, tx, action)
-  is_valid = rules.is_valid(database, :own(tx), action)
+  is_valid = rules.can_go_ahead(database, tx, action)
   match outcome {
     :waits(_) | :deadlock(_) => is_blocked
     :refused(_) => not is_blocked and not is_valid

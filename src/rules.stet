@@ -50,7 +50,7 @@ pub spec fn is_blocked(database: Database, tx: TxId, action: Action) -> Bool {
 }
 
 // Whether the action makes sense on the data that this view sees.
-pub spec fn is_valid(database: Database, view: View, action: Action) -> Bool {
+spec fn is_valid(database: Database, view: View, action: Action) -> Bool {
   match action {
     :create(number, _) => not database.has_plan(number, view)
     :describe(number, _) => database.has_plan(number, view)
@@ -63,6 +63,32 @@ pub spec fn is_valid(database: Database, view: View, action: Action) -> Bool {
     :close(number) => is_open(database, view, number)
     :reopen(number) => is_closed(database, view, number)
     :merge(from, to) => database.has_plan(from, view) and from != to and is_open(database, view, to)
+  }
+}
+
+// Whether an action works on the plan that has this number, and doesn't just give the number a
+// plan.
+pub spec fn works_on(action: Action, number: PlanNumber) -> Bool {
+  match action {
+    :create(_, _) => false
+    :describe(plan, _) | :close(plan) | :reopen(plan) | :delete(plan) => number == plan
+    :sign_up(_, plan) | :cancel(_, plan) => number == plan
+    :renumber(from, _) => number == from
+    :merge(from, to) => number == from or number == to
+  }
+}
+
+// Whether the transaction's wait has noted a plan by this number, other than the one that has it
+// now.
+pub spec fn meant_another(database: Database, tx: TxId, number: PlanNumber) -> Bool {
+  database.transactions.open.get(tx)?.wait is some(wait) and any id in wait.meant {
+    id.number == number and database.created(number) != id.created
+  }
+}
+
+pub spec fn can_go_ahead(database: Database, tx: TxId, action: Action) -> Bool {
+  is_valid(database, :own(tx), action) and every number: PlanNumber {
+    not (works_on(action, number) and meant_another(database, tx, number))
   }
 }
 
@@ -86,10 +112,12 @@ pub spec fn is_purgeable(database: Database, number: PlanNumber) -> Bool {
 }
 
 // Whether what a refusal says about the data is so.
-pub spec fn is_true(database: Database, view: View, refusal: Refusal) -> Bool {
+pub spec fn is_true(database: Database, tx: TxId, refusal: Refusal) -> Bool {
+  view = View.own(tx)
   match refusal {
     :no_plan(number) => not database.has_plan(number, view)
-    :replaced(number) | :number_taken(number) => database.has_plan(number, view)
+    :replaced(number) => database.has_plan(number, view) and meant_another(database, tx, number)
+    :number_taken(number) => database.has_plan(number, view)
     :has_signups(number, count) => count > 0 and count == database.count_signups(number, view)
     :already_signed_up(person, number) => database.has_signup(number, person, view)
     :not_signed_up(person, number) => not database.has_signup(number, person, view)
