@@ -145,9 +145,10 @@ and 370 MB. A queue of open transactions that all edit one plan is slower, since
 the rest again: 5,000 take 4 s. When two open runs alternate, each reads and rewrites the whole file.
 
 A merge of 50,000 members that waits for as many holders or unfinished changes takes under a second in
-all. But a search for a deadlock goes through all that its transaction has changed, and all who wait
-for that. So it's slow if those are many and it also gains thousands of blockers who are themselves
-waiting, one at a time.
+all, with or without other merges waiting. A search for a deadlock is made only when a new blocker is
+itself waiting, and not if that's a merge whose own blockers aren't. It visits just those who hold a
+plan and wait behind the transaction (src/holdups.stet), however much any of them has changed. So it's
+slow only if thousands of such searches each have thousands of those to visit.
 
 A purge looks at every plan. Deleting 10,000 takes about 0.02 s, and 1,000,000 about a second.
 
@@ -159,7 +160,11 @@ A purge looks at every plan. Deleting 10,000 takes about 0.02 s, and 1,000,000 a
   hold up an edit, a close or a reopen, and always hold up a delete, a renumber or a merge of their plan.
 - Otherwise a valid change is done, and its transaction sees the result. An invalid one, such as a
   renumber onto a number that's taken, is refused. The same goes for a waiting change when it's tried
-  again. That it does get tried again is only tested.
+  again, apart from the next rule. That it does get tried again is only tested.
+- A change that starts to wait notes just those of its plans that its transaction sees, and it never
+  goes ahead if one of their numbers has a plan that another commit created. A commit counts as
+  creating a plan just where it has written with an exclusive lock. That the note and the plan's record
+  of that commit then stay as they are, and that every replacement is such a commit, are only tested.
 - A merge loses nobody and invents nobody. Its transaction then sees the plan gone, and on the target
   just those whom it saw on either.
 - No `signup` or `merge` goes ahead onto a plan that its transaction sees as closed. `describe` and
@@ -182,8 +187,9 @@ A purge looks at every plan. Deleting 10,000 takes about 0.02 s, and 1,000,000 a
   changing a member's sign-up for a merge's target is listed only once no lock is in that merge's way.
 - Results are printed only after a write to the log has been synced, if the engine has listed any
   changes to save. That it lists them all, and that the write holds them, are only tested.
+- A run whose recovery fails never ends as a success. Its exit code and message are only tested.
 
-**Where the proofs stop.** They're about the engine, from a parsed statement to its outcome. They
+**Where the proofs stop.** Apart from the last two, they're about the engine, from a parsed statement to its outcome. They
 don't show that a database read from its file is the one that was saved, and its locks and drafts
 are then taken on trust. They cover calls that return, and the only panic that they rule out in the
 engine is the stopped commit. src/rules.stet and src/soundness.stet have the exact terms.
@@ -204,13 +210,18 @@ write, a run checks that the file is as it left it.
   showed those plans as empty and closed; that it frees no waiter; and that an earlier reader still
   sees them. These are compared with the model too, with 5 plans. A purge is also tested with simulated
   kills, power cuts and disk failures, beside another run, and for its time with 10,000 plans.
+- That a waiting change is refused just when its plan was replaced, by any kind of change, and that
+  reason's place among the others. These are compared with the model too, with 3 plans, and tested with
+  a simulated kill at each line, and on a folder that an older program left.
 - That the file brings back the same database, and recovery: with a simulated kill, power cut or disk
   failure at each file operation, and with real kills among sign-ups, commits, rollbacks, renumbers,
   closes, merges and woken waiters. One test opens a file that the older program left at a kill.
 - That recovery says what it drops, with a cut at every byte of a log, and with those same simulated
-  failures during recovery.
+  failures during recovery, whether at a run's start, at a later turn or at its end.
 - That a line which was cut short isn't run, with a cut at every byte of a script.
+- That an overwritten script is run as one version or stops, with an overwrite before each file
+  operation, and with a real file that's given in five ways.
 - That runs which share a folder lose nothing, and that one which is waiting lets the others in.
 - That 100,000 holders and as many waiters don't slow other statements down, and the time that
-  a merge of 50,000 takes.
+  a merge of 50,000 takes, and that sign-ups take around two large transactions that are waiting.
 - Reusing groups, reading scripts, and the other reports.

@@ -8,6 +8,7 @@ import ./heads { Head }
 import ./locks { Strength, upgraded }
 import ./plans { Details, Plan, PlanId, PlanNumber }
 import ./rows { CommitNumber, View }
+import ./rules
 import ./soundness { is_settled, is_sound }
 import ./transactions { Mode, Transaction, Transactions, TxId }
 
@@ -216,6 +217,14 @@ fn Database.merge(edit self, tx: TxId, from: PlanNumber, to: PlanNumber, members
 }
 
 fn Database.start_wait(edit self, tx: TxId, action: Action) {
+  // The wait notes just those of the action's plans that its transaction sees.
+  claim @transactions.open.get(tx)?.wait is some(wait) and every id: PlanId {
+    wait.meant.has(id)
+      == (rules.works_on(action, id.number)
+        and @has_plan(id.number, :own(tx))
+        and @created(id.number) == id.created)
+  }
+
   meant = actions.plans_meant(action)
     .filter(number => @details(number, :own(tx)) is not none)
     .filter_map(number => @plan_id(number))
@@ -226,6 +235,8 @@ fn Database.start_wait(edit self, tx: TxId, action: Action) {
 fn Database.commit(edit self, tx: TxId) {
   claim releases_only(old self, self, tx)
   claim if (old self).are_drafts_noted() { rows_follow(old @plans, @plans, :commit(tx)) }
+  claim @last_commit == old @last_commit + 1
+  claim every number: PlanNumber { @created(number) == created_after(old self, number, tx) }
   claim before plans.stop_for_orphan() { not is_sound(old self) }
 
   @last_commit += 1
@@ -243,6 +254,19 @@ fn Database.commit(edit self, tx: TxId) {
         head = (old self).signup_head(other, person)
         @signup_head(other, person) == if _rest.has(other) { head } else { head.after_commit(tx) }
       }
+    }
+
+    invariant every other: PlanNumber {
+      @created(other)
+        == if _rest.has(other) {
+          (old self).created(other)
+        } else {
+          created_after(old self, other, tx)
+        }
+    }
+
+    invariant every other: PlanNumber {
+      if _rest.has(other) { @stamp(other) == (old self).stamp(other) }
     }
 
     // An exclusive lock is taken only to bring a plan or to remove one. So any plan that's here

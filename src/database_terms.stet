@@ -23,6 +23,12 @@ pub spec fn Database.created(self, number: PlanNumber) -> CommitNumber? {
 
 spec fn created_in(all: Plans, number: PlanNumber) -> CommitNumber? { all.get(number)?.created }
 
+// A commit makes a plan new just where it has written with an exclusive lock.
+spec fn created_after(earlier: Database, number: PlanNumber, tx: TxId) -> CommitNumber? {
+  is_new = earlier.transactions.notes_plan(tx, number) and earlier.lock_of(number, tx) == :exclusive
+  if is_new { earlier.last_commit + 1 } else { earlier.created(number) }
+}
+
 // The heads are what statements really read.
 pub proof fn heads_are_read(database: Database, number: PlanNumber, person: Text, tx: TxId) {
   spec plan = database.plan_head(number)

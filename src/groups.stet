@@ -145,7 +145,11 @@ pub fn Groups.writer(self, stamp: Stamp, transactions: Transactions) -> Holder? 
 
 // Whether the group has this transaction's exclusive lock, even if that has just ended.
 pub fn Groups.records_exclusive(self, stamp: Stamp, tx: TxId) -> Bool {
-  stamp is some(id) and @stored[id].first == Holder { tx, strength: :exclusive }
+  claim result == (recorded(@stored, stamp, tx) == :exclusive)
+
+  group = @stored[stamp else return false]
+  proof only_shares(self, group.rest, tx)
+  group.first == Holder { tx, strength: :exclusive }
 }
 
 // Returns the stamp for a group of the old holders and a new one.
