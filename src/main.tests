@@ -97,6 +97,62 @@ test "each refusal says why, and a deadlock says who" with scenarios {
   )
 }
 
+test "a waiting transaction can still read, and a waiting change can be withdrawn" with scenarios {
+  with_tool(() => {
+    expect_transcript(
+      """
+        @0: create 7 Dental -> ok
+        ann: begin -> ok
+        ann: signup ann 7 -> ok
+        @2: delete 7 -> waits for ann
+        staff: begin -> ok
+        staff: renumber 7 70 -> waits for ann
+        staff: commit -> refused: the transaction is still waiting
+        staff: signups 7 -> 0 sign-ups
+        audit: begin read-only -> ok
+        audit: close 7 -> refused: the transaction is read-only
+        @2: rollback -> ok
+        blockers -> 1 waiting change
+          staff: renumber 7 70 is blocked by
+            ann  key-share lock on plan 7
+        abandon -> rolled back 3 transactions
+        ann: commit -> refused: no such transaction is open
+        plans -> 1 plan
+          7  0 sign-ups  Dental
+        """,
+      exit_code: 1,
+    )
+  })
+}
+
+test "a circle of three is named in order, and the other two go on" with scenarios {
+  with_tool(() => {
+    expect_transcript(
+      """
+        @0: create 7 Dental -> ok
+        @1: create 8 Vision -> ok
+        a: begin -> ok
+        a: signup ann 7 -> ok
+        b: begin -> ok
+        b: describe 8 Eyes -> ok
+        c: begin -> ok
+        c: create 9 Legal -> ok
+        b: delete 7 -> waits for a
+        c: close 8 -> waits for b
+        a: signup ann 9 -> deadlock, rolled back: it would wait for c, who waits for b, who waits for it
+        b: delete 7 -> after waiting, ok
+        b: commit -> ok
+        c: close 8 -> after waiting, ok
+        c: commit -> ok
+        plans -> 2 plans
+          8  0 sign-ups, closed  Eyes
+          9  0 sign-ups          Legal
+        """,
+      exit_code: 1,
+    )
+  })
+}
+
 test "the reports show the stamp on each version, the holders, and who blocks whom" with scenarios {
   with_tool(() => expect_transcript("""
     @0: create 7 Dentl -> ok
@@ -133,6 +189,37 @@ test "the reports show the stamp on each version, the holders, and who blocks wh
       @4   waits to renumber 7 9
       @5   waits to cancel ann 8
     """))
+}
+
+test "plans share a group, and a cleanup keeps just the open holders" with scenarios {
+  with_tool(() => {
+    expect_transcript("""
+      @0: create 7 Dentl -> ok
+      @1: create 8 Vision -> ok
+      ann: begin -> ok
+      ann: signup ann 7 -> ok
+      ann: signup ann 8 -> ok
+      bob: begin -> ok
+      bob: signup bob 8 -> ok
+      bob: signup bob 7 -> ok
+      groups -> 1 on plans, 4 stored
+        group 3  2 holders  plan 7, plan 8
+      staff: begin -> ok
+      staff: describe 7 Dental -> ok
+      ann: rollback -> ok
+      inspect 7 -> 2 versions
+        commit 1        group 4  Dentl
+        draft by staff  group 4  Dental
+        and 2 holders
+        bob    key-share
+        staff  edit
+      cleanup -> versions: 5 to 5, groups: 5 to 2
+      groups -> 2 on plans, 2 stored
+        group 1  2 holders  plan 7
+        group 0  1 holder   plan 8
+      @5: delete 8 -> waits for bob
+      """)
+  })
 }
 
 test "a transaction sees its own changes, and a reader sees its snapshot" with scenarios {
@@ -444,6 +531,49 @@ test "a merge that gains a blocker who waits for it is refused, and keeps its lo
           staff  holds 1 plan
         staff: merge 7 8 -> deadlock, rolled back: it would wait for bob, who waits for it
         bob: signup bob 9 -> after waiting, refused: there's no plan 9
+        """,
+      exit_code: 1,
+    )
+  })
+}
+
+test "of two merges that gain a circle at once, the earlier is refused" with scenarios {
+  with_tool(() => {
+    expect_transcript(
+      """
+        @0: create 10 Old -> ok
+        @1: create 11 New -> ok
+        @2: create 20 Old -> ok
+        @3: create 21 New -> ok
+        @4: signup ann 10 -> ok
+        @5: signup ann 20 -> ok
+        first: begin -> ok
+        first: create 12 Held -> ok
+        second: begin -> ok
+        second: create 22 Held -> ok
+        w1: begin -> ok
+        w1: signup ann 11 -> ok
+        w2: begin -> ok
+        w2: signup ann 21 -> ok
+        eve: begin -> ok
+        eve: signup eve 20 -> ok
+        first: merge 10 11 -> waits for w1
+        second: merge 20 21 -> waits for eve
+        w1: delete 22 -> waits for second
+        w2: delete 12 -> waits for first
+        pat: begin -> ok
+        pat: signup pat 10 -> ok
+        pat: rollback -> ok
+        lee: begin -> ok
+        lee: signup lee 20 -> ok
+        lee: signup lee 10 -> ok
+        eve: rollback -> ok
+        lee: commit -> ok
+        first: merge 10 11 -> after waiting, refused: it would deadlock
+        first: commit -> ok
+        w2: delete 12 -> after waiting, ok
+        w2: commit -> ok
+        second: merge 20 21 -> after waiting, ok, 1 sign-up moved, 1 duplicate dropped
         """,
       exit_code: 1,
     )
@@ -764,6 +894,63 @@ test "a wait names five blockers, and counts the rest" with scenarios {
   })
 }
 
+test "a script that reuses a name commits an earlier run's open transaction" with scenarios {
+  with_tool(() => {
+    expect_transcript("""
+      @0: create 7 Dental -> ok
+      @1: create 8 Vision -> ok
+      s: begin -> ok
+      s: delete 7 -> ok
+      t1: begin -> ok
+      t1: signup p1 8 -> ok
+      t2: begin -> ok
+      t2: signup p2 8 -> ok
+      t3: begin -> ok
+      t3: signup p3 8 -> ok
+      t4: begin -> ok
+      t4: signup p4 8 -> ok
+      t5: begin -> ok
+      t5: signup p5 8 -> ok
+      t6: begin -> ok
+      t6: signup p6 8 -> ok
+      t7: begin -> ok
+      t7: signup p7 8 -> ok
+      @10: renumber 8 80 -> waits for t1, t2, t3, t4, t5 and 2 more
+      """)
+
+    expect_transcript(
+      """
+        s: begin -> refused: the transaction is open already
+        s: describe 8 Eyes -> ok
+        s: commit -> ok
+        plans -> 1 plan
+          8  0 sign-ups  Eyes
+        """,
+      exit_code: 1,
+    )
+  })
+}
+
+test "a plan's number can be as high as 2^63 - 1, and no higher" with scenarios {
+  highest = "9223372036854775807"
+  reported = """
+    @0: create 0 Lowest -> ok
+    @1: renumber 0 {highest} -> ok
+    plans -> 1 plan
+      {highest}  0 sign-ups  Lowest
+    """
+
+  with_tool(() => {
+    expect run_script("{script_of(reported)}\ncreate 9223372036854775808 Too high\nplans")
+      == CommandResult {
+        exit_code: 2,
+        stdout: "{reported}\n",
+        stderr: "holdplan: line 4: expected a plan's number, from 0 to {highest}, "
+          + "but found \"9223372036854775808\"\n",
+      }
+  })
+}
+
 test "a bad line stops the script, and the lines before it stand" with scenarios {
   with_tool(() => {
     write_file("script", "create 7 Dental\n\ndrop 7\ncreate 8 Vision\n")
@@ -1037,9 +1224,11 @@ test "a damaged or foreign file is refused" with scenarios {
     expect run_script("delete 7")
       == CommandResult { exit_code: 3, stderr: "holdplan: the database is damaged at byte 11\n" }
 
-    write_file("db/database", "notes")
-    expect run_script("delete 7").stderr
-      == "holdplan: the folder's file \"database\" isn't one of holdplan's\n"
+    write_file("db/database", each("notes", "my notes\n"))
+    expect run_script(each("delete 7", "plans")) == CommandResult {
+      exit_code: 3,
+      stderr: "holdplan: the folder's file \"database\" isn't one of holdplan's\n",
+    }
   })
 }
 
