@@ -102,8 +102,8 @@ pub fn Database.holders(self, number: PlanNumber) -> Map<TxId, Strength> {
   @groups.holders(@stamp(number), @transactions)
 }
 
-pub fn Database.writer(self, number: PlanNumber) -> Holder? {
-  @groups.writer(@stamp(number), @transactions)
+pub fn Database.strong_holder(self, number: PlanNumber) -> Holder? {
+  @groups.strong_holder(@stamp(number), @transactions)
 }
 
 pub fn Database.count_versions(self) -> Int {

@@ -3,8 +3,8 @@
 //
 // A group is one holder and a reference to the group of all the rest. So the ten-thousandth holder
 // costs as little as the first, and a group never changes once it's stored, which lets any number
-// of rows and versions refer to it. A plan has at most one holder that's stronger than key-share,
-// its writer, who always comes first. So a sign-up or an edit only has to look at one holder.
+// of rows and versions refer to it. A plan has at most one "strong" holder, whose lock is stronger
+// than key-share, and who always comes first. So a sign-up or an edit only has to look at one.
 import ./locks { Strength, conflicts, upgraded }
 import ./transactions { Transactions, TxId }
 
@@ -35,7 +35,7 @@ pub Groups is StandIn {
   }
 }
 
-// Whether the stamp refers to a group that has no writer.
+// Whether the stamp refers to a group that has no strong holder.
 fn is_shared(stored: [Group], stamp: Stamp) -> Bool {
   id = stamp else return true
   id < stored.size and stored[id].first.strength == :key_share
@@ -116,8 +116,8 @@ pub fn Groups.blockers(
   var found = Map<TxId, Strength>()
   if wanted.strength == :exclusive {
     found = @holders(stamp, transactions)
-  } else if @writer(stamp, transactions) is some(writer) {
-    if conflicts(writer.strength, wanted.strength) { found[writer.tx] = writer.strength }
+  } else if @strong_holder(stamp, transactions) is some(strong) {
+    if conflicts(strong.strength, wanted.strength) { found[strong.tx] = strong.strength }
   }
 
   found.swap_remove(wanted.tx)
@@ -125,9 +125,9 @@ pub fn Groups.blockers(
 }
 
 // Returns the holder whose lock is stronger than key-share.
-pub fn Groups.writer(self, stamp: Stamp, transactions: Transactions) -> Holder? {
-  claim if result is some(writer) {
-    writer.strength != :key_share and @lock_of(stamp, writer.tx, transactions) == writer.strength
+pub fn Groups.strong_holder(self, stamp: Stamp, transactions: Transactions) -> Holder? {
+  claim if result is some(strong) {
+    strong.strength != :key_share and @lock_of(stamp, strong.tx, transactions) == strong.strength
   }
 
   claim every tx: TxId {
@@ -174,16 +174,16 @@ pub fn Groups.join(edit self, stamp: Stamp, holder: Holder, transactions: Transa
     @lists_only_begun(transactions)
   }
 
-  writer = @writer(stamp, transactions)
+  strong = @strong_holder(stamp, transactions)
   var sharers = @sharers(stamp, transactions)
-  if writer is some(own) and own.tx == holder.tx {
+  if strong is some(own) and own.tx == holder.tx {
     return @store(Holder { ..own, strength: upgraded(own.strength, holder.strength) }, sharers)
   }
 
   if holder.strength != :key_share { return @store(holder, sharers) }
   is_first = sharers is some(id) and @stored[id].first == holder
   if not is_first { sharers = @store(holder, sharers) }
-  if writer is some(other) { @store(other, sharers) } else { sharers }
+  if strong is some(other) { @store(other, sharers) } else { sharers }
 }
 
 // Stores the open holders of a group from another store. They go in a fixed order, so that groups
@@ -200,7 +200,7 @@ pub fn Groups.adopt(edit self, source: Groups, stamp: Stamp, transactions: Trans
   holders = source.holders(stamp, transactions)
   var ids = holders.keys(), adopted: Stamp = none
   ids.sort_by_int(tx => Int(tx))
-  ids.sort_by_int(tx => Int(holders[tx]))  // The writer joins last, so it's stored only once.
+  ids.sort_by_int(tx => Int(holders[tx]))  // A strong holder joins last, so it's stored only once.
   for at, tx in ids {
     invariant every other: TxId {
       @lock_of(adopted, other, transactions)
@@ -223,7 +223,7 @@ pub fn Groups.adopt(edit self, source: Groups, stamp: Stamp, transactions: Trans
 fn Groups.sharers(self, stamp: Stamp, transactions: Transactions) -> Stamp {
   claim is_shared(@stored, result)
   claim every tx: TxId {
-    @writer(stamp, transactions)?.tx == tx
+    @strong_holder(stamp, transactions)?.tx == tx
       or @lock_of(result, tx, transactions) == @lock_of(stamp, tx, transactions)
   }
 

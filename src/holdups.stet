@@ -67,8 +67,8 @@ fn in_way_of(database: Database, need: Need) -> List<TxId> {
   only = match need {
     :lock(number, :exclusive) => return database.holders(number).keys()
     :lock(number, wanted) => {
-      writer = database.writer(number) else return []
-      if conflicts(writer.strength, wanted) { some(writer.tx) } else { none }
+      strong = database.strong_holder(number) else return []
+      if conflicts(strong.strength, wanted) { some(strong.tx) } else { none }
     }
     :signup(number, person) => database.signup_writer(number, person)
   }

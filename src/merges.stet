@@ -170,7 +170,7 @@ fn Merges.affected_by(self, database: Database, tx: TxId) -> List<TxId> {
   if @waiting.is_empty() { return [] }
   var found = Set<TxId>()
   for number, people in database.transactions.get(tx).written {
-    is_exclusive = database.writer(number) == Holder { tx, strength: :exclusive }
+    is_exclusive = database.strong_holder(number) == Holder { tx, strength: :exclusive }
     found.extend(@locked_out(number, is_exclusive))
     for person in people { found.extend(@by_interest.get(:signup(number, person))) }
   }

@@ -64,8 +64,8 @@ fn Waiters.in_need_of(self, database: Database, tx: TxId) -> List<TxId> {
 
   // A transaction holds just the plans that it has written to or merged into.
   for number, people in database.transactions.get(tx).written {
-    writer = database.writer(number)
-    held = if writer is some(holder) and holder.tx == tx { holder.strength } else { :key_share }
+    strong = database.strong_holder(number)
+    held = if strong is some(holder) and holder.tx == tx { holder.strength } else { :key_share }
     for wanted in Strength.all {
       if conflicts(held, wanted) { found += @by_need.get(:lock(number, wanted)) }
     }
