@@ -4,13 +4,12 @@
 // It lists just the waiters that could be part of a circle, and src/merges.stet has the merges.
 import ./database { Change, Database }
 import ./locks { Strength, conflicts }
-import ./plans { PlanNumber }
+import ./needs { Need, NeedIndex, in_way_of }
 import ./set_map { SetMap }
 import ./transactions { TxId }
-import ./waiters { Need }
 
 pub type Holdups {
-  by_need: SetMap<Need, TxId> = SetMap(),
+  by_need: NeedIndex = SetMap(),
   by_blocker: SetMap<TxId, Need> = SetMap(),  // Those needs that each transaction is in the way of.
 }
 
@@ -61,17 +60,4 @@ pub fn Holdups.follow(edit self, change: Change) {
 
 fn Holdups.note(edit self, blocker: TxId, need: Need) {
   if @by_need.has(need) { @by_blocker.add(blocker, need) }
-}
-
-fn in_way_of(database: Database, need: Need) -> List<TxId> {
-  only = match need {
-    :lock(number, :exclusive) => return database.holders(number).keys()
-    :lock(number, wanted) => {
-      strong = database.strong_holder(number) else return []
-      if conflicts(strong.strength, wanted) { some(strong.tx) } else { none }
-    }
-    :signup(number, person) => database.signup_writer(number, person)
-  }
-
-  if only is some(tx) { [tx] } else { [] }
 }

@@ -4,6 +4,7 @@ import ./database { Database }
 import ./decisions
 import ./groups { Holder }
 import ./holdups { can_be_in_circle }
+import ./needs { NeedIndex }
 import ./plans { PlanNumber }
 import ./set_map { SetMap }
 import ./transactions { TxId }
@@ -27,12 +28,10 @@ type Merge {
 // block it when its last holder ends.
 type Unchecked = all | only(Set<TxId>)
 
-type Interest = source(PlanNumber) | target(PlanNumber) | signup(PlanNumber, person: Text)
-
 // A merge goes by the id of its transaction.
 pub type Merges {
   waiting: Map<TxId, Merge> = Map(),
-  by_interest: SetMap<Interest, TxId> = SetMap(),
+  merges_by_need: NeedIndex = SetMap(),
 
   // For each holder or writer, those of its merges that could be part of a circle.
   by_blocker: SetMap<TxId, TxId> = SetMap(),
@@ -92,8 +91,8 @@ pub fn Merges.add(edit self, database: Database, id: TxId, from: PlanNumber, to:
     if database.transactions.is_waiting(blocker.tx) { @note_waiting_blocker(id, blocker.tx) }
   }
 
-  @by_interest.add(:source(from), id)
-  @by_interest.add(:target(to), id)
+  @merges_by_need.add(:lock(from, :exclusive), id)
+  @merges_by_need.add(:lock(to, :key_share), id)
   for person in database.members(from, :own(id)) { @add_member(database, id, person) }
   @mark_checked(id)  // A wait doesn't begin if it would close a circle.
 }
@@ -101,9 +100,9 @@ pub fn Merges.add(edit self, database: Database, id: TxId, from: PlanNumber, to:
 pub fn Merges.remove(edit self, id: TxId) {
   merge = @waiting.swap_remove(id) else return
   if @cleared == id { @cleared = none }
-  @by_interest.remove(:source(merge.from), id)
-  @by_interest.remove(:target(merge.to), id)
-  for person in merge.members { @by_interest.remove(:signup(merge.to, person), id) }
+  @merges_by_need.remove(:lock(merge.from, :exclusive), id)
+  @merges_by_need.remove(:lock(merge.to, :key_share), id)
+  for person in merge.members { @merges_by_need.remove(:signup(merge.to, person), id) }
   for tx in merge.holders.keys() + merge.writers.keys() { @by_blocker.remove(tx, id) }
 }
 
@@ -112,7 +111,8 @@ pub fn Merges.has_writer(self, id: TxId, tx: TxId) -> Bool { @waiting[id].writer
 pub fn Merges.forget_cleared(edit self) { @cleared = none }
 
 pub fn Merges.note_lock(edit self, number: PlanNumber, holder: Holder) {
-  for id in @locked_out(number, is_exclusive: holder.strength == :exclusive) {
+  if @waiting.is_empty() { return }
+  for id in needs.locked_out(@merges_by_need, number, holder.strength) {
     if id != holder.tx { @add_holder(id, holder.tx) }
   }
 }
@@ -127,14 +127,14 @@ pub fn Merges.note_end_of_wait(edit self, tx: TxId) {
 
 pub fn Merges.note_draft(edit self, tx: TxId, number: PlanNumber, person: Str) {
   if @waiting.is_empty() { return }
-  for id in @by_interest.get(:signup(number, person)) { @add_writer(id, tx, person) }
+  for id in @merges_by_need.get(:signup(number, person)) { @add_writer(id, tx, person) }
 }
 
 // Keeps up with those who join or leave a plan, in a transaction that's about to commit.
 pub fn Merges.note_commit(edit self, database: Database, tx: TxId) {
   if @waiting.is_empty() { return }
   for number, people in database.transactions.get(tx).written {
-    for id in @by_interest.get(:source(number)) {
+    for id in @merges_by_need.get(:lock(number, :exclusive)) {
       for person in people {
         if database.is_member(number, person, :own(tx)) {
           @add_member(database, id, person)
@@ -148,7 +148,8 @@ pub fn Merges.note_commit(edit self, database: Database, tx: TxId) {
 
 // Forgets a transaction that's about to end. Returns the merges that then need looking at.
 pub fn Merges.release(edit self, database: Database, tx: TxId) -> List<TxId> {
-  affected = @affected_by(database, tx)
+  if @waiting.is_empty() { return [] }
+  affected = Set.of(needs.held_up_by(@merges_by_need, database, tx)).keys()
   for id in affected {
     edit merge = @waiting[id]
     is_last_holder = merge.holders.size == 1 and merge.holders.has(tx)
@@ -165,29 +166,10 @@ pub fn Merges.release(edit self, database: Database, tx: TxId) -> List<TxId> {
   affected.filter(id => not @is_blocked(id) or @needs_check(id))
 }
 
-// Returns the merges that have an interest in one of this transaction's locks or drafts.
-fn Merges.affected_by(self, database: Database, tx: TxId) -> List<TxId> {
-  if @waiting.is_empty() { return [] }
-  var found = Set<TxId>()
-  for number, people in database.transactions.get(tx).written {
-    is_exclusive = database.strong_holder(number) == Holder { tx, strength: :exclusive }
-    found.extend(@locked_out(number, is_exclusive))
-    for person in people { found.extend(@by_interest.get(:signup(number, person))) }
-  }
-
-  found.keys()
-}
-
-// Returns the merges that a lock on this plan conflicts with.
-fn Merges.locked_out(self, number: PlanNumber, is_exclusive: Bool) -> List<TxId> {
-  from_it = @by_interest.get(:source(number))
-  if is_exclusive { from_it + @by_interest.get(:target(number)) } else { from_it }
-}
-
 fn Merges.add_member(edit self, database: Database, id: TxId, person: Str) {
   to = @waiting[id].to
   @waiting[id].members.add(person)
-  @by_interest.add(:signup(to, person), id)
+  @merges_by_need.add(:signup(to, person), id)
   writer = database.signup_writer(to, person) else return
   if database.transactions.is_waiting(writer) and not @waiting[id].writers.has(writer) {
     if edit @waiting[id].unchecked is :only(writers) { writers.add(writer) }
@@ -200,7 +182,7 @@ fn Merges.add_member(edit self, database: Database, id: TxId, person: Str) {
 
 fn Merges.remove_member(edit self, database: Database, id: TxId, person: Str) {
   if not @waiting[id].members.has(person) { return }
-  @by_interest.remove(:signup(@waiting[id].to, person), id)
+  @merges_by_need.remove(:signup(@waiting[id].to, person), id)
   edit merge = @waiting[id]
   merge.members.swap_remove(person)
   if database.signup_writer(merge.to, person) is some(writer) and writer != id {

@@ -4,16 +4,13 @@ import sorted { SortedMap }
 import ./actions { Action }
 import ./database { Change, Database }
 import ./holdups { Holdups }
-import ./locks { Strength, conflicts }
 import ./merges { Merges }
-import ./plans { PlanNumber }
+import ./needs { Need, NeedIndex }
 import ./set_map { SetMap }
 import ./transactions { TxId }
 
-pub type Need = lock(PlanNumber, Strength) | signup(PlanNumber, person: Text)
-
 pub type Waiters {
-  by_need: SetMap<Need, TxId> = SetMap(),
+  by_need: NeedIndex = SetMap(),
 
   // A blocker stays one until it ends, so there's no need to try again while a waiter has any here.
   // Without this, each of a plan's holders would walk the whole group as it ended.
@@ -33,7 +30,7 @@ pub fn Waiters.new(database: Database) -> Waiters {
 }
 
 // What decisions.blockers looks at for this action, unless it's a merge.
-fn needs(action: Action) -> List<Need> {
+fn needs_of(action: Action) -> List<Need> {
   match action {
     :create(number, _) => [:lock(number, :key_share)]
     :describe(number, _) | :close(number) | :reopen(number) => [:lock(number, :no_key_update)]
@@ -53,27 +50,6 @@ pub fn Waiters.blocked_by(self, tx: TxId) -> List<TxId> {
   var found = @holdups.blocked_by(tx) + @merges.blocked_by(tx)
   found.sort_by_int(other => Int(other))
   found.dedup()
-  found
-}
-
-// Returns all who are waiting for it but the merges, in no order, and perhaps with repeats. This
-// goes through its drafts, so it's only for a transaction that's ending.
-fn Waiters.in_need_of(self, database: Database, tx: TxId) -> List<TxId> {
-  var found = List<TxId>()
-  if @by_need.is_empty() { return found }
-
-  // A transaction holds just the plans that it has written to or merged into.
-  for number, people in database.transactions.get(tx).written {
-    strong = database.strong_holder(number)
-    held = if strong is some(holder) and holder.tx == tx { holder.strength } else { :key_share }
-    for wanted in Strength.all {
-      if conflicts(held, wanted) { found += @by_need.get(:lock(number, wanted)) }
-    }
-
-    for person in people { found += @by_need.get(:signup(number, person)) }
-  }
-
-  found.retain(other => other != tx)
   found
 }
 
@@ -137,7 +113,7 @@ fn can_block(database: Database, tx: TxId) -> Bool {
 
 fn Waiters.add(edit self, database: Database, tx: TxId, action: Action) {
   if action is :merge(from, to) { return @merges.add(database, tx, from, to) }
-  for need in needs(action) {
+  for need in needs_of(action) {
     @by_need.add(need, tx)
     @holdups.add(database, tx, need)
   }
@@ -147,7 +123,7 @@ fn Waiters.add(edit self, database: Database, tx: TxId, action: Action) {
 
 fn Waiters.remove(edit self, database: Database, tx: TxId) {
   wait = database.transactions.get(tx).wait else return
-  for need in needs(wait.action) {
+  for need in needs_of(wait.action) {
     @by_need.remove(need, tx)
     @holdups.remove(database, tx, need)
   }
@@ -159,7 +135,7 @@ fn Waiters.remove(edit self, database: Database, tx: TxId) {
 }
 
 fn Waiters.release(edit self, database: Database, tx: TxId) {
-  for waiter in @in_need_of(database, tx) {
+  for waiter in needs.held_up_by(@by_need, database, tx) {
     @known_blockers[waiter].swap_remove(tx)
     if @known_blockers[waiter].is_empty() { @make_ready(database, waiter) }
   }

@@ -1,0 +1,54 @@
+// What a waiting change needs before it can go on, and who can be in the way of that.
+import ./database { Database }
+import ./locks { Strength, conflicts }
+import ./plans { PlanNumber }
+import ./set_map { SetMap }
+import ./transactions { TxId }
+
+pub type Need =
+  | lock(PlanNumber, Strength)        // Nobody else may hold a lock that conflicts with this.
+  | signup(PlanNumber, person: Text)  // Nobody else may have a draft of this sign-up.
+
+// The waiters that have each need.
+pub type NeedIndex = SetMap<Need, TxId>
+
+// Returns the transactions whose locks or drafts are in the way of a need.
+pub fn in_way_of(database: Database, need: Need) -> List<TxId> {
+  only = match need {
+    :lock(number, :exclusive) => return database.holders(number).keys()
+    :lock(number, wanted) => {
+      strong = database.strong_holder(number) else return []
+      if conflicts(strong.strength, wanted) { some(strong.tx) } else { none }
+    }
+    :signup(number, person) => database.signup_writer(number, person)
+  }
+
+  if only is some(tx) { [tx] } else { [] }
+}
+
+// Returns the waiters that a lock on this plan is in the way of, perhaps with repeats.
+pub fn locked_out(index: NeedIndex, number: PlanNumber, held: Strength) -> List<TxId> {
+  var found = List<TxId>()
+  for wanted in Strength.all {
+    if conflicts(held, wanted) { found += index.get(:lock(number, wanted)) }
+  }
+
+  found
+}
+
+// Returns the waiters that any of a transaction's locks or drafts is in the way of, perhaps with
+// repeats. This goes through all of its work, so it's only for a transaction that's ending.
+pub fn held_up_by(index: NeedIndex, database: Database, tx: TxId) -> List<TxId> {
+  var found = List<TxId>()
+  if index.is_empty() { return found }
+
+  // A transaction holds just the plans that it has written to or merged into.
+  for number, people in database.transactions.get(tx).written {
+    strong = database.strong_holder(number)
+    held = if strong is some(holder) and holder.tx == tx { holder.strength } else { :key_share }
+    found += locked_out(index, number, held)
+    for person in people { found += index.get(:signup(number, person)) }
+  }
+
+  found
+}
