@@ -147,7 +147,7 @@ the rest again: 5,000 take 4 s. When two open runs alternate, each reads and rew
 A merge of 50,000 members that waits for as many holders or unfinished changes takes under a second in
 all, with or without other merges waiting. A search for a deadlock is made only when a new blocker is
 itself waiting, and not if that's a merge whose own blockers aren't. It visits just those who hold a
-plan and wait behind the transaction (src/holdups.stet), however much any of them has changed. So it's
+plan and wait behind the transaction (src/deadlocks.stet), however much any of them has changed. So it's
 slow only if thousands of such searches each have thousands of those to visit.
 
 A purge looks at every plan. Deleting 10,000 takes about 0.02 s, and 1,000,000 about a second.

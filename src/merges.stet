@@ -3,7 +3,6 @@
 import ./database { Database }
 import ./decisions
 import ./groups { Holder }
-import ./holdups { can_be_in_circle }
 import ./needs { NeedIndex }
 import ./plans { PlanNumber }
 import ./set_map { SetMap }
@@ -12,7 +11,7 @@ import ./transactions { TxId }
 type Merge {
   from: PlanNumber,
   to: PlanNumber,
-  can_be_in_circle: Bool,
+  holds_a_plan: Bool,
   holders: Set<TxId> = Set(),  // Their locks block it.
   members: Set<Text> = Set(),
 
@@ -33,8 +32,8 @@ pub type Merges {
   waiting: Map<TxId, Merge> = Map(),
   merges_by_need: NeedIndex = SetMap(),
 
-  // For each holder or writer, those of its merges that could be part of a circle.
-  by_blocker: SetMap<TxId, TxId> = SetMap(),
+  // For each holder or writer, those of its merges that hold a plan.
+  merges_by_blocker: SetMap<TxId, TxId> = SetMap(),
 
   // None of this merge's writers was waiting for it at its last check, and nothing since could have
   // changed that. So holders can come and go without another search.
@@ -69,8 +68,8 @@ pub fn Merges.mark_checked(edit self, id: TxId) {
   @waiting[id].unchecked = :only(Set())
 }
 
-pub fn Merges.blocked_by(self, tx: TxId) -> List<TxId> {
-  @by_blocker.get(tx).filter(id => @waiting[id].is_blocked_by(tx))
+pub fn Merges.holders_behind(self, tx: TxId) -> List<TxId> {
+  @merges_by_blocker.get(tx).filter(id => @waiting[id].is_blocked_by(tx))
 }
 
 // Whether this is a waiting merge that isn't waiting for `tx`, or for anyone who could be.
@@ -85,7 +84,7 @@ fn Merge.is_blocked_by(self, tx: TxId) -> Bool {
 }
 
 pub fn Merges.add(edit self, database: Database, id: TxId, from: PlanNumber, to: PlanNumber) {
-  @waiting[id] = Merge { from, to, can_be_in_circle: can_be_in_circle(database, id) }
+  @waiting[id] = Merge { from, to, holds_a_plan: database.transactions.holds_a_plan(id) }
   for blocker in decisions.move_blockers(database, id, from, to) {
     @add_holder(id, blocker.tx)
     if database.transactions.is_waiting(blocker.tx) { @note_waiting_blocker(id, blocker.tx) }
@@ -98,12 +97,12 @@ pub fn Merges.add(edit self, database: Database, id: TxId, from: PlanNumber, to:
 }
 
 pub fn Merges.remove(edit self, id: TxId) {
-  merge = @waiting.swap_remove(id) else return
+  merge = @waiting.swap_remove(id) else panic("only a waiting merge is removed")
   if @cleared == id { @cleared = none }
   @merges_by_need.remove(:lock(merge.from, :exclusive), id)
   @merges_by_need.remove(:lock(merge.to, :key_share), id)
   for person in merge.members { @merges_by_need.remove(:signup(merge.to, person), id) }
-  for tx in merge.holders.keys() + merge.writers.keys() { @by_blocker.remove(tx, id) }
+  for tx in merge.holders.keys() + merge.writers.keys() { @merges_by_blocker.remove(tx, id) }
 }
 
 pub fn Merges.has_writer(self, id: TxId, tx: TxId) -> Bool { @waiting[id].writers.has(tx) }
@@ -118,11 +117,11 @@ pub fn Merges.note_lock(edit self, number: PlanNumber, holder: Holder) {
 }
 
 pub fn Merges.note_wait(edit self, tx: TxId) {
-  for id in @by_blocker.get(tx) { @note_waiting_blocker(id, tx) }
+  for id in @merges_by_blocker.get(tx) { @note_waiting_blocker(id, tx) }
 }
 
 pub fn Merges.note_end_of_wait(edit self, tx: TxId) {
-  for id in @by_blocker.get(tx) { @waiting[id].waiting_blockers.swap_remove(tx) }
+  for id in @merges_by_blocker.get(tx) { @waiting[id].waiting_blockers.swap_remove(tx) }
 }
 
 pub fn Merges.note_draft(edit self, tx: TxId, number: PlanNumber, person: Str) {
@@ -162,7 +161,7 @@ pub fn Merges.release(edit self, database: Database, tx: TxId) -> List<TxId> {
     }
   }
 
-  @by_blocker.remove_all(tx)
+  @merges_by_blocker.remove_all(tx)
   affected.filter(id => not @is_blocked(id) or @needs_check(id))
 }
 
@@ -191,7 +190,7 @@ fn Merges.remove_member(edit self, database: Database, id: TxId, person: Str) {
       merge.writers.swap_remove(writer)
       if not merge.holders.has(writer) {
         merge.waiting_blockers.swap_remove(writer)
-        @by_blocker.remove(writer, id)
+        @merges_by_blocker.remove(writer, id)
       }
     }
   }
@@ -200,17 +199,17 @@ fn Merges.remove_member(edit self, database: Database, id: TxId, person: Str) {
 fn Merges.add_holder(edit self, id: TxId, holder: TxId) {
   edit merge = @waiting[id]
   merge.holders.add(holder)
-  if merge.can_be_in_circle { @by_blocker.add(holder, id) }
+  if merge.holds_a_plan { @merges_by_blocker.add(holder, id) }
 }
 
 fn Merges.add_writer(edit self, id: TxId, writer: TxId, person: Str) {
   if writer == id { return }
   edit merge = @waiting[id]
   merge.writers.get_or_insert(writer, Set()).add(person)
-  if merge.can_be_in_circle { @by_blocker.add(writer, id) }
+  if merge.holds_a_plan { @merges_by_blocker.add(writer, id) }
 }
 
 fn Merges.note_waiting_blocker(edit self, id: TxId, blocker: TxId) {
   edit merge = @waiting[id]
-  if merge.can_be_in_circle and blocker != id { merge.waiting_blockers.add(blocker) }
+  if merge.holds_a_plan and blocker != id { merge.waiting_blockers.add(blocker) }
 }

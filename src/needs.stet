@@ -12,6 +12,11 @@ pub type Need =
 // The waiters that have each need.
 pub type NeedIndex = SetMap<Need, TxId>
 
+// A single action has ended before anyone can wait for its locks.
+pub fn can_block(database: Database, tx: TxId) -> Bool {
+  database.transactions.get(tx).mode is :explicit
+}
+
 // Returns the transactions whose locks or drafts are in the way of a need.
 pub fn in_way_of(database: Database, need: Need) -> List<TxId> {
   only = match need {

@@ -43,6 +43,8 @@ pub fn Transactions.is_open(self, id: TxId) -> Bool { @open.has(id) }
 
 pub fn Transactions.is_waiting(self, id: TxId) -> Bool { @open.get(id)?.wait is not none }
 
+pub fn Transactions.holds_a_plan(self, id: TxId) -> Bool { not @open[id].written.is_empty() }
+
 // This is none for a transaction that isn't open.
 pub spec fn Transactions.mode_of(self, id: TxId) -> Mode? { @open.get(id)?.mode }
 
