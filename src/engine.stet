@@ -5,7 +5,6 @@ import ./actions { Action, Refusal, Request }
 import ./database {
   Change, Database, has_same_locks, has_same_rows, locks_follow, rows_follow, transactions_follow,
 }
-import ./deadlocks
 import ./decisions { Blocker }
 import ./groups { Holder }
 import ./plans { PlanNumber }
@@ -317,7 +316,7 @@ fn Engine.wait(edit self, tx: TxId, action: Action, blockers: [TxId]) -> Outcome
     changes_nothing(old @database, @database)
   }
 
-  if deadlocks.circle(@database, @waiters, tx, blockers) is some(others) {
+  if @waiters.circle(@database, tx, blockers) is some(others) {
     @apply(:roll_back(tx))
     return :deadlock(@names_of(others))
   }
@@ -333,18 +332,15 @@ fn Engine.wake_waiters(edit self) -> List<Event> {
   claim if result.is_empty() { identical(@database, old @database) }
 
   var events = List<Event>()
-  while @waiters.take_ready() is some(tx) {
+  while @waiters.next_turn() is some(turn) {
     invariant if events.is_empty() { identical(@database, old @database) }
     invariant if is_settled(old @database) {
       is_settled(@database) and only_wakes(old @database, @database)
     }
 
-    if deadlocks.has_gained_circle(@waiters, tx) {
-      events.push(@refuse_deadlocked(tx))
-    } else if @waiters.merges.is_blocked(tx) {
-      @waiters.mark_checked(tx)
-    } else if @retry(tx) is some(event) {
-      events.push(event)
+    match turn {
+      :retry(tx) => if @retry(tx) is some(event) { events.push(event) }
+      :deadlocked(tx) => events.push(@refuse_deadlocked(tx))
     }
   }
 

@@ -1,5 +1,7 @@
 // The waiting merges, and just who blocks each. That changes as locks come and go, and as people
 // join or leave the plan. Following each change saves going through all of the members again.
+//
+// The fields that are for the search for deadlocks are explained together in src/deadlocks.stet.
 import ./database { Database }
 import ./decisions
 import ./groups { Holder }
@@ -11,33 +13,30 @@ import ./transactions { TxId }
 type Merge {
   from: PlanNumber,
   to: PlanNumber,
-  holds_a_plan: Bool,
-  holders: Set<TxId> = Set(),  // Their locks block it.
   members: Set<Text> = Set(),
+  holders: Set<TxId> = Set(),  // Their locks block it.
 
-  // Who is changing which members' sign-ups for the target. They block it while no holder does.
+  // Who has drafts of which members' sign-ups for the target. They block it while no holder does.
   writers: Map<TxId, Set<Text>> = Map(),
-  unchecked: Unchecked = :only(Set()),
 
-  // The holders and writers through whom a circle could go: those who are waiting too.
-  waiting_blockers: Set<TxId> = Set(),
+  // For the search. A merge whose transaction holds no plan has no waiting blockers noted.
+  holds_a_plan: Bool,
+  waiting_blockers: Set<TxId> = Set(),  // The holders and writers who are waiting too.
+  suspects: Suspects = :only(Set()),
 }
 
-// The writers that may have been waiting already when they came to block a merge. They all come to
-// block it when its last holder ends.
-type Unchecked = all | only(Set<TxId>)
+// The writers that have come to block a merge since its last turn, and may have been waiting then.
+type Suspects = all | only(Set<TxId>)
 
 // A merge goes by the id of its transaction.
 pub type Merges {
   waiting: Map<TxId, Merge> = Map(),
   merges_by_need: NeedIndex = SetMap(),
 
-  // For each holder or writer, those of its merges that hold a plan.
+  // For the search: each holder's or writer's merges, of those that hold a plan, and the one merge
+  // that's known to have none of its writers waiting for it.
   merges_by_blocker: SetMap<TxId, TxId> = SetMap(),
-
-  // None of this merge's writers was waiting for it at its last check, and nothing since could have
-  // changed that. So holders can come and go without another search.
-  pub readonly cleared: TxId? = none,
+  pub readonly circle_free: TxId? = none,
 }
 
 pub fn Merges.new() -> Merges { Merges {} }
@@ -50,30 +49,36 @@ pub fn Merges.is_blocked(self, id: TxId) -> Bool {
 }
 
 // Whether this is a waiting merge that has gained blockers who may be waiting for it.
-pub fn Merges.needs_check(self, id: TxId) -> Bool {
+pub fn Merges.has_suspects(self, id: TxId) -> Bool {
   merge = @waiting.get(id) else return false
-  merge.holders.is_empty() and merge.unchecked != :only(Set())
+  merge.holders.is_empty() and merge.suspects != :only(Set())
 }
 
-pub fn Merges.has_gained(self, id: TxId, blocker: TxId) -> Bool {
+pub fn Merges.is_suspect(self, id: TxId, blocker: TxId) -> Bool {
   merge = @waiting[id]
-  merge.writers.has(blocker) and match merge.unchecked {
+  merge.writers.has(blocker) and match merge.suspects {
     :all => true
     :only(writers) => writers.has(blocker)
   }
 }
 
-pub fn Merges.mark_checked(edit self, id: TxId) {
-  if @needs_check(id) and @waiting[id].unchecked is :all { @cleared = id }
-  @waiting[id].unchecked = :only(Set())
+// Notes that none of its suspects is waiting for this merge.
+pub fn Merges.dismiss_suspects(edit self, id: TxId) {
+  if @has_suspects(id) and @waiting[id].suspects is :all { @circle_free = id }
+  @waiting[id].suspects = :only(Set())
 }
 
+pub fn Merges.has_writer(self, id: TxId, tx: TxId) -> Bool { @waiting[id].writers.has(tx) }
+
+pub fn Merges.forget_circle_free(edit self) { @circle_free = none }
+
+// Returns the merges that hold a plan and are waiting for `tx`.
 pub fn Merges.holders_behind(self, tx: TxId) -> List<TxId> {
   @merges_by_blocker.get(tx).filter(id => @waiting[id].is_blocked_by(tx))
 }
 
 // Whether this is a waiting merge that isn't waiting for `tx`, or for anyone who could be.
-pub fn Merges.is_clear_of(self, id: TxId, tx: TxId) -> Bool {
+pub fn Merges.is_dead_end(self, id: TxId, tx: TxId) -> Bool {
   @waiting.get(id) is some(merge)
     and merge.waiting_blockers.is_empty()
     and not merge.is_blocked_by(tx)
@@ -93,21 +98,17 @@ pub fn Merges.add(edit self, database: Database, id: TxId, from: PlanNumber, to:
   @merges_by_need.add(:lock(from, :exclusive), id)
   @merges_by_need.add(:lock(to, :key_share), id)
   for person in database.members(from, :own(id)) { @add_member(database, id, person) }
-  @mark_checked(id)  // A wait doesn't begin if it would close a circle.
+  @dismiss_suspects(id)  // A wait doesn't begin if it would close a circle.
 }
 
 pub fn Merges.remove(edit self, id: TxId) {
   merge = @waiting.swap_remove(id) else panic("only a waiting merge is removed")
-  if @cleared == id { @cleared = none }
+  if @circle_free == id { @circle_free = none }
   @merges_by_need.remove(:lock(merge.from, :exclusive), id)
   @merges_by_need.remove(:lock(merge.to, :key_share), id)
   for person in merge.members { @merges_by_need.remove(:signup(merge.to, person), id) }
   for tx in merge.holders.keys() + merge.writers.keys() { @merges_by_blocker.remove(tx, id) }
 }
-
-pub fn Merges.has_writer(self, id: TxId, tx: TxId) -> Bool { @waiting[id].writers.has(tx) }
-
-pub fn Merges.forget_cleared(edit self) { @cleared = none }
 
 pub fn Merges.note_lock(edit self, number: PlanNumber, holder: Holder) {
   if @waiting.is_empty() { return }
@@ -156,13 +157,13 @@ pub fn Merges.release(edit self, database: Database, tx: TxId) -> List<TxId> {
     merge.writers.swap_remove(tx)
     merge.waiting_blockers.swap_remove(tx)
     if is_last_holder and not merge.waiting_blockers.is_empty() {
-      merge.unchecked = :all
-      if @cleared != id { @cleared = none }
+      merge.suspects = :all
+      if @circle_free != id { @circle_free = none }
     }
   }
 
   @merges_by_blocker.remove_all(tx)
-  affected.filter(id => not @is_blocked(id) or @needs_check(id))
+  affected.filter(id => not @is_blocked(id) or @has_suspects(id))
 }
 
 fn Merges.add_member(edit self, database: Database, id: TxId, person: Str) {
@@ -171,9 +172,9 @@ fn Merges.add_member(edit self, database: Database, id: TxId, person: Str) {
   @merges_by_need.add(:signup(to, person), id)
   writer = database.signup_writer(to, person) else return
   if database.transactions.is_waiting(writer) and not @waiting[id].writers.has(writer) {
-    if edit @waiting[id].unchecked is :only(writers) { writers.add(writer) }
+    if edit @waiting[id].suspects is :only(writers) { writers.add(writer) }
     @note_waiting_blocker(id, writer)
-    @cleared = none
+    @circle_free = none
   }
 
   @add_writer(id, writer, person)

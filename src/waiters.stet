@@ -3,6 +3,7 @@
 import sorted { SortedMap }
 import ./actions { Action }
 import ./database { Change, Database }
+import ./deadlocks
 import ./merges { Merges }
 import ./needs { can_block }
 import ./plain_waits { PlainWaits }
@@ -11,9 +12,14 @@ import ./transactions { TxId }
 
 pub type Waiters {
   plain: PlainWaits = PlainWaits(),
-  pub readonly merges: Merges = Merges(),
+  merges: Merges = Merges(),
   ready: SortedMap<Int, TxId> = SortedMap(),  // Those to look at again, by their tickets.
 }
+
+// What's to be done with the waiter whose turn has come.
+pub type Turn =
+  | retry(TxId)       // It may have no blockers left.
+  | deadlocked(TxId)  // It's a merge that has gained a blocker who's waiting for it.
 
 pub fn Waiters.new(database: Database) -> Waiters {
   var waiters = Waiters {}
@@ -24,22 +30,13 @@ pub fn Waiters.new(database: Database) -> Waiters {
   waiters
 }
 
-// Returns the others who are waiting for this transaction and could be part of a circle, the oldest
-// first.
-pub fn Waiters.blocked_by(self, tx: TxId) -> List<TxId> {
-  var found = @plain.holders_behind(tx) + @merges.holders_behind(tx)
-  found.sort_by_int(other => Int(other))
-  found.dedup()
-  found
-}
-
 // Keeps up with a change that's about to be applied to the database.
 pub fn Waiters.follow(edit self, database: Database, change: Change) {
   match change {
     :start_wait(tx, action) => {
       @add(database, tx, action)
       @merges.note_wait(tx)
-      if @may_link_cleared_merge(tx) { @merges.forget_cleared() }
+      if deadlocks.may_link_circle_free(@plain, @merges, tx) { @merges.forget_circle_free() }
     }
     :end_wait(tx) => @remove(database, tx)
     :lock(number, holder) => if can_block(database, holder.tx) {
@@ -60,25 +57,30 @@ pub fn Waiters.follow(edit self, database: Database, change: Change) {
   }
 }
 
+// A merge's index knows its blockers already.
 pub fn Waiters.note_blockers(edit self, tx: TxId, blockers: [TxId]) {
   if not @merges.has(tx) { @plain.note_blockers(tx, blockers) }
 }
 
-pub fn Waiters.mark_checked(edit self, merge: TxId) { @merges.mark_checked(merge) }
+// Returns the others in the circle that `tx` would close by waiting for these blockers, if any.
+pub fn Waiters.circle(self, database: Database, tx: TxId, blockers: [TxId]) -> List<TxId>? {
+  deadlocks.circle(database, @plain, @merges, tx, blockers)
+}
 
-// Of the waiters that may be able to go on, returns the one that came first.
-pub fn Waiters.take_ready(edit self) -> TxId? { @ready.pop_first()?.value }
+// Of the waiters whose wait may be over, returns the one that came first.
+pub fn Waiters.next_turn(edit self) -> Turn? {
+  while @ready.pop_first()?.value is some(tx) {
+    if deadlocks.has_gained_circle(@plain, @merges, tx) { return :deadlocked(tx) }
+    if not @merges.is_blocked(tx) { return :retry(tx) }
+    @merges.dismiss_suspects(tx)
+  }
+
+  none
+}
 
 fn Waiters.make_ready(edit self, database: Database, tx: TxId) {
   wait = database.transactions.get(tx).wait else panic("only a waiter is ready")
   _ = @ready.put(wait.ticket, tx)
-}
-
-// Whether a new wait by `tx` may leave one of the cleared merge's writers waiting for that merge.
-// It would have to be the writer's own wait, or have others behind it.
-fn Waiters.may_link_cleared_merge(self, tx: TxId) -> Bool {
-  merge = @merges.cleared else return false
-  @merges.has_writer(merge, tx) or @blocked_by(tx).any(other => other != merge)
 }
 
 fn Waiters.add(edit self, database: Database, tx: TxId, action: Action) {
