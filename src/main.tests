@@ -20,17 +20,32 @@ fn kill(process: HostProcess) {
   _ = process.wait_for_exit(1s)
 }
 
-// Lines about actions that had waited aren't statements, and a single action's name is left off.
-fn script_of(transcript: Str) -> Text {
-  transcript.lines()
-    .filter(line => line.contains(" -> ") and not line.contains("after waiting"))
-    .map(line => line.cut_text(" -> ").0)
-    .map(line => if line.starts_with("@") and not line.ends_with("rollback") {
-      line.cut(' ').1 else ""
+// Cuts a transcript into a piece for each statement: its own line, and those that it brought about.
+fn exchanges_in(transcript: Str) -> List<Text> {
+  var exchanges = List<Text>()
+  for line in transcript.lines() {
+    if line.contains(" -> ") and not line.contains("after waiting") {
+      exchanges.push(line)
     } else {
-      line
-    })
-    .join("\n")
+      exchanges[exchanges.size - 1].add("\n{line}")
+    }
+  }
+
+  exchanges
+}
+
+// A single action's name is left off, since the program gave it.
+fn statement_of(exchange: Str) -> Text {
+  line = exchange.cut_text(" -> ").0
+  if line.starts_with("@") and not line.ends_with("rollback") {
+    line.cut(' ').1 else ""
+  } else {
+    line
+  }
+}
+
+fn script_of(transcript: Str) -> Text {
+  exchanges_in(transcript).map(exchange => statement_of(exchange)).join("\n")
 }
 
 // Runs the statements in a transcript, and expects the transcript as the output.
@@ -1339,22 +1354,21 @@ const retirement = """
     8  3 sign-ups, closed  Plus
   """
 
+// Gives a run the start of a transcript, kills it and cuts the power, and has a new run do the
+// rest. This tries each place between two statements.
+fn expect_transcript_across_kill(transcript: Str, exit_code: Int = 0) {
+  exchanges = exchanges_in(transcript)
+  cut = each(1..exchanges.size)
+  process = start_command("db")
+  send(process, exchanges[..cut].join("\n"))
+  kill(process)
+  power_loss()
+  expect_transcript(exchanges[cut..].join("\n"), exit_code)
+}
+
 test "after a kill and a power cut at any line, a script goes on where it was" with scenarios {
-  lines = each(wind_down, retirement).lines()
-  cut = each(
-    List
-      .filled_by(lines.size, at => at)
-      .filter(at => at > 0 and not script_of(lines[at]).is_empty())
-  )
-  reported = lines[..cut].join("\n")
-  with_enrollment(() => {
-    process = start_command("db")
-    process.type_text("{script_of(reported)}\n")
-    expect becomes_true(1s, () => process.stdout() == "{reported}\n")
-    kill(process)
-    power_loss()
-    expect_transcript(lines[cut..].join("\n"))
-  })
+  transcript = each(wind_down, retirement)
+  with_enrollment(() => expect_transcript_across_kill(transcript))
 }
 
 test "whatever fails, a renumber and the waiters after it happen together or not at all"
@@ -1414,25 +1428,19 @@ test "a purge outlasts a kill, unless its end is cut off, and then none of it do
 
 test "a waiting change knows that its plan was replaced, after a kill and a power cut at any line"
     with scenarios {
-  lines = [
-    "@0: create 9 Legal -> ok",
-    "s: begin -> ok",
-    "s: create 8 Other -> ok",
-    "@2: merge 9 8 -> waits for s",
-    "@3: delete 9 -> ok",
-    "cleanup -> versions: 3 to 1, groups: 3 to 1",
-    "@4: create 9 Legal -> ok",
-    "s: commit -> ok\n@2: merge 9 8 -> after waiting, refused: plan 9 was replaced",
-  ]
+  transcript = """
+    @0: create 9 Legal -> ok
+    s: begin -> ok
+    s: create 8 Other -> ok
+    @2: merge 9 8 -> waits for s
+    @3: delete 9 -> ok
+    cleanup -> versions: 3 to 1, groups: 3 to 1
+    @4: create 9 Legal -> ok
+    s: commit -> ok
+    @2: merge 9 8 -> after waiting, refused: plan 9 was replaced
+    """
 
-  cut = each(1..lines.size)
-  with_tool(() => {
-    process = start_command("db")
-    send(process, lines[..cut].join("\n"))
-    kill(process)
-    power_loss()
-    expect_transcript(lines[cut..].join("\n"), exit_code: 1)
-  })
+  with_tool(() => expect_transcript_across_kill(transcript, exit_code: 1))
 }
 
 test "a purge and another run's sign-up act as if one ran after the other" with scenarios {
@@ -1456,19 +1464,11 @@ fn send(process: HostProcess, transcript: Str) {
 
 test "runs that stay open can share a script in any way, even if some are killed" (seed: u64)
     with scenarios {
-  var rng = random.new(seed), statements = List<Text>()
-  for line in wind_down.lines() {
-    if script_of(line).is_empty() {
-      statements[statements.size - 1].add("\n{line}")
-    } else {
-      statements.push(line)
-    }
-  }
-
+  var rng = random.new(seed)
   with_enrollment(() => {
     var runs = List.filled_by(3, _ => start_command("db"))
-    for statement in statements {
-      send(runs[rng.below(3)], statement)
+    for exchange in exchanges_in(wind_down) {
+      send(runs[rng.below(3)], exchange)
       if rng.below(4) == 0 {
         victim = rng.below(3)
         runs[victim].signal(:kill)
