@@ -5,52 +5,11 @@ import server/scenarios {
   CommandResult, HostProcess, becomes_true, check_all_or_nothing, check_concurrent, power_loss,
   read_file_bytes, run_command, start_command, write_file,
 }
-
-fn with_tool(scene: fn()) { scenarios.run(main, autostart: false, scene) }
-
-// Adds the last line's newline.
-fn run_script(script: Str) -> CommandResult { run_command("db", input: "{script}\n") }
-
-fn saved_file() -> List<u8> {
-  read_file_bytes("db/database") else panic("it was just saved")
+import ./end_to_end/enrollment {
+  Work, enrollment, show_everything, wind_down, with_closed_plans, with_enrollment,
 }
-
-fn kill(process: HostProcess) {
-  process.signal(:kill)
-  _ = process.wait_for_exit(1s)
-}
-
-// Cuts a transcript into a piece for each statement: its own line, and those that it brought about.
-fn exchanges_in(transcript: Str) -> List<Text> {
-  var exchanges = List<Text>()
-  for line in transcript.lines() {
-    if line.contains(" -> ") and not line.contains("after waiting") {
-      exchanges.push(line)
-    } else {
-      exchanges[exchanges.size - 1].add("\n{line}")
-    }
-  }
-
-  exchanges
-}
-
-// A single action's name is left off, since the program gave it.
-fn statement_of(exchange: Str) -> Text {
-  line = exchange.cut_text(" -> ").0
-  if line.starts_with("@") and not line.ends_with("rollback") {
-    line.cut(' ').1 else ""
-  } else {
-    line
-  }
-}
-
-fn script_of(transcript: Str) -> Text {
-  exchanges_in(transcript).map(exchange => statement_of(exchange)).join("\n")
-}
-
-// Runs the statements in a transcript, and expects the transcript as the output.
-fn expect_transcript(transcript: Str, exit_code: Int = 0) {
-  expect run_script(script_of(transcript)) == CommandResult { exit_code, stdout: "{transcript}\n" }
+import ./end_to_end/tool {
+  exchanges_in, expect_transcript, kill, run_script, saved_file, script_of, send, with_tool,
 }
 
 test "sign-ups let an edit through and hold up a delete, from one run to the next" with scenarios {
@@ -1256,37 +1215,6 @@ test "a reader that goes away stops the script" with scenarios {
   })
 }
 
-// Two sign-ups and an edit hold plan 7, and a delete waits for them.
-const enrollment = """
-  create 7 Dentl
-  ann: begin
-  ann: signup ann 7
-  staff: begin
-  staff: describe 7 Dental
-  bob: begin
-  bob: signup bob 7
-  delete 7
-  """
-
-const show_everything = "plans\nsignups 7\ninspect 7\ngroups\ntransactions\nblockers\n"
-
-// Each of these is short enough to be one batch.
-table Work | lines: Str {
-  join     | "cy: begin\ncy: signup cy 7\n"
-  leave    | "ann: rollback\ncleanup\n"
-  finish   | "staff: commit\nann: rollback\nbob: rollback\n"
-  look     | "blockers\n"
-}
-
-fn with_enrollment(scene: fn()) {
-  with_tool(() => {
-    expect run_script(enrollment).exit_code == 0
-    write_file("show", show_everything)
-    for work in Work.all { write_file(work.name, work.lines) }
-    scene()
-  })
-}
-
 test "whatever fails, a batch happens completely or not at all" with scenarios {
   work = each(Work.join, Work.leave, Work.finish)
   with_enrollment(() => check_all_or_nothing("db {work.name}", reads: ["db show"]))
@@ -1309,25 +1237,6 @@ test "whatever fails, a sign-up that was reported still holds its plan" with sce
     expect blockers.contains("cy ") or not result.stdout.contains("signup")
   })
 }
-
-// This follows `enrollment`.
-const wind_down = """
-  staff: renumber 7 8 -> waits for ann, bob
-  ann: rollback -> ok
-  bob: rollback -> ok
-  staff: renumber 7 8 -> after waiting, ok
-  cy: begin -> ok
-  cy: signup cy 8 -> waits for staff
-  @4: rollback -> ok
-  staff: commit -> ok
-  cy: signup cy 8 -> after waiting, ok
-  @6: cancel cy 8 -> waits for cy
-  cy: signup di 8 -> ok
-  cy: commit -> ok
-  @6: cancel cy 8 -> after waiting, ok
-  plans -> 1 plan
-    8  1 sign-up  Dental
-  """
 
 // So does this, in which the merge gains and loses each kind of blocker.
 const retirement = """
@@ -1397,16 +1306,6 @@ test "a merge and another run's sign-ups act as if one ran after the other" with
   })
 }
 
-// Plans 7, 8 and 9 are closed and empty, but plan 7 is held.
-fn with_closed_plans(scene: fn()) {
-  with_enrollment(() => {
-    closing = "staff: commit\ncreate 8 Vision\ncreate 9 Legal\nclose 7\nclose 8\nclose 9"
-    expect run_script(closing).exit_code == 0
-    write_file("purge", "purge\n")
-    scene()
-  })
-}
-
 test "whatever fails, a purge happens completely or not at all" with scenarios {
   with_closed_plans(() => check_all_or_nothing("db purge", reads: ["db show"]))
 }
@@ -1453,13 +1352,6 @@ test "a purge and another run's sign-up act as if one ran after the other" with 
 test "two runs at once act as if one ran after the other" with scenarios {
   (first, second) = (each(Work.all), each(Work.all))
   with_enrollment(() => check_concurrent("db {first.name}", "db {second.name}", reads: ["db show"]))
-}
-
-// Like expect_transcript, for a run whose input stays open.
-fn send(process: HostProcess, transcript: Str) {
-  expected = "{process.stdout()}{transcript}\n"
-  process.type_text("{script_of(transcript)}\n")
-  expect becomes_true(1s, () => process.stdout() == expected)
 }
 
 test "runs that stay open can share a script in any way, even if some are killed" (seed: u64)
