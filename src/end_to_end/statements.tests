@@ -1,6 +1,6 @@
-// These tests run the real main on a simulated machine.
+// Sign-ups, edits, waits, refusals and reports.
 import server/scenarios
-import ./end_to_end/tool { expect_transcript, run_script, with_tool }
+import ./tool { expect_transcript, run_script, with_tool }
 
 test "sign-ups let an edit through and hold up a delete, from one run to the next" with scenarios {
   with_tool(() => {
