@@ -7,7 +7,7 @@ import io
 import system
 import ./database { Database }
 import ./engine { Engine }
-import ./script
+import ./input { BadScript, Input }
 import ./session { Session }
 import ./storage { Storage }
 
@@ -38,25 +38,25 @@ fn run(options: Options) -> Bool {
   // Whenever reading or recovering the file fails, so does the run.
   claim if succeeds { storage.load never failed }
 
-  var input = open_script(options.script?.path()) catch e { fail Failure.bad_script("{e}") }
+  var input = Input.open(options.script?.path()) catch e { fail Failure.bad_script(e.message) }
   (opened, database) = storage.open(options.folder.path()) catch e {
     fail Failure.storage_failed("{e}")
   }
 
-  // Editors often leave a file's last newline out. Anywhere else, the writer may have died.
-  needs_newline = options.script is none or input.size() is none
   var store = opened, session = Session { engine: Engine(database) }
-  var line_number = 0, batch_start = 0, problem: Text? = none
+  var batch_start = 0, problem: Text? = none
   loop {
-    (line, has_newline) = next_line(edit store, edit input) catch e {
-      problem = "{e}"
-      break
-    }
+    // This only waits between batches, when there's nothing left to save.
+    statement = {
+      line = if input.has_line() {
+        input.read_line()
+      } else {
+        store.while_idle(() => input.read_line())
+      }
 
-    line_number += 1
-    is_unfinished = needs_newline and not has_newline
-    statement = script.parse(line else break, is_unfinished) catch e {
-      problem = "line {line_number}: {e.message}"
+      (line else break).parse()
+    } catch BadScript(bad) {
+      problem = bad.message
       break
     }
 
@@ -68,7 +68,7 @@ fn run(options: Options) -> Bool {
     is_full =
       input.position() - batch_start >= max_batch_input or session.output.size >= max_batch_output
 
-    if is_full or not input.buffered().has('\n') {
+    if is_full or not input.has_line() {
       end_batch(edit store, edit session)
       batch_start = input.position()
     }
@@ -78,49 +78,6 @@ fn run(options: Options) -> Bool {
   close(edit store, edit session)
   if problem is some(message) { fail Failure.bad_script(message) }
   session.has_refusals
-}
-
-// An ordinary file is read whole, since it may be overwritten while the run goes on. This fails if
-// that happens as it's read.
-fn open_script(path: Path?) -> io.Reader {
-  name = path else "/dev/stdin"
-  before = stat_if_possible(name)
-  var input = io.reader_or_stdin(path)
-
-  // A Reader takes standard input for a pipe if it's partly read, or open for writing too.
-  file_size = if before is some(stat) and stat.kind is :file { some(stat.size) } else { none }
-  if (input.size() else file_size) is some(size) {
-    _ = input.fill(size + 1)  // Asking for more finds the end, so the file is never read again.
-    if stat_if_possible(name) != before { fail io.Error { path: input.name, reason: :changed } }
-  }
-
-  input
-}
-
-// Input can be readable without this. If it isn't, opening or reading it says why.
-fn stat_if_possible(name: Path) -> io.Stat? {
-  io.stat(name) catch _ { none }
-}
-
-// Also returns whether the line had a newline. This only waits between batches, when there's
-// nothing left to save.
-fn next_line(edit store: Storage, edit input: io.Reader) -> (List<u8>?, Bool) {
-  if input.buffered().has('\n') { return (input.read_line(), true) }
-  store.while_idle(() => {
-    has_newline = wait_for_newline(edit input)
-    (input.read_line(), has_newline)
-  })
-}
-
-// Returns false if the input ends first.
-fn wait_for_newline(edit input: io.Reader) -> Bool {
-  var searched = 0
-  while not input.buffered()[searched..].has('\n') {
-    searched = input.buffered().size
-    if input.fill(searched + 1) == searched { return false }
-  }
-
-  true
 }
 
 fn resume(edit store: Storage, edit session: Session) {
