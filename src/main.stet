@@ -7,9 +7,9 @@ import io
 import system
 import ./database { Database }
 import ./engine { Engine }
-import ./input { BadScript, Input }
-import ./session { Session }
-import ./storage { Storage }
+import ./input { BadScript, Input, Line }
+import ./runner { OutputLost, Runner }
+import ./storage { BadFile }
 
 // A batch ends early once it has this much input, so that a long script is answered as it goes, or
 // this much output, to keep that from filling the memory.
@@ -28,95 +28,41 @@ Options is cli.Cli { folder as "FOLDER", script as "SCRIPT" }
 claim never uses Database.apply except [Engine.apply, storage.recover]
 
 // Results are printed only by end_batch, which saves them first.
-claim never uses Stdout except [end_batch, cli.read, cli.report]
-
-// Each case holds the message for the user.
-type Failure = bad_script(Text) | storage_failed(Text) | output_lost(Text)
+claim never uses Stdout except [Runner.end_batch, cli.read, cli.report]
 
 // Returns whether any statement was refused.
 fn run(options: Options) -> Bool {
   // Whenever reading or recovering the file fails, so does the run.
   claim if succeeds { storage.load never failed }
 
-  var input = Input.open(options.script?.path()) catch e { fail Failure.bad_script(e.message) }
-  (opened, database) = storage.open(options.folder.path()) catch e {
-    fail Failure.storage_failed("{e}")
+  var input = Input.open(options.script?.path())
+  var runner = Runner.open(options.folder.path())
+  run_batches(edit input, edit runner) catch BadScript(problem) {
+    runner.close()  // The lines before the bad one stand.
+    fail problem
   }
 
-  var store = opened, session = Session { engine: Engine(database) }
-  var batch_start = 0, problem: Text? = none
-  loop {
-    // This only waits between batches, when there's nothing left to save.
-    statement = {
-      line = if input.has_line() {
-        input.read_line()
-      } else {
-        store.while_idle(() => input.read_line())
-      }
+  runner.close()
+  runner.has_refusals()
+}
 
-      (line else break).parse()
-    } catch BadScript(bad) {
-      problem = bad.message
-      break
-    }
-
-    if statement is some(parsed) {
-      resume(edit store, edit session)
-      session.run(parsed)
-    }
-
-    is_full =
-      input.position() - batch_start >= max_batch_input or session.output.size >= max_batch_output
+fn run_batches(edit input: Input, edit runner: Runner) {
+  var batch_start = 0
+  while next_line(edit input, edit runner) is some(line) {
+    if line.parse() is some(statement) { runner.run(statement) }
+    is_full = input.position() - batch_start >= max_batch_input
+      or runner.unprinted_bytes() >= max_batch_output
 
     if is_full or not input.has_line() {
-      end_batch(edit store, edit session)
+      runner.end_batch()
       batch_start = input.position()
     }
   }
-
-  end_batch(edit store, edit session)
-  close(edit store, edit session)
-  if problem is some(message) { fail Failure.bad_script(message) }
-  session.has_refusals
 }
 
-fn resume(edit store: Storage, edit session: Session) {
-  changed = store.resume() catch e { fail Failure.storage_failed("{e}") }
-  if changed is some(database) { session.engine = Engine(database) }
-}
-
-fn checkpoint(edit store: Storage, session: Session) {
-  if store.has_log() { store.checkpoint(session.engine.database) }
-}
-
-fn end_batch(edit store: Storage, edit session: Session) {
-  claim before io.write_stdout(_) { Storage.append returned _ }
-  claim before Storage.append(_, changes) {
-    last Engine.take_changes returned taken and changes == taken
-  }
-
-  store.append(session.engine.take_changes()) catch e { fail Failure.storage_failed("{e}") }
-  store.while_idle(() => io.write_stdout(session.output)) catch e {
-    fail Failure.output_lost("{e}")
-  }
-
-  session.output.clear()
-  if store.is_checkpoint_due() {
-    resume(edit store, edit session)
-    checkpoint(edit store, session) catch e { fail Failure.storage_failed("{e}") }
-  }
-}
-
-// Leaves a file with no log, in which damage can't be mistaken for a torn write. Once the run has
-// its turn back, all of the work is in the log. So a failed checkpoint doesn't fail the run, unless
-// it shows that the log is gone.
-fn close(edit store: Storage, edit session: Session) {
-  if not store.has_log() { return }
-  resume(edit store, edit session)
-  checkpoint(edit store, session) catch e {
-    if e.reason is :changed | :missing { fail Failure.storage_failed("{e}") }
-    Log.line("holdplan: everything is saved, but the last checkpoint failed: {e}")
-  }
+// This only waits between batches, when there's nothing left to save.
+fn next_line(edit input: Input, edit runner: Runner) -> Line? {
+  if input.has_line() { input.read_line() } else { runner.while_idle(() => input.read_line()) }
 }
 
 fn report_error(exit_code: u8, message: Str) -> u8 {
@@ -127,9 +73,10 @@ fn main() -> u8 {
   options = cli.read<Options>("holdplan") catch e { return cli.report(e) }
   has_refusals = run(options) catch failure {
     return match failure {
-      :bad_script(message) => report_error(2, message)
-      :storage_failed(message) => report_error(3, message)
-      :output_lost(message) => report_error(3, "the output is incomplete: {message}")
+      BadScript(problem) => report_error(2, problem.message)
+      OutputLost(problem) => report_error(3, "the output is incomplete: {problem.message}")
+      BadFile(problem) => report_error(3, "{problem}")
+      io.Error(problem) => report_error(3, "{problem}")  // Only the storage's get this far.
     }
   }
 
