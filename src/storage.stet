@@ -60,7 +60,7 @@ fn load(folder: Path, take lock: io.Lock, idle_time: Duration = 0s) -> (Storage,
 
   // A log is only left behind by a run that hasn't finished. If that was killed, its end may be
   // torn or may never have been synced, so nothing is built on it.
-  if not is_clean { storage.checkpoint(database) }
+  if not is_clean { storage.finish_recovery(database) }
   (storage, database)
 }
 
@@ -144,17 +144,32 @@ pub fn Storage.is_checkpoint_due(self) -> Bool {
 pub fn Storage.checkpoint(edit self, database: Database) {
   require @lock is not none
 
+  @rewrite(database, _ => {})
+}
+
+// A checkpoint of what was recovered, which says so if it drops something that followed the log.
+fn Storage.finish_recovery(edit self, database: Database) {
+  (kept, size) = (@end.offset, @as_left.size)
+
+  // If that were said after the file is replaced, a kill could leave it unsaid. If it were said
+  // before the sync, a full disk could make it false.
+  @rewrite(database, new_file => if size > kept {
+    new_file.sync()
+    report_dropped(kept, size)
+  })
+}
+
+// Writes a new file with just this database, and then puts it in the old one's place.
+fn Storage.rewrite(
+  edit self,
+  database: Database,
+  before_replacing: fn(edit file_changes.Writer) fails io.Error,
+) {
   (contents, end) = file_with(database)
   @check_file()  // Encoding takes a while, so this comes after it.
-  file_changes.save_by_writer(file_in(@folder), out => {
-    out.add(contents)
-
-    // Whatever follows the log is about to be dropped. If that were said after the save, a kill
-    // could leave it unsaid. If it were said before the sync, a full disk could make it false.
-    if @as_left.size > @end.offset {
-      out.sync()
-      report_dropped(@end.offset, @as_left.size)
-    }
+  file_changes.save_by_writer(file_in(@folder), new_file => {
+    new_file.add(contents)
+    before_replacing(edit new_file)
   })
 
   @end = end
