@@ -1,5 +1,5 @@
 // The whole state of a database, and the small changes that are the only way to alter it.
-part database_terms
+part comparisons, database_terms
 
 import bytes { Bytes }
 import ./actions { Action }

@@ -1,4 +1,5 @@
-// For claims only: the terms in which they describe a database, and what a change does to it.
+// For claims only: the terms in which they describe a database, and what one change does to it.
+// Those that compare any two databases are in src/comparisons.stet.
 part of database
 
 pub spec fn Database.has_plan(self, number: PlanNumber, view: View) -> Bool {
@@ -59,11 +60,8 @@ spec fn signup_head_in(all: Plans, number: PlanNumber, person: Text) -> Head<Boo
   plan.signup_head(person)
 }
 
-pub spec fn has_same_rows(earlier: Plans, later: Plans) -> Bool {
-  (every number: PlanNumber { plan_head_in(later, number) == plan_head_in(earlier, number) })
-    and every number: PlanNumber, person: Text {
-      signup_head_in(later, number, person) == signup_head_in(earlier, number, person)
-    }
+spec fn has_signup_in(all: Plans, number: PlanNumber, person: Str, view: View) -> Bool {
+  all.get(number) is some(plan) and plan.has_signup(person, view)
 }
 
 // A write makes one draft, and a merge makes one for its plan and two for each member. A commit
@@ -106,26 +104,6 @@ spec fn signup_after(
   }
 }
 
-// Each open reader sees what it did.
-spec fn keeps_snapshots(earlier: Database, later: Database) -> Bool {
-  every _, open in earlier.transactions.open {
-    if open.mode is :reader(commit) { looks_the_same(earlier.plans, later.plans, :as_of(commit)) }
-  }
-}
-
-spec fn looks_the_same(earlier: Plans, later: Plans, view: View) -> Bool {
-  (every number: PlanNumber {
-    later.get(number)?.details(view) == earlier.get(number)?.details(view)
-  })
-    and every number: PlanNumber, person: Text {
-      has_signup_in(later, number, person, view) == has_signup_in(earlier, number, person, view)
-    }
-}
-
-spec fn has_signup_in(all: Plans, number: PlanNumber, person: Str, view: View) -> Bool {
-  all.get(number) is some(plan) and plan.has_signup(person, view)
-}
-
 pub spec fn transactions_follow(
   earlier: Transactions,
   later: Transactions,
@@ -150,10 +128,6 @@ pub spec fn locks_follow(earlier: Database, later: Database, change: Change) -> 
     // A new transaction, a new version, a wait or a cleanup makes no difference to any lock.
     else => has_same_locks(earlier, later)
   }
-}
-
-pub spec fn has_same_locks(earlier: Database, later: Database) -> Bool {
-  every number: PlanNumber, tx: TxId { later.lock_of(number, tx) == earlier.lock_of(number, tx) }
 }
 
 // The holder has its lock on `locked`. Every other lock, on that plan or another, is as it was.

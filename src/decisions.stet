@@ -6,6 +6,7 @@ import ./database { Change, Database }
 import ./groups { Holder }
 import ./locks { Strength }
 import ./plans { Details, PlanNumber }
+import ./purge_rules { is_purgeable }
 import ./rules
 import ./soundness { is_sound, permits_all }
 import ./transactions { TxId }
@@ -207,13 +208,13 @@ fn signup_blockers(database: Database, tx: TxId, number: PlanNumber, person: Str
 // The plans that a purge deletes, lowest number first. It can't wait, so it leaves any that's held:
 // the holder may yet commit a sign-up for it, or reopen it.
 pub fn plans_to_purge(database: Database) -> List<PlanNumber> {
-  claim every number: PlanNumber { result.has(number) == rules.is_purgeable(database, number) }
+  claim every number: PlanNumber { result.has(number) == is_purgeable(database, number) }
 
   database.plans.keys().filter(number => can_purge(database, number)).sorted()
 }
 
 fn can_purge(database: Database, number: PlanNumber) -> Bool {
-  claim result == rules.is_purgeable(database, number)
+  claim result == is_purgeable(database, number)
 
   database.details(number, :latest)?.is_closed == true
     and database.count_signups(number, :latest) == 0

@@ -3,14 +3,15 @@
 // changes.
 import ./actions { Action, Refusal, Request }
 import ./database {
-  Change, Database, has_same_locks, has_same_rows, locks_follow, rows_follow, transactions_follow,
+  Change, Database, changes_nothing, has_same_locks, has_same_modes, has_same_rows,
+  has_same_signups, keeps_other_locks, leaves_others_alone, locks_follow, loses_no_lock, only_wakes,
+  rows_follow, transactions_follow,
 }
 import ./decisions { Blocker }
 import ./groups { Holder }
 import ./plans { PlanNumber }
-import ./rules {
-  changes_nothing, keeps_other_locks, leaves_others_alone, loses_no_lock, only_wakes,
-}
+import ./purge_rules { is_purgeable, is_purged }
+import ./rules
 import ./soundness { is_settled, is_sound, permits, permits_all, permits_rest }
 import ./transactions { Mode, TxId }
 import ./waiters { Waiters }
@@ -140,17 +141,17 @@ fn Engine.next_single_name(self) -> Text { "@{Int(@database.transactions.next_id
 // Deletes the empty, closed plans in one transaction, and returns their numbers and descriptions.
 // They have no holders and no members, so no waiter's blockers change, and there's nobody to wake.
 pub fn Engine.purge(edit self) -> List<(PlanNumber, Text)> {
-  claim if is_settled(old @database) { rules.is_purged(old @database, @database) }
+  claim if is_settled(old @database) { is_purged(old @database, @database) }
 
   // The answer lists just those plans.
   claim every number: PlanNumber {
-    result.any(entry => entry.0 == number) == rules.is_purgeable(old @database, number)
+    result.any(entry => entry.0 == number) == is_purgeable(old @database, number)
   }
 
   claim if result.is_empty() { identical(self, old self) }
 
   // It ends nobody's transaction or wait, and leaves none of its own.
-  claim rules.has_same_transactions(old @database, @database)
+  claim has_same_modes(old @database, @database)
   claim if is_settled(old @database) { leaves_others_alone(old @database, @database, none) }
 
   // Nobody loses a plan on which they see a sign-up, or that they see as open, even unfinished.
@@ -176,21 +177,19 @@ pub fn Engine.purge(edit self) -> List<(PlanNumber, Text)> {
 }
 
 fn Engine.delete_together(edit self, numbers: [PlanNumber]) {
-  proved require every number: PlanNumber {
-    numbers.has(number) == rules.is_purgeable(@database, number)
-  }
+  proved require every number: PlanNumber { numbers.has(number) == is_purgeable(@database, number) }
 
-  claim if is_settled(old @database) { rules.is_purged(old @database, @database) }
+  claim if is_settled(old @database) { is_purged(old @database, @database) }
   claim if is_settled(old @database) { leaves_others_alone(old @database, @database, none) }
-  claim rules.has_same_transactions(old @database, @database)
+  claim has_same_modes(old @database, @database)
 
   tx = @begin(@next_single_name(), :single)
   spec begun = @database
   for at, number in numbers {
-    invariant rules.has_same_transactions(begun, @database)
+    invariant has_same_modes(begun, @database)
     invariant if is_settled(old @database) { is_sound(@database) }
     invariant if is_settled(old @database) { leaves_others_alone(old @database, @database, tx) }
-    invariant if is_settled(old @database) { rules.has_same_signups(old @database, @database) }
+    invariant if is_settled(old @database) { has_same_signups(old @database, @database) }
     invariant if is_settled(old @database) {
       every other: PlanNumber {
         head = (old @database).plan_head(other)
@@ -199,12 +198,12 @@ fn Engine.delete_together(edit self, numbers: [PlanNumber]) {
       }
     }
 
-    prove rules.is_purgeable(old @database, number)
+    prove is_purgeable(old @database, number)
     lock = Change.lock(number, Holder { tx, strength: :exclusive })
     prove if is_settled(old @database) { permits(@database, lock) }
     @apply(lock)
     prove if is_settled(old @database) { is_sound(@database) }
-    prove if is_settled(old @database) { rules.has_same_signups(old @database, @database) }
+    prove if is_settled(old @database) { has_same_signups(old @database, @database) }
     prove if is_settled(old @database) { permits(@database, :write_plan(tx, number, none)) }
     @apply(:write_plan(tx, number, none))
   }

@@ -1,7 +1,7 @@
 // The rules for one action, stated for the claims on decisions and on the engine. They're written
 // apart from src/decisions.stet and the table of conflicts, so that one slip can't change both.
 import ./actions { Action, Refusal }
-import ./database { Change, Database, has_same_locks, has_same_rows }
+import ./database { Change, Database }
 import ./groups { Holder }
 import ./locks { Strength }
 import ./plans { Details, PlanNumber }
@@ -96,19 +96,12 @@ spec fn is_open(database: Database, view: View, number: PlanNumber) -> Bool {
   database.details(number, view) is some(details) and not details.is_closed
 }
 
-spec fn is_closed(database: Database, view: View, number: PlanNumber) -> Bool {
+pub spec fn is_closed(database: Database, view: View, number: PlanNumber) -> Bool {
   database.details(number, view) is some(details) and details.is_closed
 }
 
 spec fn is_removable(database: Database, view: View, number: PlanNumber) -> Bool {
   database.has_plan(number, view) and database.count_signups(number, view) == 0
-}
-
-// A purge is for the plans that are committed as closed and empty, and that nobody holds.
-pub spec fn is_purgeable(database: Database, number: PlanNumber) -> Bool {
-  is_closed(database, :latest, number)
-    and (every person: Text { not database.signup_head(number, person).committed })
-    and every tx: TxId { database.lock_of(number, tx) is none }
 }
 
 // Whether what a refusal says about the data is so.
@@ -217,76 +210,5 @@ pub spec fn shows(database: Database, change: Change) -> Bool {
         }
       }
     else => true
-  }
-}
-
-// No lock was taken or released, and no row was written.
-pub spec fn changes_nothing(earlier: Database, later: Database) -> Bool {
-  has_same_locks(earlier, later) and has_same_rows(earlier.plans, later.plans)
-}
-
-// Just the purgeable plans have gone, and for everyone. No other plan and no sign-up has changed.
-pub spec fn is_purged(earlier: Database, later: Database) -> Bool {
-  has_same_signups(earlier, later) and every number: PlanNumber {
-    head = later.plan_head(number)
-    if is_purgeable(earlier, number) {
-      head.committed is none and head.draft is none
-    } else {
-      head == earlier.plan_head(number)
-    }
-  }
-}
-
-pub spec fn has_same_transactions(earlier: Database, later: Database) -> Bool {
-  every tx: TxId {
-    later.transactions.mode_of(tx) == earlier.transactions.mode_of(tx)
-  }
-}
-
-pub spec fn has_same_signups(earlier: Database, later: Database) -> Bool {
-  every number: PlanNumber, person: Text {
-    later.signup_head(number, person) == earlier.signup_head(number, person)
-  }
-}
-
-// Everyone but `actor` has exactly the locks that they had, and still waits if they did.
-pub spec fn leaves_others_alone(earlier: Database, later: Database, actor: TxId?) -> Bool {
-  (every number: PlanNumber, tx: TxId {
-    tx == actor or later.lock_of(number, tx) == earlier.lock_of(number, tx)
-  })
-    and every tx: TxId {
-      tx == actor or later.transactions.is_waiting(tx) == earlier.transactions.is_waiting(tx)
-    }
-}
-
-// Everyone but `actor` has exactly the locks that they had, or more if their wait has ended.
-pub spec fn keeps_other_locks(earlier: Database, later: Database, actor: TxId?) -> Bool {
-  every number: PlanNumber, tx: TxId {
-    had = earlier.lock_of(number, tx)
-    has = later.lock_of(number, tx)
-    was_woken = earlier.transactions.is_waiting(tx) and not later.transactions.is_waiting(tx)
-    tx == actor or has == had or was_woken and rank(has) > rank(had)
-  }
-}
-
-pub spec fn rank(lock: Strength?) -> Int {
-  match lock {
-    none => 0
-    some(:key_share) => 1
-    some(:no_key_update) => 2
-    some(:exclusive) => 3
-  }
-}
-
-pub spec fn loses_no_lock(earlier: Database, later: Database, tx: TxId) -> Bool {
-  every number: PlanNumber {
-    rank(later.lock_of(number, tx)) >= rank(earlier.lock_of(number, tx))
-  }
-}
-
-// Some waiters have gone on, and nothing else has happened to any lock or wait.
-pub spec fn only_wakes(earlier: Database, later: Database) -> Bool {
-  keeps_other_locks(earlier, later, none) and every tx: TxId {
-    if later.transactions.is_waiting(tx) { earlier.transactions.is_waiting(tx) }
   }
 }
