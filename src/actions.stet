@@ -1,4 +1,4 @@
-// What a transaction can ask for, and the reasons why that may be refused.
+// What a transaction can ask for, how that can turn out, and the reasons why it may be refused.
 import ./plans { PlanNumber }
 
 pub type Action =
@@ -23,6 +23,15 @@ pub fn plans_meant(action: Action) -> List<PlanNumber> {
 }
 
 pub type Request = begin | begin_reader | act(Action) | commit | roll_back
+
+pub type Outcome =
+  | done
+  | merged(moved: Int, duplicates: Int)
+  | waits(blockers: List<Text>)
+  | refused(Refusal)
+  | deadlock(circle: List<Text>)  // The wait would never end, so the transaction was rolled back.
+
+pub fn Outcome.is_success(self) -> Bool { self is :done | :merged(_, _) }
 
 pub type Refusal =
   | no_plan(PlanNumber)

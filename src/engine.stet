@@ -1,7 +1,7 @@
 // Runs the requests of many named transactions, one at a time. An action that's blocked is put
 // aside, and runs when its last blocker ends. Nothing here uses a port: the caller saves the
 // changes.
-import ./actions { Action, Refusal, Request }
+import ./actions { Action, Outcome, Refusal, Request }
 import ./database {
   Change, Database, changes_nothing, has_same_locks, has_same_modes, has_same_rows,
   has_same_signups, keeps_other_locks, leaves_others_alone, locks_follow, loses_no_lock, only_wakes,
@@ -11,19 +11,10 @@ import ./decisions { Blocker }
 import ./groups { Holder }
 import ./plans { PlanNumber }
 import ./purge_rules { is_purgeable, is_purged }
-import ./rules
+import ./rules { can_act, fits, follows_rules }
 import ./soundness { is_settled, is_sound, permits, permits_all, permits_rest }
 import ./transactions { Mode, TxId }
 import ./waiters { Waiters }
-
-pub type Outcome =
-  | done
-  | merged(moved: Int, duplicates: Int)
-  | waits(blockers: List<Text>)
-  | refused(Refusal)
-  | deadlock(circle: List<Text>)  // The wait would never end, so the transaction was rolled back.
-
-fn Outcome.is_success(self) -> Bool { self is :done | :merged(_, _) }
 
 // One request can cause several events, since ending a transaction lets others go on.
 pub data Event { name: Text, request: Request, outcome: Outcome, has_waited: Bool = false }
@@ -494,37 +485,6 @@ fn Engine.apply(edit self, take change: Change) {
 fn Engine.name_of(self, tx: TxId) -> Text { @database.transactions.get(tx).name }
 
 fn Engine.names_of(self, ids: [TxId]) -> List<Text> { ids.map(tx => @name_of(tx)) }
-
-spec fn can_act(database: Database, tx: TxId) -> Bool {
-  database.transactions.mode_of(tx) is some(:explicit) and not database.transactions.is_waiting(tx)
-}
-
-// An action is held up just when it's blocked. Otherwise it's done if it's valid, or else refused.
-spec fn fits(database: Database, tx: TxId, action: Action, outcome: Outcome) -> Bool {
-  is_blocked = rules.is_blocked(database, tx, action)
-  is_valid = rules.can_go_ahead(database, tx, action)
-  match outcome {
-    :waits(_) | :deadlock(_) => is_blocked
-    :refused(_) => not is_blocked and not is_valid
-    :done => not is_blocked and is_valid and action is not :merge(_, _)
-    :merged(_, _) => not is_blocked and is_valid and action is :merge(_, _)
-  }
-}
-
-spec fn follows_rules(
-  earlier: Database,
-  later: Database,
-  tx: TxId,
-  action: Action,
-  outcome: Outcome,
-) -> Bool {
-  fits(earlier, tx, action, outcome)
-    and if outcome is :done | :merged(_, _) {
-      rules.took_effect(earlier, later, tx, action)
-        and (earlier.transactions.mode_of(tx) is not some(:explicit)
-          or later.transactions.is_open(tx))
-    }
-}
 
 // Each blocker once, the oldest first.
 fn ids_of(blockers: [Blocker]) -> List<TxId> {

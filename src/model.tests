@@ -1,7 +1,7 @@
 // A slow, plain model of the rules, for the engine to be compared with. It has no versions, groups
 // or stamps: each transaction lists its own locks and writes. It uses only the engine's types.
-import ./actions { Action, Refusal, Request }
-import ./engine { Event, Outcome }
+import ./actions { Action, Outcome, Refusal, Request }
+import ./engine { Event }
 import ./locks { Strength }
 
 pub data Tables {

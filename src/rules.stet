@@ -1,6 +1,6 @@
 // The rules for one action, stated for the claims on decisions and on the engine. They're written
 // apart from src/decisions.stet and the table of conflicts, so that one slip can't change both.
-import ./actions { Action, Refusal }
+import ./actions { Action, Outcome, Refusal }
 import ./database { Change, Database }
 import ./groups { Holder }
 import ./locks { Strength }
@@ -86,6 +86,7 @@ pub spec fn meant_another(database: Database, tx: TxId, number: PlanNumber) -> B
   }
 }
 
+// The action is valid, and none of the plans that it meant has been replaced.
 pub spec fn can_go_ahead(database: Database, tx: TxId, action: Action) -> Bool {
   is_valid(database, :own(tx), action) and every number: PlanNumber {
     not (works_on(action, number) and meant_another(database, tx, number))
@@ -211,4 +212,38 @@ pub spec fn shows(database: Database, change: Change) -> Bool {
       }
     else => true
   }
+}
+
+// Whether the transaction is in a state to be given an action.
+pub spec fn can_act(database: Database, tx: TxId) -> Bool {
+  database.transactions.mode_of(tx) is some(:explicit) and not database.transactions.is_waiting(tx)
+}
+
+// An action is held up just when it's blocked. Otherwise it's done if it can go ahead, or else
+// refused.
+pub spec fn fits(database: Database, tx: TxId, action: Action, outcome: Outcome) -> Bool {
+  is_held_up = is_blocked(database, tx, action)
+  is_allowed = can_go_ahead(database, tx, action)
+  match outcome {
+    :waits(_) | :deadlock(_) => is_held_up
+    :refused(_) => not is_held_up and not is_allowed
+    :done => not is_held_up and is_allowed and action is not :merge(_, _)
+    :merged(_, _) => not is_held_up and is_allowed and action is :merge(_, _)
+  }
+}
+
+// The outcome fits, and an action that was done has had its effect.
+pub spec fn follows_rules(
+  earlier: Database,
+  later: Database,
+  tx: TxId,
+  action: Action,
+  outcome: Outcome,
+) -> Bool {
+  fits(earlier, tx, action, outcome)
+    and if outcome is :done | :merged(_, _) {
+      took_effect(earlier, later, tx, action)
+        and (earlier.transactions.mode_of(tx) is not some(:explicit)
+          or later.transactions.is_open(tx))
+    }
 }

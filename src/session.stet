@@ -1,6 +1,6 @@
 // Runs a script's statements on an engine, and words what happened.
-import ./actions { Refusal }
-import ./engine { Engine, Event, Outcome }
+import ./actions { Outcome, Refusal }
+import ./engine { Engine, Event }
 import ./reports { counted }
 import ./script { Report, Statement }
 
