@@ -24,10 +24,10 @@ pub spec fn Database.created(self, number: PlanNumber) -> CommitNumber? {
 
 spec fn created_in(all: Plans, number: PlanNumber) -> CommitNumber? { all.get(number)?.created }
 
-// A commit makes a plan new just where it has written with an exclusive lock.
+// A commit sets `created` just where it has written with an exclusive lock, even to delete.
 spec fn created_after(earlier: Database, number: PlanNumber, tx: TxId) -> CommitNumber? {
-  is_new = earlier.transactions.notes_plan(tx, number) and earlier.lock_of(number, tx) == :exclusive
-  if is_new { earlier.last_commit + 1 } else { earlier.created(number) }
+  is_set = earlier.transactions.notes_plan(tx, number) and earlier.lock_of(number, tx) == :exclusive
+  if is_set { earlier.last_commit + 1 } else { earlier.created(number) }
 }
 
 // The heads are what statements really read.

@@ -20,7 +20,7 @@ pub data Blocker { tx: TxId, number: PlanNumber, obstacle: Obstacle }
 pub type Decision = wait(List<Blocker>) | refuse(Refusal) | proceed(List<Change>)
 
 pub fn decide(database: Database, tx: TxId, action: Action) -> Decision {
-  // An action waits just when someone blocks it. Otherwise it goes ahead just when it's valid.
+  // An action waits just when someone blocks it. Otherwise it goes ahead just when it can.
   claim (result is :wait(_)) == rules.is_blocked(database, tx, action)
   claim if result is :refuse(refusal) {
     not rules.can_go_ahead(database, tx, action) and rules.is_true(database, tx, refusal)
@@ -31,6 +31,11 @@ pub fn decide(database: Database, tx: TxId, action: Action) -> Decision {
   }
 
   claim if is_sound(database) and result is :proceed(changes) { permits_all(database, tx, changes) }
+
+  // The claims above are only as good as src/rules.stet. While that's right, the rest follow from
+  // them. But these state the promises that matter most straight from the locks and the rows,
+  // without its `blocks`, `is_valid` or `carries_out`. So they'd catch a slip that it shared with
+  // this code.
 
   // An edit of a plan that exists goes ahead, however many sign-ups hold the plan.
   claim if action is :describe(number, _) and only_sharers_besides(database, number, tx) {

@@ -412,6 +412,7 @@ fn Engine.proceed(edit self, tx: TxId, action: Action, take changes: List<Change
   }
 
   outcome = success(@database, tx, action)
+  spec last = changes.size - 1
   for at, change in take changes {
     invariant if is_settled(old @database) {
       every made in 0..at { rules.shows(@database, (old changes)[made]) }
@@ -429,11 +430,12 @@ fn Engine.proceed(edit self, tx: TxId, action: Action, take changes: List<Change
       is_sound(@database) and permits_rest(@database, old changes, at)
     }
 
+    // A merge first takes its locks, which write no row. Its last change writes them all.
     invariant if is_settled(old @database) and action is :merge(_, _) {
-      if at < 3 {
+      if at <= last {
         has_same_rows(old @database.plans, @database.plans)
       } else {
-        rows_follow(old @database.plans, @database.plans, (old changes)[2])
+        rows_follow(old @database.plans, @database.plans, (old changes)[last])
       }
     }
 

@@ -28,7 +28,8 @@ pub type Plan {
   pub readonly row: Row<PlanVersion>,
   pub readonly signups: Map<Text, Row<Bool>>,  // whether each person is signed up
 
-  // The commit that gave this number its latest plan, or 0 if an older program made that.
+  // The last commit that gave this number a plan or took one away, or 0 if an older program made
+  // that. So while there's a plan here, it's the commit that created it.
   pub created: CommitNumber = 0,
 }
   // No committed sign-up refers to a missing plan.
