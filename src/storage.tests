@@ -1,14 +1,8 @@
 import sim
 import system { FakeDisk }
-import ./actions { Action }
-import ./engine { Engine }
+import ./engine { Engine, open_with }
 
 with Fs, Disk, FileInfo, FileControl = FakeDisk.new()
-
-fn hold(edit engine: Engine, name: Str, action: Action) {
-  _ = engine.run(name, :begin)
-  _ = engine.run(name, :act(action))
-}
 
 // Saves three batches, with a checkpoint after the second. `states` gets the database as it is
 // before the first and after each, and `saved` counts the batches that were confirmed.
@@ -17,8 +11,8 @@ fn enroll(edit states: List<Database>, edit saved: Int) {
   var storage = opened, engine = Engine(database)
   for batch in 0..3 {
     _ = engine.run_single(:create(batch, "A plan"))
-    hold(edit engine, "ann{batch}", :sign_up("ann", batch))
-    hold(edit engine, "edit{batch}", :describe(batch, "Dental"))
+    _ = open_with(edit engine, "ann{batch}", :sign_up("ann", batch))
+    _ = open_with(edit engine, "edit{batch}", :describe(batch, "Dental"))
     _ = engine.run_single(:delete(batch))
     states.push(engine.database)
     storage.append(engine.take_changes())
