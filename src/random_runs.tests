@@ -9,19 +9,25 @@ import ./reports
 import ./rows { View }
 import ./script { Report, request_text }
 
+// What's done to both the engine and the model.
+type Move = named(Text, Request) | single(Action) | purge | abandon
+
+// Picks the moves of a world's next step.
+type Chooser = fn(World, Model, edit random.Rng) -> List<Move>
+
 // In a cramped world everyone is in each other's way. A crowded one has long groups and queues, and
 // a wide one has many plans that share groups, and long circles of waits. `actions` is how many
 // of those are asked for, on average, for each commit. `retires` is whether plans are closed and
-// merged. A tangled world has merges that keep gaining and losing blockers. In a purging one,
-// plans are also closed in bulk and purged. In a replacing one, numbers keep getting new plans.
-table World | plans: Int | people: Int | transactions: Int | actions: Int | retires: Bool {
-  cramped   | 3          | 3           | 6                 | 7            | false
-  crowded   | 2          | 40          | 40                | 7            | false
-  wide      | 12         | 4           | 16                | 30           | false
-  retiring  | 3          | 3           | 6                 | 7            | true
-  tangled   | 4          | 6           | 6                 | 7            | true
-  purging   | 5          | 2           | 6                 | 7            | true
-  replacing | 3          | 1           | 4                 | 4            | true
+// merged. The last three worlds each steer toward something that chance alone seldom reaches.
+table World | plans: Int | people: Int | transactions: Int | actions: Int | retires: Bool
+    | choose: Chooser {
+  cramped   | 3  | 3  | 6  | 7  | false | any_moves
+  crowded   | 2  | 40 | 40 | 7  | false | any_moves
+  wide      | 12 | 4  | 16 | 30 | false | any_moves
+  retiring  | 3  | 3  | 6  | 7  | true  | any_moves
+  tangled   | 4  | 6  | 6  | 7  | true  | tangling_moves
+  purging   | 5  | 2  | 6  | 7  | true  | purging_moves
+  replacing | 3  | 1  | 4  | 4  | true  | replacing_moves
 }
 
 fn World.random_action(self, edit rng: random.Rng) -> Action {
@@ -51,33 +57,81 @@ fn World.random_request(self, edit rng: random.Rng, is_open: Bool) -> Request {
   }
 }
 
-// Chance alone seldom has a merge wait for a member's sign-up, and then gain a waiter. So this
-// mostly has transactions write to the odd plans, and merge the even ones, which unnamed changes
-// keep filling. Returns a name, unless the change is to have none.
-fn tangling_request(model: Model, edit rng: random.Rng) -> (Text?, Request) {
-  world = World.tangled
+fn any_moves(world: World, model: Model, edit rng: random.Rng) -> List<Move> {
+  if rng.below(6) == 0 { return [:single(world.random_action(edit rng))] }
+
+  // Now and then this names a single action's transaction, which can be rolled back as it waits.
+  name = if rng.below(20) == 0 and rng.choice(model.queue) is some(waiter) {
+    copy waiter
+  } else {
+    "t{rng.below(world.transactions)}"
+  }
+
+  [:named(name, world.random_request(edit rng, model.session(name) is not none))]
+}
+
+// Has merges wait for members' sign-ups, and keep gaining and losing blockers. It mostly has
+// transactions write to the odd plans, and merge the even ones, which unnamed changes keep filling.
+fn tangling_moves(world: World, model: Model, edit rng: random.Rng) -> List<Move> {
+  if rng.below(10) == 0 { return any_moves(world, model, edit rng) }
   (source, target) = (2 * rng.below(world.plans / 2), 2 * rng.below(world.plans / 2) + 1)
   for number in [source, target] {
     if rng.below(3) > 0 { continue }
-    if not model.committed.plans.has(number) { return (none, :act(:create(number, "again"))) }
-    if model.committed.closed.has(number) { return (none, :act(:reopen(number))) }
+    if not model.committed.plans.has(number) { return [:single(:create(number, "again"))] }
+    if model.committed.closed.has(number) { return [:single(:reopen(number))] }
   }
 
   roll = rng.below(20)
   (person, number) = ("p{rng.below(world.people)}", if roll < 9 { source } else { target })
   is_member = model.committed.signups.has((person, number))
-  toggle = Request.act(if is_member { :cancel(person, number) } else { :sign_up(person, number) })
-  if roll < 7 { return (none, toggle) }
+  toggle = if is_member { Action.cancel(person, number) } else { :sign_up(person, number) }
+  if roll < 7 { return [:single(toggle)] }
 
   name = if roll < 11 { "holder" } else { "t{rng.below(world.transactions)}" }
-  session = model.session(name) else return (name, :begin)
+  session = model.session(name) else return [:named(name, :begin)]
   merge = Action.merge(source, target)
-  match roll {
-    9..=11 => (name, if rng.below(2) == 0 { :commit } else { :roll_back })
+  request: Request = match roll {
+    9..=11 => if rng.below(2) == 0 { :commit } else { :roll_back }
     12..=16 if not session.locks.is_empty() and not model.blockers(name, merge).is_empty() =>
-      (name, :act(merge))
-    else => (name, toggle)
+      :act(merge)
+    else => :act(toggle)
   }
+
+  [:named(name, request)]
+}
+
+// Closes plans in bulk, and purges them.
+fn purging_moves(world: World, model: Model, edit rng: random.Rng) -> List<Move> {
+  if rng.below(3) > 0 { return any_moves(world, model, edit rng) }
+  number = rng.below(world.plans)
+  match rng.below(6) {
+    0..=2 => [:single(:create(number, "again"))]
+    3..=4 => [:single(:close(number))]
+    else => [:purge]
+  }
+}
+
+// Tries to free a number and give it a plan again, which may look just like the old one, or be it.
+fn replacing_moves(world: World, model: Model, edit rng: random.Rng) -> List<Move> {
+  if rng.below(3) > 0 { return any_moves(world, model, edit rng) }
+  (number, other) = (rng.below(world.plans), rng.below(world.plans))
+  removals = [
+    Action.delete(number),
+    :renumber(number, other),
+    :merge(number, other),
+    :close(number),
+  ]
+
+  removal = removals[rng.below(removals.size)]
+  arrival = if rng.below(3) > 0 { Action.create(number, "again") } else { :renumber(other, number) }
+  name: Text? = if rng.below(3) > 0 { "t{rng.below(world.transactions)}" } else { none }
+  var moves: List<Move> = [acting(name, removal)]
+  if removal is :close(_) { moves.push(:purge) }
+  moves + [acting(name, arrival)]
+}
+
+fn acting(name: Text?, action: Action) -> Move {
+  if name is some(given) { :named(given, :act(action)) } else { :single(action) }
 }
 
 fn tables_in(database: Database, view: View) -> Tables {
@@ -142,76 +196,28 @@ fn without_circle(take event: Event, model: Model) -> Event {
 // Takes one random step in both, and returns what happened.
 fn step(edit engine: Engine, edit model: Model, edit rng: random.Rng, world: World) -> List<Event> {
   // This is rarer in a larger world, which takes longer to fill up again.
-  if rng.below(20 * world.transactions) == 0 {
-    expect engine.abandon() == model.abandon()
-    return []
-  }
+  is_abandoned = rng.below(20 * world.transactions) == 0
+  moves: List<Move> = if is_abandoned { [:abandon] } else { world.choose(world, model, edit rng) }
+  moves.flat_map(move => run_both(edit engine, edit model, move))
+}
 
-  if world is :tangled and rng.below(10) > 0 {
-    (name, request) = tangling_request(model, edit rng)
-    return run_both(edit engine, edit model, name, request)
-  }
-
-  if world is :purging and rng.below(3) == 0 {
-    number = rng.below(world.plans)
-    match rng.below(6) {
-      0..=2 => return run_both(edit engine, edit model, none, :act(:create(number, "again")))
-      3..=4 => return run_both(edit engine, edit model, none, :act(:close(number)))
-      else => purge_both(edit engine, edit model)
+fn run_both(edit engine: Engine, edit model: Model, move: Move) -> List<Event> {
+  var events = List<Event>()
+  match move {
+    :named(name, request) => {
+      events = engine.run(name, request)
+      plain_events = events.map(event => without_circle(event, model))
+      expect plain_events == model.run(name, request)
     }
-
-    return []
+    :single(action) => {
+      events = engine.run_single(action)
+      expect events == model.run_single(action)
+    }
+    :purge => purge_both(edit engine, edit model)
+    :abandon => expect engine.abandon() == model.abandon()
   }
 
-  if world is :replacing and rng.below(3) == 0 {
-    return replace_plan(edit engine, edit model, edit rng)
-  }
-
-  if rng.below(6) == 0 {
-    return run_both(edit engine, edit model, none, :act(world.random_action(edit rng)))
-  }
-
-  // Now and then this names a single action's transaction, which can be rolled back as it waits.
-  name = if rng.below(20) == 0 and rng.choice(model.queue) is some(waiter) {
-    copy waiter
-  } else {
-    "t{rng.below(world.transactions)}"
-  }
-
-  request = world.random_request(edit rng, model.sessions.any(session => session.name == name))
-  run_both(edit engine, edit model, name, request)
-}
-
-fn run_both(edit engine: Engine, edit model: Model, given: Text?, request: Request) -> List<Event> {
-  name = given else {
-    :act(action) = request else panic("only an action needs no name")
-    events = engine.run_single(action)
-    expect events == model.run_single(action)
-    return events
-  }
-
-  events = engine.run(name, request)
-  plain_events = events.map(event => without_circle(event, model))
-  expect plain_events == model.run(name, request)
   events
-}
-
-// Tries to free a number and give it a plan again, which may look just like the old one, or be it.
-fn replace_plan(edit engine: Engine, edit model: Model, edit rng: random.Rng) -> List<Event> {
-  world = World.replacing
-  (number, other) = (rng.below(world.plans), rng.below(world.plans))
-  removals = [
-    Action.delete(number),
-    :renumber(number, other),
-    :merge(number, other),
-    :close(number),
-  ]
-  removal = removals[rng.below(removals.size)]
-  arrival = if rng.below(3) > 0 { Action.create(number, "again") } else { :renumber(other, number) }
-  name: Text? = if rng.below(3) > 0 { "t{rng.below(world.transactions)}" } else { none }
-  events = run_both(edit engine, edit model, name, :act(removal))
-  if removal is :close(_) { purge_both(edit engine, edit model) }
-  events + run_both(edit engine, edit model, name, :act(arrival))
 }
 
 fn purge_both(edit engine: Engine, edit model: Model) {
