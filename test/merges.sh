@@ -41,7 +41,8 @@ printf '%s\n' 'merge 7 8' blockers | check 'the list of blockers' $crowd 'sign-u
   repeat $crowd 'w{N}: signup w{N} 8' 'w{N}: commit'
 } | check 'many merges into one plan' $crowd '1 duplicate dropped'
 
-# Looking for a deadlock means going through all that staff have changed, and all who wait for them.
+# A search for a deadlock would visit each of the late ones, who hold a plan and wait for staff. So
+# there mustn't be one each time that a holder leaves.
 {
   repeat $crowd 'signup q{N} 9'
   printf '%s\n' 'staff: begin' 'staff: merge 9 8' 'staff: merge 7 8'

@@ -11,7 +11,7 @@ crowd=10000
   repeat $crowd 'create 3{N} Held' 'h{N}: begin' 'h{N}: signup h{N} 3{N}' 'close 3{N}' 'delete 3{N}'
 } | "$PROGRAM" crowded > out
 
-ulimit -t 1  # The ticket allows a second. This is CPU time, and includes opening and saving.
+ulimit -t 1  # a second of CPU time for the purge, including opening and saving
 echo purge | check 'the purge' $crowd ' Empty'
 [ "$(head -n 1 out)" = 'purge -> deleted 10,000 plans' ] || { head -n 1 out; exit 1; }
 
