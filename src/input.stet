@@ -8,7 +8,12 @@ pub data BadScript { message: Text }
 // An ordinary file is either named as the script, or is standard input.
 type Source = named_file(Size) | redirected_file(Size) | stream
 
-pub unique type Input { reader: io.Reader, source: Source, lines_read: Int = 0 }
+pub unique type Input {
+  reader: io.Reader,
+  source: Source,
+  lines_read: Int = 0,
+  pub readonly has_line: Bool,  // A whole line has arrived, so reading it won't wait.
+}
 
 pub type Line { number: Int, bytes: List<u8>, is_unfinished: Bool }
 
@@ -29,7 +34,8 @@ fn open_and_buffer(path: Path?) -> Input {
     if stat_if_possible(name) != before { fail io.Error { path: reader.name, reason: :changed } }
   }
 
-  Input { reader, source }
+  has_line = reader.buffered().has('\n')
+  Input { reader, source, has_line }
 }
 
 fn source_of(reader: io.Reader, stat: io.Stat?, is_named: Bool) -> Source {
@@ -49,18 +55,16 @@ fn stat_if_possible(name: Path) -> io.Stat? {
 // How many bytes have been read as lines.
 pub fn Input.position(self) -> Int { @reader.position() }
 
-// Whether a whole line has arrived, so that reading it won't wait.
-pub fn Input.has_line(self) -> Bool { @reader.buffered().has('\n') }
-
 // Returns none at the end of the script.
 pub fn Input.read_line(edit self) -> Line? {
-  (has_newline, bytes) = (@wait_for_newline(), @reader.read_line()) catch e {
+  (has_newline, bytes) = (@has_line or @wait_for_newline(), @reader.read_line()) catch e {
     fail BadScript { message: "{e}" }
   }
 
   // Editors often leave a file's last newline out. Anywhere else, the writer may have died.
   is_unfinished = not has_newline and @source is not :named_file(_)
   @lines_read += 1
+  @has_line = @reader.buffered().has('\n')
   Line { number: @lines_read, bytes: try bytes, is_unfinished }
 }
 

@@ -53,7 +53,7 @@ fn run_batches(edit input: Input, edit runner: Runner) {
     is_full = input.position() - batch_start >= max_batch_input
       or runner.unprinted_bytes() >= max_batch_output
 
-    if is_full or not input.has_line() {
+    if is_full or not input.has_line {
       runner.end_batch()
       batch_start = input.position()
     }
@@ -62,7 +62,7 @@ fn run_batches(edit input: Input, edit runner: Runner) {
 
 // This only waits between batches, when there's nothing left to save.
 fn next_line(edit input: Input, edit runner: Runner) -> Line? {
-  if input.has_line() { input.read_line() } else { runner.while_idle(() => input.read_line()) }
+  if input.has_line { input.read_line() } else { runner.while_idle(() => input.read_line()) }
 }
 
 fn report_error(exit_code: u8, message: Str) -> u8 {

@@ -146,10 +146,12 @@ pub fn Merges.note_commit(edit self, database: Database, tx: TxId) {
   }
 }
 
-// Forgets a transaction that's about to end. Returns the merges that then need looking at.
+// Forgets a transaction that's about to end. Returns the merges that then need looking at, perhaps
+// with repeats.
 pub fn Merges.release(edit self, database: Database, tx: TxId) -> List<TxId> {
   if @waiting.is_empty() { return [] }
-  affected = Set.of(needs.held_up_by(@merges_by_need, database, tx)).keys()
+  var affected = needs.held_up_by(@merges_by_need, database, tx)
+  affected.dedup()
   for id in affected {
     edit merge = @waiting[id]
     is_last_holder = merge.holders.size == 1 and merge.holders.has(tx)
@@ -163,7 +165,8 @@ pub fn Merges.release(edit self, database: Database, tx: TxId) -> List<TxId> {
   }
 
   @merges_by_blocker.remove_all(tx)
-  affected.filter(id => not @is_blocked(id) or @has_suspects(id))
+  affected.retain(id => not @is_blocked(id) or @has_suspects(id))
+  affected
 }
 
 fn Merges.add_member(edit self, database: Database, id: TxId, person: Str) {

@@ -34,11 +34,19 @@ pub fn in_way_of(database: Database, need: Need) -> List<TxId> {
 // Returns the waiters that a lock on this plan is in the way of, perhaps with repeats.
 pub fn locked_out(index: NeedIndex, number: PlanNumber, held: Strength) -> List<TxId> {
   var found = List<TxId>()
-  for wanted in Strength.all {
-    if conflicts(held, wanted) { found += index.get(:lock(number, wanted)) }
-  }
-
+  collect_locked_out(index, number, held, edit found)
   found
+}
+
+fn collect_locked_out(
+  index: NeedIndex,
+  number: PlanNumber,
+  held: Strength,
+  edit found: List<TxId>,
+) {
+  for wanted in Strength.all {
+    if conflicts(held, wanted) { index.collect(:lock(number, wanted), edit found) }
+  }
 }
 
 // Returns the waiters that any of a transaction's locks or drafts is in the way of, perhaps with
@@ -51,8 +59,8 @@ pub fn held_up_by(index: NeedIndex, database: Database, tx: TxId) -> List<TxId> 
   for number, people in database.transactions.get(tx).written {
     strong = database.strong_holder(number)
     held = if strong is some(holder) and holder.tx == tx { holder.strength } else { :key_share }
-    found += locked_out(index, number, held)
-    for person in people { found += index.get(:signup(number, person)) }
+    collect_locked_out(index, number, held, edit found)
+    for person in people { index.collect(:signup(number, person), edit found) }
   }
 
   found

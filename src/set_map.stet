@@ -1,8 +1,10 @@
 // A map from keys to sets, in which a key with no values takes no room.
 
-pub type SetMap<K: Key + Copy + Owned, V: Key + Copy> { sets: Map<K, Set<V>> }
+pub type SetMap<K: Key + Copy + Owned, V: Key + Copy + Owned> { sets: Map<K, Set<V>> }
 
-pub fn SetMap.new<K: Key + Copy + Owned, V: Key + Copy>() -> SetMap<K, V> { SetMap { sets: Map() } }
+pub fn SetMap.new<K: Key + Copy + Owned, V: Key + Copy + Owned>() -> SetMap<K, V> {
+  SetMap { sets: Map() }
+}
 
 pub fn SetMap.is_empty(self) -> Bool { @sets.is_empty() }
 
@@ -10,6 +12,13 @@ pub fn SetMap.has(self, key: K) -> Bool { @sets.has(key) }
 
 pub fn SetMap.get(self, key: K) -> List<V> {
   if @sets.get(key) is some(values) { values.keys() } else { [] }
+}
+
+// Like `get`, without making a list for each key.
+pub fn SetMap.collect(self, key: K, edit found: List<V>) {
+  if @sets.get(key) is some(values) {
+    for value in values { found.push(value) }
+  }
 }
 
 pub fn SetMap.add(edit self, key: K, take value: V) { @sets.get_or_insert(key, Set()).add(value) }

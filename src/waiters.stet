@@ -70,6 +70,7 @@ pub fn Waiters.circle(self, database: Database, tx: TxId, blockers: [TxId]) -> L
 // Of the waiters whose wait may be over, returns the one that came first.
 pub fn Waiters.next_turn(edit self) -> Turn? {
   while @ready.pop_first()?.value is some(tx) {
+    if not @merges.has(tx) { return :retry(tx) }
     if deadlocks.has_gained_circle(@plain, @merges, tx) { return :deadlocked(tx) }
     if not @merges.is_blocked(tx) { return :retry(tx) }
     @merges.dismiss_suspects(tx)
