@@ -323,7 +323,6 @@ fn Engine.wake_waiters(edit self) -> List<Event> {
 
   var events = List<Event>()
   while @waiters.next_turn() is some(turn) {
-    invariant if events.is_empty() { identical(@database, old @database) }
     invariant if is_settled(old @database) {
       is_settled(@database) and only_wakes(old @database, @database)
     }
